@@ -1,0 +1,139 @@
+// Pairs one car's entries with its exits.
+import ./passage { Passage }
+
+// What a car's passages amount to. An entry with nothing after it isn't a finding yet, since the
+// car may still be parked.
+pub type Finding =
+  | stay(entry: Passage, exit: Passage)
+  | no_exit(entry: Passage)  // The car entered again, with no exit in between.
+  | no_entry(exit: Passage)  // The car left, and wasn't known to be inside.
+
+// What one more passage does to the findings. It can contradict one of them at most.
+pub data Change { withdrawn: Finding?, added: List<Finding> }
+
+// One car's passages at one garage, in order.
+pub type History { pub readonly passages: List<Passage> = [] }
+  claim every i in 0..@passages.size {
+    every j in i + 1..@passages.size { @passages[i].rank() < @passages[j].rank() }
+  }
+
+// Both passages are known, and the car has no other between them.
+pub spec fn are_adjacent(known: [Passage], first: Passage, second: Passage) -> Bool {
+  known.has(first) and known.has(second) and first.rank() < second.rank() and every other in known {
+    other.rank() <= first.rank() or other.rank() >= second.rank()
+  }
+}
+
+// The pairing rule: whether a finding follows from the known passages of a car, in whatever order
+// they became known.
+pub spec fn follows(known: [Passage], finding: Finding) -> Bool {
+  match finding {
+    :stay(entry, exit) =>
+      entry.direction == :entry and exit.direction == :exit and are_adjacent(known, entry, exit)
+    :no_exit(entry) => entry.direction == :entry and any next in known {
+      next.direction == :entry and are_adjacent(known, entry, next)
+    }
+    :no_entry(exit) => exit.direction == :exit
+      and known.has(exit)
+      and not any last in known { last.direction == :entry and are_adjacent(known, last, exit) }
+  }
+}
+
+pub spec fn mentions(finding: Finding, passage: Passage) -> Bool {
+  match finding {
+    :stay(entry, exit) => passage == entry or passage == exit
+    :no_exit(entry) => passage == entry
+    :no_entry(exit) => passage == exit
+  }
+}
+
+// **Never counted twice.** No entry or exit is part of two findings, even if it was reported twice.
+pub proof fn counted_once(history: History, a: Finding, b: Finding, one: Passage, twin: Passage) {
+  require follows(history.passages, a), follows(history.passages, b)
+  require mentions(a, one), mentions(b, twin)
+  require one.time == twin.time, one.direction == twin.direction
+  claim a == b
+}
+
+// **Never lost.** Every passage is part of a finding, except the entry of a car that's still
+// inside.
+pub proof fn accounted_for(history: History, at: Size) {
+  require at < history.passages.size
+  claim (at == history.passages.size - 1 and history.passages[at].direction == :entry)
+    or any finding: Finding {
+      follows(history.passages, finding) and mentions(finding, history.passages[at])
+    }
+
+  known = history.passages
+  if known[at].direction == :entry and at + 1 < known.size {
+    prove are_adjacent(known, known[at], known[at + 1])
+    prove follows(known, :stay(known[at], known[at + 1])) or follows(known, :no_exit(known[at]))
+  } else if known[at].direction == :exit and at > 0 {
+    prove are_adjacent(known, known[at - 1], known[at])
+    prove follows(known, :stay(known[at - 1], known[at])) or follows(known, :no_entry(known[at]))
+  } else if known[at].direction == :exit {
+    prove follows(known, :no_entry(known[at]))
+  }
+}
+
+// What a passage changes, given the car's passages just before and just after it.
+fn change_between(before: Passage?, new: Passage, after: Passage?) -> Change {
+  open = if before is some(last) and last.direction == :entry { before } else { none }
+  match (open, new.direction, after) {
+    (some(entry), :exit, none) => Change { withdrawn: none, added: [:stay(entry, new)] }
+    (some(entry), :exit, some(next)) => match next.direction {
+      :entry => Change { withdrawn: :no_exit(entry), added: [:stay(entry, new)] }
+      :exit => Change { withdrawn: :stay(entry, next), added: [:stay(entry, new), :no_entry(next)] }
+    }
+    (none, :exit, _) => Change { withdrawn: none, added: [:no_entry(new)] }
+    (some(entry), :entry, none) => Change { withdrawn: none, added: [:no_exit(entry)] }
+    (none, :entry, none) => Change { withdrawn: none, added: [] }
+    (_, :entry, some(next)) if next.direction == :entry => Change {
+      withdrawn: none,
+      added: [:no_exit(new)],
+    }
+    (some(entry), :entry, some(exit)) => Change {
+      withdrawn: :stay(entry, exit),
+      added: [:no_exit(entry), :stay(new, exit)],
+    }
+    (none, :entry, some(exit)) => Change { withdrawn: :no_entry(exit), added: [:stay(new, exit)] }
+  }
+}
+
+// Puts a passage in its place, however old it is. One that's known already changes nothing.
+pub fn History.add(edit self, passage: Passage) -> Change {
+  // The passage is kept unless it's a repeat, and no other is lost or made up.
+  claim every other: Passage {
+    @passages.has(other)
+      == ((old @passages).has(other)
+        or (other == passage and every known in old @passages { known.rank() != passage.rank() }))
+  }
+
+  // The change is exactly the difference that the passage makes under the pairing rule.
+  claim every finding: Finding {
+    (result.withdrawn == finding)
+      == (follows(old @passages, finding) and not follows(@passages, finding))
+  }
+
+  claim every finding: Finding {
+    result.added.has(finding)
+      == (follows(@passages, finding) and not follows(old @passages, finding))
+  }
+
+  claim every finding in result.added { result.added.count_of(finding) == 1 }
+
+  at = @passages.partition_point(known => known.rank() < passage.rank())
+  if @passages.get(at) is some(next) and next.rank() == passage.rank() {
+    return Change { withdrawn: none, added: [] }
+  }
+
+  change = change_between(@passages.get(at - 1), passage, @passages.get(at))
+  @passages.insert(at, passage)
+  change
+}
+
+// The entry of a car that's still inside, as far as this history knows.
+pub fn History.open_entry(self) -> Passage? {
+  last = try @passages.last()
+  if last.direction == :entry { last } else { none }
+}

@@ -1,0 +1,19 @@
+// The event that a gate records: one car going in or out.
+import ./clock { Time }
+
+// `lane` is the gate's position among the gates of its garage.
+pub data GateId { garage: Size, lane: Size }
+
+pub type Direction = entry | exit
+pub type Source = camera | handwritten
+
+pub data Passage { plate: Text, direction: Direction, time: Time, gate: GateId, source: Source }
+
+// A passage's place in its car's history. In the same second, an exit comes before an entry. Two
+// passages of one car with the same rank are the same event, reported twice.
+pub fn Passage.rank(self) -> Int {
+  claim result / 2 == @time
+  claim (result % 2 == 1) == (@direction == :entry)
+
+  2 * @time + if @direction == :entry { 1 } else { 0 }
+}
