@@ -8,6 +8,14 @@ pub type Finding =
   | no_exit(entry: Passage)  // The car entered again, with no exit in between.
   | no_entry(exit: Passage)  // The car left, and wasn't known to be inside.
 
+// The passage that a finding begins with.
+pub fn Finding.first(self) -> read Passage {
+  match self {
+    :stay(entry, _) | :no_exit(entry) => entry
+    :no_entry(exit) => exit
+  }
+}
+
 // What one more passage does to the findings. It can contradict one of them at most.
 pub data Change { withdrawn: Finding?, added: List<Finding> }
 
@@ -16,6 +24,8 @@ pub type History { pub readonly passages: List<Passage> = [] }
   claim every i in 0..@passages.size {
     every j in i + 1..@passages.size { @passages[i].rank() < @passages[j].rank() }
   }
+
+pub fn History.new() -> History { History {} }
 
 // Both passages are known, and the car has no other between them.
 pub spec fn are_adjacent(known: [Passage], first: Passage, second: Passage) -> Bool {

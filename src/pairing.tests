@@ -1,7 +1,7 @@
 import ./samples { seen }
 
 fn history_of(passages: [Passage]) -> History {
-  var history = History {}
+  var history = History()
   for passage in passages { _ = history.add(passage) }
   history
 }
@@ -15,7 +15,7 @@ test "an exit pairs with the entry before it" {
 }
 
 test "a second entry and a stray exit are unmatched" {
-  var history = History {}
+  var history = History()
   expect history.add(seen(:exit, 5)).added == [:no_entry(seen(:exit, 5))]
   expect history.add(seen(:entry, 10)).added.is_empty()
   expect history.add(seen(:entry, 20)).added == [:no_exit(seen(:entry, 10))]

@@ -1,0 +1,106 @@
+// A garage's final lines. They can only be added to, so evidence that contradicts one becomes a
+// correction that points back to it.
+import ./pairing { Finding, History, follows }
+import ./passage { Passage }
+
+// A finding, and the position in the ledger of the line that stated it.
+pub data Reference { line: Size, finding: Finding }
+
+// A line states some findings. If it's a correction, they replace the one that it `corrects`.
+pub data Line { findings: List<Finding>, corrects: Reference? = none }
+
+pub type Ledger {
+  pub readonly lines: List<Line> = [],
+  pub readonly histories: Map<Text, History> = Map(),  // by plate
+  pub readonly standing: Map<Finding, Size> = Map(),   // each uncorrected finding, and its line
+}
+  // **Once each.** Read with their corrections, the lines count a finding once if it follows from
+  // the filed passages, and otherwise not at all.
+  claim every finding: Finding {
+    @standing.has(finding) == follows(filed(@histories, finding.first().plate), finding)
+  }
+  claim every finding: Finding {
+    times_counted(@lines, finding) == if @standing.has(finding) { 1 } else { 0 }
+  }
+
+  // **Corrections point back,** to an earlier line that stated what they withdraw.
+  claim every at, line in @lines {
+    if line.corrects is some(earlier) {
+      earlier.line < at and @lines[earlier.line].findings.has(earlier.finding)
+    }
+  }
+
+  claim every finding, at in @standing { at < @lines.size and @lines[at].findings.has(finding) }
+  claim every plate, history in @histories {
+    every passage in history.passages { passage.plate == plate }
+  }
+
+pub fn Ledger.new() -> Ledger { Ledger {} }
+
+// The passages of one car that have been filed.
+pub spec fn filed(histories: Map<Text, History>, plate: Str) -> [Passage] {
+  if histories.get(plate) is some(history) { history.passages } else { [] }
+}
+
+// How often the lines state a finding, less how often they withdraw it.
+pub spec fn times_counted(lines: [Line], finding: Finding) -> Int {
+  lines.sum(
+    line => line.findings.count_of(finding) - if line.corrects?.finding == finding { 1 } else { 0 }
+  )
+}
+
+// Files a passage for good. That adds a line, unless it's a repeat or leaves the car parked.
+pub fn Ledger.file(edit self, passage: Passage) {
+  // **Never rewritten.**
+  claim (old @lines).is_prefix_of(@lines)
+
+  // The passage is filed unless it's a repeat, and no other is lost or made up.
+  claim every other: Passage {
+    @has(other) == ((old self).has(other) or (other == passage and not (old self).knows(passage)))
+  }
+
+  change = @histories.get_or_insert(passage.plate, History()).add(passage)
+  prove every finding in change.added { finding.first().plate == passage.plate }
+  prove if change.withdrawn is some(finding) { finding.first().plate == passage.plate }
+  prove every finding: Finding {
+    follows(filed(@histories, finding.first().plate), finding)
+      == (((old @standing).has(finding) and change.withdrawn != finding)
+        or change.added.has(finding))
+  } by {
+    cases finding.first().plate == passage.plate
+  }
+
+  if change.added.is_empty() { return }
+
+  var corrects: Reference? = none
+  if change.withdrawn is some(finding) {
+    line = @standing.swap_remove(finding) else panic("only a standing finding is withdrawn")
+    corrects = Reference { line, finding }
+  }
+
+  for at, finding in change.added {
+    invariant every other: Finding {
+      @standing.has(other)
+        == (((old @standing).has(other) and change.withdrawn != other)
+          or change.added[..at].has(other))
+    }
+
+    @standing[finding] = @lines.size
+  }
+
+  @lines.push(Line { findings: change.added, corrects })
+}
+
+pub spec fn Ledger.has(self, passage: Passage) -> Bool {
+  filed(@histories, passage.plate).has(passage)
+}
+
+// This passage is filed, or another report of the same event is.
+pub spec fn Ledger.knows(self, passage: Passage) -> Bool {
+  any known in filed(@histories, passage.plate) { known.rank() == passage.rank() }
+}
+
+// The entries of the cars that are still inside.
+pub fn Ledger.parked(self) -> List<Passage> {
+  @histories.filter_map((_, history) => history.open_entry())
+}
