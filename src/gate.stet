@@ -1,0 +1,39 @@
+// The rules of a gate node. All that it knows is its log, so a restart only has to read that back.
+import ./clock { Time }
+import ./passage { GateId, Passage }
+import ./protocol { Report, Watermark }
+
+pub type Gate { pub readonly id: GateId, pub readonly log: List<Passage> }
+
+pub fn Gate.start(id: GateId, take saved_log: List<Passage>) -> Gate { Gate { id, log: saved_log } }
+
+// Numbers an event, which may be older than the last watermark. The host has to save the passage
+// before it sends the report, or else a crash could give the same number to another event.
+pub fn Gate.record(edit self, passage: Passage) -> Report {
+  require passage.gate == @id
+  claim @log == old @log + [passage]
+  claim result is :event(number, sent) and number == old @log.size and sent == passage
+
+  @log.push(passage)
+  :event(@log.size - 1, passage)
+}
+
+pub fn Gate.watermark(self, now: Time) -> Report {
+  // It covers all that the gate has recorded.
+  claim result is :watermark(_, mark) and mark.until == now and mark.count == @log.size
+
+  :watermark(@id, Watermark { until: now, count: @log.size })
+}
+
+// A reconciler only asks for events that one of this gate's watermarks covered.
+pub fn Gate.resend(self, numbers: [Size]) -> List<Report> {
+  require numbers.all(number => number < @log.size)
+
+  // A number always stands for the same event.
+  claim result.size == numbers.size
+  claim every at, report in result {
+    report is :event(number, sent) and number == numbers[at] and sent == @log[number]
+  }
+
+  numbers.map(number => Report.event(number, @log[number]))
+}

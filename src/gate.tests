@@ -1,0 +1,13 @@
+import ./samples { seen }
+
+const id = GateId { garage: 0, lane: 0 }
+
+test "a restarted gate goes on numbering, and can send its old events again" {
+  var gate = Gate.start(id, [])
+  expect gate.record(seen(:entry, 10)) == :event(0, seen(:entry, 10))
+
+  gate = Gate.start(id, gate.log)
+  expect gate.record(seen(:exit, 20)) == :event(1, seen(:exit, 20))
+  expect gate.watermark(30) == :watermark(id, Watermark { until: 30, count: 2 })
+  expect gate.resend([0]) == [:event(0, seen(:entry, 10))]
+}
