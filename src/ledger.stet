@@ -1,6 +1,6 @@
 // A garage's final lines. They can only be added to, so evidence that contradicts one becomes a
 // correction that points back to it.
-import ./pairing { Finding, History, follows }
+import ./pairing { Finding, History, follows, mentions }
 import ./passage { Passage }
 
 // A finding, and the position in the ledger of the line that stated it.
@@ -27,6 +27,15 @@ pub type Ledger {
   claim every at, line in @lines {
     if line.corrects is some(earlier) {
       earlier.line < at and @lines[earlier.line].findings.has(earlier.finding)
+    }
+  }
+
+  // The lines make nothing up.
+  claim every line in @lines {
+    every finding in line.findings {
+      every passage: Passage {
+        if mentions(finding, passage) { filed(@histories, passage.plate).has(passage) }
+      }
     }
   }
 
@@ -57,6 +66,10 @@ pub fn Ledger.file(edit self, passage: Passage) {
   // The passage is filed unless it's a repeat, and no other is lost or made up.
   claim every other: Passage {
     @has(other) == ((old self).has(other) or (other == passage and not (old self).knows(passage)))
+  }
+
+  claim every other: Passage {
+    if other == passage or (old self).knows(other) { @knows(other) }
   }
 
   change = @histories.get_or_insert(passage.plate, History()).add(passage)

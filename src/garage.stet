@@ -1,0 +1,153 @@
+// Decides when a garage's passages are final. They wait here until every gate vouches for their
+// time, and then go into the ledger.
+import ./clock { Time }
+import ./feed { Feed, complete_until_is_exact }
+import ./ledger { Ledger }
+import ./pairing { mentions }
+import ./passage { Passage }
+import ./protocol { Report }
+
+pub type Garage {
+  pub readonly feeds: List<Feed>,  // by lane
+  pub readonly waiting: Heap<Passage>,
+  pub readonly ledger: Ledger,
+}
+  claim @feeds.size > 0
+  claim is_heap(@waiting.items(), (a, b) => a.rank() < b.rank())
+
+  // Nothing is filed until every gate is complete past its time.
+  claim every passage: Passage {
+    if @ledger.has(passage) {
+      every feed in @feeds { passage.time < feed.complete_until }
+    }
+  }
+
+  // Nothing waits any longer than that.
+  claim every passage in @waiting.items() {
+    any feed in @feeds { feed.complete_until <= passage.time }
+  }
+
+pub fn Garage.new(gate_count: Size) -> Garage {
+  require gate_count > 0
+
+  Garage { feeds: List.filled(gate_count, Feed()), waiting: Heap(), ledger: Ledger() }
+}
+
+// **Never final too soon.** For each entry or exit in a final line, every gate has sent a watermark
+// past it, and the events that the watermark covers have arrived.
+pub proof fn never_too_soon(garage: Garage, passage: Passage) {
+  require any line in garage.ledger.lines {
+    any finding in line.findings { mentions(finding, passage) }
+  }
+
+  claim every feed in garage.feeds { feed.vouches_for(passage.time) }
+}
+
+// **Nothing waits without cause.** Some gate doesn't vouch for a passage that's waiting.
+pub proof fn never_waits_longer(garage: Garage, passage: Passage) {
+  require garage.waiting.items().has(passage)
+  claim any feed in garage.feeds { not feed.vouches_for(passage.time) }
+
+  prove every feed in garage.feeds {
+    (passage.time < feed.complete_until) == feed.vouches_for(passage.time)
+  } by {
+    complete_until_is_exact(feed, passage.time)
+  }
+}
+
+// The event is waiting or filed, perhaps as another report of it.
+pub spec fn Garage.holds(self, passage: Passage) -> Bool {
+  @waiting.items().has(passage) or @ledger.knows(passage)
+}
+
+// Everything before this time is final.
+pub fn Garage.horizon(self) -> Time { horizon_of(@feeds) }
+
+fn horizon_of(feeds: [Feed]) -> Time {
+  require feeds.size > 0
+  claim every feed in feeds { result <= feed.complete_until }
+  claim any feed in feeds { result == feed.complete_until }
+
+  feeds.map(feed => feed.complete_until).min() else panic("a garage has a gate")
+}
+
+// Takes in a report from one of this garage's gates. Returns false if it told us nothing new.
+pub fn Garage.receive(edit self, report: Report) -> Bool {
+  require report.sender().lane < @feeds.size
+
+  // **Never rewritten.**
+  claim (old @ledger.lines).is_prefix_of(@ledger.lines)
+
+  // **Never lost.** An event is held from the moment that it counts as arrived.
+  claim if report is :event(number, passage) and not (old @feeds)[passage.gate.lane].has(number) {
+    result and @holds(passage)
+  }
+
+  claim every passage: Passage {
+    if (old self).holds(passage) { @holds(passage) }
+  }
+
+  // No passage is made up.
+  claim every passage: Passage {
+    if @waiting.items().has(passage) or @ledger.has(passage) {
+      (old @waiting).items().has(passage)
+        or (old @ledger).has(passage)
+        or (report is :event(_, sent) and sent == passage)
+    }
+  }
+
+  // A report counts for its own gate, and only for what it says.
+  claim @feeds.size == old @feeds.size
+  claim every lane, feed in @feeds {
+    every other: Size {
+      feed.has(other)
+        == ((old @feeds)[lane].has(other)
+          or (report is :event(number, passage) and passage.gate.lane == lane and number == other))
+    }
+  }
+
+  claim every lane, feed in @feeds {
+    feed.heard
+      == (old @feeds)[lane].heard
+        + if report is :watermark(gate, mark) and gate.lane == lane { [mark] } else { [] }
+  }
+
+  match report {
+    :event(number, passage) => {
+      if not @feeds[passage.gate.lane].add_event(number) { return false }
+      @waiting.push(passage, (a, b) => a.rank() < b.rank())
+    }
+    :watermark(gate, mark) => if not @feeds[gate.lane].add_watermark(mark) { return false }
+  }
+
+  file_before(horizon_of(@feeds), edit @waiting, edit @ledger)
+  true
+}
+
+// Files the oldest first, so that only late evidence can contradict a line.
+fn file_before(horizon: Time, edit waiting: Heap<Passage>, edit ledger: Ledger) {
+  proved require is_heap(waiting.items(), (a, b) => a.rank() < b.rank())
+  claim is_heap(waiting.items(), (a, b) => a.rank() < b.rank())
+  claim every passage in waiting.items() { passage.time >= horizon }
+  claim (old ledger.lines).is_prefix_of(ledger.lines)
+  claim every passage: Passage {
+    if ledger.has(passage) { (old ledger).has(passage) or passage.time < horizon }
+  }
+
+  claim every passage: Passage {
+    if (old waiting).items().has(passage) or (old ledger).knows(passage) {
+      waiting.items().has(passage) or ledger.knows(passage)
+    }
+  }
+
+  claim every passage: Passage {
+    if waiting.items().has(passage) or ledger.has(passage) {
+      (old waiting).items().has(passage) or (old ledger).has(passage)
+    }
+  }
+
+  while waiting.peek() is some(oldest) and oldest.time < horizon {
+    ledger.file(oldest)
+    waiting.pop((a, b) => a.rank() < b.rank())
+  }
+}

@@ -1,0 +1,47 @@
+import ./pairing { Finding }
+import ./samples { seen, watermark }
+
+const entry = seen(:entry, 10, lane: 0)
+const exit = seen(:exit, 50, lane: 1)
+
+// Three gates. A car has come in by the first and left by the second.
+fn garage_after(reports: [Report]) -> Garage {
+  var garage = Garage(3)
+  for report in [Report.event(0, entry), :event(0, exit)] { _ = garage.receive(report) }
+  for report in reports { _ = garage.receive(report) }
+  garage
+}
+
+fn Garage.findings(self) -> List<Finding> { @ledger.lines.flat_map(line => line.findings) }
+
+test "a silent gate keeps a stay waiting, though the car never used it" {
+  var garage = garage_after([watermark(0, 99, 1), watermark(1, 99, 1)])
+  expect garage.findings().is_empty()
+  expect garage.receive(watermark(2, 99, 0))
+  expect garage.findings() == [:stay(entry, exit)]
+}
+
+test "a watermark has to be past the exit, and not just at it" {
+  var garage = garage_after([watermark(0, 99, 1), watermark(1, 99, 1), watermark(2, 50, 0)])
+  expect garage.findings().is_empty()
+  expect garage.receive(watermark(2, 51, 0))
+  expect garage.findings() == [:stay(entry, exit)]
+}
+
+test "a stay waits for an event that a watermark has overtaken" {
+  var garage = garage_after([watermark(0, 99, 1), watermark(1, 99, 1), watermark(2, 99, 1)])
+  expect garage.findings().is_empty()
+
+  earlier = seen(:exit, 30, lane: 2)
+  expect garage.receive(:event(0, earlier))
+  expect garage.findings() == [:stay(entry, earlier), :no_entry(exit)]
+  expect garage.ledger.lines.all(line => line.corrects is none)
+}
+
+test "an event from behind the watermarks corrects a final stay, once" {
+  var garage = garage_after([watermark(0, 99, 1), watermark(1, 99, 1), watermark(2, 99, 0)])
+  slip = Report.event(0, seen(:exit, 30, lane: 2))
+  expect garage.receive(slip) and not garage.receive(slip)
+  expect garage.ledger.lines.map(line => line.corrects?.line) == [none, 0]
+  expect garage.ledger.lines[0].findings == [:stay(entry, exit)]
+}
