@@ -1,0 +1,49 @@
+// The rules of a reconciling node, which keeps the ledgers of some garages.
+//
+// It saves only a journal of the reports that told it something new. A ledger depends on nothing
+// but those reports and their order, so replaying the journal gives back the very same lines.
+import ./garage { Garage }
+import ./protocol { Report, Request }
+
+pub type Reconciler { pub readonly garages: Map<Size, Garage> }
+
+// What the host has to do after a report.
+pub data Response {
+  // Append the report to the journal. Until that's done, nobody may be shown the ledgers, since a
+  // crash would take their newest lines back.
+  must_save: Bool,
+  request: Request? = none,
+}
+
+// Starts or restarts a node. `gate_counts` says how many gates each of its garages has.
+pub fn Reconciler.start(gate_counts: Map<Size, Size>, journal: [Report]) -> Reconciler {
+  var node = Reconciler { garages: Map() }
+  for garage, count in gate_counts { node.garages[garage] = Garage(count) }
+  for report in journal { _ = node.garages[report.sender().garage].receive(report) }
+  node
+}
+
+pub fn Reconciler.receive(edit self, report: Report) -> Response {
+  require @garages.has(report.sender().garage)
+
+  // **Never rewritten,** at this garage or any other.
+  claim every id, garage in old @garages {
+    @garages.has(id) and garage.ledger.lines.is_prefix_of(@garages[id].ledger.lines)
+  }
+
+  // Each watermark is answered with a request for just the events that are missing under it.
+  claim if report is :watermark(gate, mark) {
+    every number: Size {
+      (result.request is some(request) and request.gate == gate and request.numbers.has(number))
+        == (number < mark.count and not @garages[gate.garage].feeds[gate.lane].has(number))
+    }
+  }
+
+  edit garage = @garages[report.sender().garage]
+  must_save = garage.receive(report)
+  :watermark(gate, mark) = report else return Response { must_save }
+
+  // A repeated watermark is answered too, in case the last answer was lost.
+  numbers = garage.feeds[gate.lane].missing(mark)
+  Response { must_save, request: if numbers.is_empty() { none } else { Request { gate, numbers } } }
+}

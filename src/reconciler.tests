@@ -1,0 +1,37 @@
+import ./passage { Direction, GateId }
+import ./samples { seen, watermark }
+
+fn node_from(journal: [Report]) -> Reconciler { Reconciler.start(Map.of_pairs([(0, 2)]), journal) }
+
+test "a watermark is answered with a request for what's missing" {
+  var node = node_from([])
+  request = Request { gate: GateId { garage: 0, lane: 1 }, numbers: [0, 2] }
+  expect node.receive(:event(1, seen(:entry, 5, lane: 1))) == Response { must_save: true }
+  expect node.receive(watermark(1, 60, 3)) == Response { must_save: true, request }
+  expect node.receive(watermark(1, 60, 3)) == Response { must_save: false, request }
+  expect node.receive(watermark(0, 60, 0)) == Response { must_save: true }
+}
+
+type Lane = Int where 0 <= it <= 1
+type Small = Int where 0 <= it <= 5
+type Step = event(Lane, Small, Direction, Small, Bool) | watermark(Lane, Small, Small) | crash
+
+test "a node that crashes keeps the same ledger as one that never does" (steps: List<Step>) {
+  var steady = node_from([]), crashing = node_from([]), journal = List<Report>()
+  for step in steps {
+    report: Report = match step {
+      :event(lane, number, direction, time, is_a) =>
+        :event(number, seen(direction, time, if is_a { "A" } else { "B" }, lane))
+      :watermark(lane, until, count) => watermark(lane, until, count)
+      :crash => {
+        crashing = node_from(journal)
+        continue
+      }
+    }
+
+    response = crashing.receive(report)
+    if response.must_save { journal.push(report) }
+    expect response == steady.receive(report)
+    expect crashing.garages[0].ledger.lines == steady.garages[0].ledger.lines
+  }
+}
