@@ -151,3 +151,38 @@ fn file_before(horizon: Time, edit waiting: Heap<Passage>, edit ledger: Ledger) 
     waiting.pop((a, b) => a.rank() < b.rank())
   }
 }
+
+// Why a gate is keeping passages from becoming final.
+pub data Holdup {
+  complete_until: Time,
+  held: Int,  // how many passages are waiting for it
+
+  // How many events its watermarks cover that haven't arrived. If it's 0, the gate has just not
+  // been heard from since `complete_until`.
+  missing: Int,
+}
+
+pub fn Garage.holdup(self, lane: Size) -> Holdup? {
+  require lane < @feeds.size
+
+  // **The right gates are named:** those that don't vouch for something that's waiting.
+  claim (result is not none)
+    == any passage in @waiting.items() { not @feeds[lane].vouches_for(passage.time) }
+
+  feed = @feeds[lane]
+  prove every passage in @waiting.items() {
+    (passage.time < feed.complete_until) == feed.vouches_for(passage.time)
+  } by {
+    complete_until_is_exact(feed, passage.time)
+  }
+
+  held = @waiting.unordered().count(passage => passage.time >= feed.complete_until)
+  if held == 0 { return none }
+  missing = if feed.pending.max_by(mark => mark.count) is some(mark) {
+    feed.missing(mark).size
+  } else {
+    0
+  }
+
+  Holdup { complete_until: feed.complete_until, held, missing }
+}

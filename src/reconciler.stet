@@ -2,10 +2,15 @@
 //
 // It saves only a journal of the reports that told it something new. A ledger depends on nothing
 // but those reports and their order, so replaying the journal gives back the very same lines.
+import ./clock { Time }
 import ./garage { Garage }
+import ./passage { GateId }
 import ./protocol { Report, Request }
 
-pub type Reconciler { pub readonly garages: Map<Size, Garage> }
+// How far a gate may fall behind before it's worth the operator's attention.
+const patience = 10 * 60
+
+pub type Reconciler { pub readonly garages: Map<Size, Garage>, started_at: Time }
 
 // What the host has to do after a report.
 pub data Response {
@@ -16,8 +21,8 @@ pub data Response {
 }
 
 // Starts or restarts a node. `gate_counts` says how many gates each of its garages has.
-pub fn Reconciler.start(gate_counts: Map<Size, Size>, journal: [Report]) -> Reconciler {
-  var node = Reconciler { garages: Map() }
+pub fn Reconciler.start(gate_counts: Map<Size, Size>, journal: [Report], now: Time) -> Reconciler {
+  var node = Reconciler { garages: Map(), started_at: now }
   for garage, count in gate_counts { node.garages[garage] = Garage(count) }
   for report in journal { _ = node.garages[report.sender().garage].receive(report) }
   node
@@ -46,4 +51,14 @@ pub fn Reconciler.receive(edit self, report: Report) -> Response {
   // A repeated watermark is answered too, in case the last answer was lost.
   numbers = garage.feeds[gate.lane].missing(mark)
   Response { must_save, request: if numbers.is_empty() { none } else { Request { gate, numbers } } }
+}
+
+pub fn Reconciler.is_up_to_date(self, gate: GateId, now: Time) -> Bool {
+  now - @garages[gate.garage].feeds[gate.lane].complete_until < patience
+}
+
+// After a restart, every gate looks behind through no fault of its own, so each gets time to
+// catch up.
+pub fn Reconciler.is_overdue(self, gate: GateId, now: Time) -> Bool {
+  now - @started_at >= patience and not @is_up_to_date(gate, now)
 }

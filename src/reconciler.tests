@@ -1,7 +1,9 @@
 import ./passage { Direction, GateId }
 import ./samples { seen, watermark }
 
-fn node_from(journal: [Report]) -> Reconciler { Reconciler.start(Map.of_pairs([(0, 2)]), journal) }
+fn node_from(journal: [Report]) -> Reconciler {
+  Reconciler.start(Map.of_pairs([(0, 2)]), journal, now: 0)
+}
 
 test "a watermark is answered with a request for what's missing" {
   var node = node_from([])
@@ -34,4 +36,13 @@ test "a node that crashes keeps the same ledger as one that never does" (steps: 
     expect response == steady.receive(report)
     expect crashing.garages[0].ledger.lines == steady.garages[0].ledger.lines
   }
+}
+
+test "a gate is overdue after ten minutes, but not for the time that its reconciler was down" {
+  gate = GateId { garage: 0, lane: 0 }
+  journal = [watermark(0, 100, 0)]
+  expect not node_from(journal).is_overdue(gate, 699) and node_from(journal).is_overdue(gate, 700)
+
+  restarted = Reconciler.start(Map.of_pairs([(0, 2)]), journal, now: 5000)
+  expect not restarted.is_overdue(gate, 5599) and restarted.is_overdue(gate, 5600)
 }
