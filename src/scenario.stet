@@ -1,0 +1,45 @@
+// What a simulation is given: the garages, and what happens to them.
+import ./clock { Time }
+import ./machine { Onset }
+import ./passage { GateId, Passage }
+
+// A garage's name, the reconciler that keeps its ledger, and its gates' names by lane.
+pub data Site { name: Text, reconciler: Size, gates: List<Text> }
+
+pub data Layout { reconcilers: List<Text> = [], sites: List<Site> = [] }
+
+pub type Node = gate(GateId) | reconciler(Size)
+
+// An outage with no `until` never ends.
+pub type Incident =
+  | passage(Passage)           // A car goes by, or an attendant keys in an earlier one.
+  | cut(GateId, until: Time?)  // The gate goes on recording, but its link is down.
+  | crash(Node, Onset, until: Time?)
+
+pub data Scenario { layout: Layout = Layout {}, incidents: List<(Time, Incident)> = [] }
+
+pub fn Layout.gates_of(self, garage: Size) -> List<GateId> {
+  List.filled_by(@sites[garage].gates.size, lane => GateId { garage, lane })
+}
+
+pub fn Layout.gates(self) -> List<GateId> {
+  var gates = List<GateId>()
+  for garage in 0..@sites.size { gates.append(@gates_of(garage)) }
+  gates
+}
+
+pub fn Layout.nodes(self) -> List<Node> {
+  @gates().map(gate => Node.gate(gate))
+    + List.filled_by(@reconcilers.size, at => Node.reconciler(at))
+}
+
+pub fn Layout.name_of(self, node: Node) -> Str {
+  match node {
+    :gate(gate) => @sites[gate.garage].gates[gate.lane]
+    :reconciler(at) => @reconcilers[at]
+  }
+}
+
+pub fn Layout.find(self, name: Str) -> Node? {
+  @nodes().first_where(node => @name_of(node) == name)
+}

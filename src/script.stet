@@ -1,0 +1,104 @@
+// Reads a scenario that someone wrote by hand. README.md describes the lines.
+import ./clock { Time }
+import ./passage { Direction, GateId, Passage }
+import ./scenario { Incident, Layout, Node, Scenario, Site }
+
+pub table Problem  | message: Str {
+  unprintable      | "it has a control character"
+  bad_garage       | "expected: garage NAME on RECONCILER has GATE..."
+  name_taken       | "a garage, gate or reconciler already has that name"
+  bad_time         | "expected a time, such as 08:30 or 08:30:15"
+  unknown_node     | "no garage line above declares that gate or reconciler"
+  not_a_gate       | "that can only happen to a gate"
+  bad_incident     | "expected entry, exit, cut or crash, in one of the forms that --help shows"
+  slip_from_future | "a slip can't be keyed in before the time that's written on it"
+  outage_backward  | "an outage has to end after it begins"
+}
+
+pub data Error { line_number: Int, problem: Problem }
+
+pub fn parse(text: Str) -> Scenario {
+  var scenario = Scenario {}
+  for at, line in text.lines() {
+    (content, _comment) = line.cut('#')
+    add_line(edit scenario, content.words().list()) catch problem {
+      fail Error { line_number: at + 1, problem }
+    }
+  }
+
+  scenario
+}
+
+fn add_line(edit scenario: Scenario, words: [Str]) {
+  if words.any(word => word.chars.any(char => char.is_unsafe_to_print())) {
+    fail Problem.unprintable
+  }
+
+  match words {
+    [] => {}
+    ["garage", name, "on", reconciler, "has", _, ..] =>
+      add_site(edit scenario.layout, name, reconciler, words[5..])
+    ["garage", ..] => fail Problem.bad_garage
+    [time, name, ..] => {
+      now = read_time(time)
+      node = scenario.layout.find(name) else fail Problem.unknown_node
+      scenario.incidents.push((now, read_incident(now, node, words[2..])))
+    }
+    else => fail Problem.bad_incident
+  }
+}
+
+fn add_site(edit layout: Layout, name: Str, reconciler_name: Str, gates: [Str]) {
+  if layout.sites.any(site => site.name == name) { fail Problem.name_taken }
+  if layout.find(reconciler_name) is none { layout.reconcilers.push(reconciler_name) }
+  some(:reconciler(reconciler)) = layout.find(reconciler_name) else fail Problem.name_taken
+  if Set.of(gates).size < gates.size or gates.any(gate => layout.find(gate) is not none) {
+    fail Problem.name_taken
+  }
+
+  layout.sites.push(Site { name, reconciler, gates: gates.map(gate => copy gate) })
+}
+
+fn read_incident(now: Time, node: Node, words: [Str]) -> Incident {
+  match words {
+    ["cut", ..] => :cut(as_gate(node), read_until(now, words[1..]))
+    ["crash", "before-saving", ..] => :crash(node, :before_saving, read_until(now, words[2..]))
+    ["crash", "after-saving", ..] => :crash(node, :after_saving, read_until(now, words[2..]))
+    ["crash", ..] => :crash(node, :at_once, read_until(now, words[1..]))
+    else => :passage(read_passage(now, node, words))
+  }
+}
+
+fn read_passage(now: Time, node: Node, words: [Str]) -> Passage {
+  [verb, plate, ..] = words else fail Problem.bad_incident
+  direction = Direction.from_name(verb) else fail Problem.bad_incident
+  seen = Passage {
+    plate: plate.upper_ascii(),
+    direction,
+    time: now,
+    gate: as_gate(node),
+    source: :camera,
+  }
+
+  if words.size == 2 { return seen }
+
+  ["written", written] = words[2..] else fail Problem.bad_incident
+  time = read_time(written)
+  if time > now { fail Problem.slip_from_future }
+  Passage { ..seen, time, source: :handwritten }
+}
+
+fn read_until(now: Time, words: [Str]) -> Time? {
+  if words.is_empty() { return none }
+  ["until", time] = words else fail Problem.bad_incident
+  until = read_time(time)
+  if until <= now { fail Problem.outage_backward }
+  until
+}
+
+fn read_time(word: Str) -> Time { clock.parse(word) else fail Problem.bad_time }
+
+fn as_gate(node: Node) -> GateId {
+  :gate(gate) = node else fail Problem.not_a_gate
+  gate
+}

@@ -1,0 +1,52 @@
+const harbor: Str = "garage harbor on r1 has north south\n"
+
+test "every kind of line" {
+  scenario = parse("""
+    garage harbor on r1 has north south  # a comment
+    garage mill on r1 has ramp
+
+    0:01 south entry ab1
+    0:09 south exit AB1 written 0:02
+    0:03 south cut
+    0:04 r1 crash after-saving until 0:05
+    """)
+  expect scenario.layout == Layout {
+    reconcilers: ["r1"],
+    sites: [
+      Site { name: "harbor", reconciler: 0, gates: ["north", "south"] },
+      Site { name: "mill", reconciler: 0, gates: ["ramp"] },
+    ],
+  }
+
+  gate = GateId { garage: 0, lane: 1 }
+  entry = Passage { plate: "AB1", direction: :entry, time: 60, gate, source: :camera }
+  expect scenario.incidents == [
+    (60, :passage(entry)),
+    (540, :passage(Passage { ..entry, direction: :exit, time: 120, source: :handwritten })),
+    (180, :cut(gate, none)),
+    (240, :crash(:reconciler(0), :after_saving, 300)),
+  ]
+}
+
+fn problem_in(line: Str) -> Problem? {
+  _ = parse("{harbor}{line}") catch e { return e.problem }
+  none
+}
+
+test problem_in {
+  "garage mill on r1 has"           => :bad_garage
+  "garage harbor on r2 has ramp"    => :name_taken
+  "garage mill on north has ramp"   => :name_taken
+  "garage mill on r2 has r2"        => :name_taken
+  "garage mill on r2 has ramp ramp" => :name_taken
+  "noon north entry A"              => :bad_time
+  "1:00 west entry A"               => :unknown_node
+  "1:00 r1 entry A"                 => :not_a_gate
+  "1:00 r1 cut"                     => :not_a_gate
+  "1:00"                            => :bad_incident
+  "1:00 north entry"                => :bad_incident
+  "1:00 north crash soon"           => :bad_incident
+  "1:00 north exit A written 1:01"  => :slip_from_future
+  "1:00 north cut until 1:00"       => :outage_backward
+  "1:00 north entry \u{1b}[2J"      => :unprintable
+}
