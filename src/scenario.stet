@@ -43,3 +43,24 @@ pub fn Layout.name_of(self, node: Node) -> Str {
 pub fn Layout.find(self, name: Str) -> Node? {
   @nodes().first_where(node => @name_of(node) == name)
 }
+
+// How many gates there are at each of a reconciler's garages.
+pub fn Layout.gate_counts(self, reconciler: Size) -> Map<Size, Size> {
+  var counts = Map<Size, Size>()
+  for garage, site in @sites {
+    if site.reconciler == reconciler { counts[garage] = site.gates.size }
+  }
+
+  counts
+}
+
+// When the last incident happens, or the last outage that ends is over.
+pub fn Scenario.last_time(self) -> Time {
+  var last: Time = 0
+  for (time, incident) in @incidents {
+    last = max(last, time)
+    if incident is :cut(_, some(until)) | :crash(_, _, some(until)) { last = max(last, until) }
+  }
+
+  last
+}

@@ -1,0 +1,251 @@
+// Runs a scenario. This hosts the nodes: it saves and sends for them, and crashes them on cue.
+import ./agenda { Agenda }
+import ./clock { Time }
+import ./garage { Garage, Holdup }
+import ./gate { Gate }
+import ./ledger { Line }
+import ./machine { Machine }
+import ./network { Faults, Network, Tally }
+import ./passage { GateId, Passage }
+import ./protocol { Report, Request }
+import ./reconciler { Reconciler }
+import ./scenario { Incident, Layout, Node, Scenario }
+
+const watermark_interval = 30
+const check_interval = 60
+const slip_delay = 5 * 60  // from a gate's restart until the attendant keys in the slips
+const end_of_time: Time = 1 << 56
+
+// A ledger's line as the operator was shown it, and how long the journal was at that moment.
+pub data Posting { garage: Size, position: Size, line: Line, journal_size: Size }
+
+pub type Notice =
+  | posted(Posting)
+  | cut(GateId, until: Time?)
+  | crashed(Node)
+  | restarted(Node)
+  | overdue(GateId, Holdup)
+  | caught_up(GateId)
+
+pub data Outcome {
+  end: Time,
+  notices: List<(Time, Notice)>,
+  garages: List<Garage>,  // as a restart would recover them
+  gate_logs: Map<GateId, List<Passage>>,
+  journals: List<List<Report>>,  // by reconciler
+  slips: List<Passage>,          // written while a gate was down, and not keyed in yet
+  down: List<Node>,
+  messages: Tally,
+}
+
+type Event =
+  | incident(Incident)
+  | send_watermark(GateId)
+  | report_arrives(Report)
+  | request_arrives(Request)
+  | outage_ends(Node)
+  | key_in_slips(GateId)
+  | check_gates
+
+data Booth { machine: Machine<Gate, Passage>, cut_until: Time = 0, slips: List<Passage> = [] }
+
+type World {
+  layout: Layout,
+  network: Network,
+  agenda: Agenda<Event>,
+  now: Time = 0,
+  booths: Map<GateId, Booth> = Map(),
+  reconcilers: List<Machine<Reconciler, Report>> = [],
+
+  // The operator's side, which no crash touches.
+  notices: List<(Time, Notice)> = [],
+  lines_shown: List<Size>,  // by garage
+  overdue: Set<GateId> = Set(),
+}
+
+// The same arguments always give the same outcome. By default the run ends once the last incident
+// has had ample time to settle.
+pub fn run(scenario: Scenario, faults: Faults, seed: Int, until: Time? = none) -> Outcome {
+  end = until else (scenario.last_time() + 3600 + 4 * faults.max_delay)
+  var world = World(scenario, Network(faults, seed))
+  while world.agenda.next(end) is some((time, event)) {
+    world.now = time
+    world.handle(event)
+  }
+
+  world.now = end
+  world.finish()
+}
+
+fn World.new(scenario: Scenario, network: Network) -> World {
+  layout = scenario.layout
+  var world = World {
+    layout,
+    network,
+    agenda: Agenda.new(),
+    lines_shown: List.filled(layout.sites.size, 0),
+  }
+
+  for (time, incident) in scenario.incidents { world.agenda.add(time, :incident(incident)) }
+  for at in 0..layout.reconcilers.size {
+    world.reconcilers.push(Machine.new(world.recover(at, [])))
+  }
+
+  for gate in layout.gates() {
+    world.booths[gate] = Booth { machine: Machine.new(Gate.start(gate, [])) }
+    world.agenda.add(0, :send_watermark(gate))
+  }
+
+  world.agenda.add(0, :check_gates)
+  world
+}
+
+fn World.handle(edit self, event: Event) {
+  match event {
+    :incident(:passage(passage)) => @record(passage)
+    :incident(:cut(gate, until)) => {
+      @booths[gate].cut_until = max(@booths[gate].cut_until, until else end_of_time)
+      @note(:cut(gate, until))
+    }
+    :incident(:crash(node, onset, until)) => {
+      was_up = @is_up(node)
+      match node {
+        :gate(gate) => @booths[gate].machine.begin_outage(onset, until else end_of_time)
+        :reconciler(at) => @reconcilers[at].begin_outage(onset, until else end_of_time)
+      }
+
+      if was_up and not @is_up(node) { @note(:crashed(node)) }
+      if until is some(time) { @agenda.add(time, :outage_ends(node)) }
+    }
+    :outage_ends(:gate(gate)) => @restart_gate(gate)
+    :outage_ends(:reconciler(at)) => @restart_reconciler(at)
+    :send_watermark(gate) => {
+      if @booths[gate].machine.node is some(node) {
+        @send(gate, :report_arrives(node.watermark(@now)))
+      }
+
+      @agenda.add(@now + watermark_interval, event)
+    }
+    :report_arrives(report) => @deliver(report)
+    :request_arrives(request) => if @booths[request.gate].machine.node is some(node) {
+      for report in node.resend(request.numbers) { @send(request.gate, :report_arrives(report)) }
+    }
+    :key_in_slips(gate) => for slip in replace(edit @booths[gate].slips, []) { @record(slip) }
+    :check_gates => {
+      for gate in @layout.gates() { @check(gate) }
+      @agenda.add(@now + check_interval, event)
+    }
+  }
+}
+
+fn World.note(edit self, take notice: Notice) { @notices.push((@now, notice)) }
+
+fn World.is_up(self, node: Node) -> Bool {
+  match node {
+    :gate(gate) => @booths[gate].machine.node is not none
+    :reconciler(at) => @reconcilers[at].node is not none
+  }
+}
+
+// Sends a message over a gate's link, in either direction.
+fn World.send(edit self, gate: GateId, arrival: Event) {
+  for time in @network.arrivals(@now, @now < @booths[gate].cut_until) { @agenda.add(time, arrival) }
+}
+
+// If the gate can't confirm a passage, the attendant writes a slip. A gate that crashed just after
+// saving therefore gets the same passage twice.
+fn World.record(edit self, passage: Passage) {
+  edit booth = @booths[passage.gate]
+  slip = Passage { ..passage, source: :handwritten }
+  edit node = booth.machine.node else return booth.slips.push(slip)
+  report = node.record(passage)
+  if booth.machine.save(passage) { return @send(passage.gate, :report_arrives(report)) }
+  booth.slips.push(slip)
+  @note(:crashed(:gate(passage.gate)))
+}
+
+fn World.deliver(edit self, report: Report) {
+  gate = report.sender()
+  at = @layout.sites[gate.garage].reconciler
+  edit node = @reconcilers[at].node else return
+  response = node.receive(report)
+  if response.must_save and not @reconcilers[at].save(report) {
+    return @note(:crashed(:reconciler(at)))
+  }
+
+  if response.request is some(request) { @send(gate, :request_arrives(request)) }
+  @show_new_lines(gate.garage)
+}
+
+fn World.restart_gate(edit self, gate: GateId) {
+  edit machine = @booths[gate].machine
+  if not machine.end_outage(@now) { return }
+  machine.node = Gate.start(gate, machine.disk)
+  @note(:restarted(:gate(gate)))
+  @agenda.add(@now + slip_delay, :key_in_slips(gate))
+}
+
+fn World.restart_reconciler(edit self, at: Size) {
+  if not @reconcilers[at].end_outage(@now) { return }
+  @note(:restarted(:reconciler(at)))
+  @reload(at)
+}
+
+// Rebuilds a reconciler from its disk, and shows any lines that a crash kept it from showing.
+fn World.reload(edit self, at: Size) {
+  @reconcilers[at].node = @recover(at, @reconcilers[at].disk)
+  for garage in @layout.gate_counts(at).keys() { @show_new_lines(garage) }
+}
+
+fn World.recover(self, at: Size, journal: [Report]) -> Reconciler {
+  Reconciler.start(@layout.gate_counts(at), journal, @now)
+}
+
+// The operator reads each ledger from where they left off, so a restart shows no line twice.
+fn World.show_new_lines(edit self, garage: Size) {
+  machine = @reconcilers[@layout.sites[garage].reconciler]
+  node = machine.node else panic("only a running reconciler shows lines")
+  lines = node.garages[garage].ledger.lines
+  for position in @lines_shown[garage]..lines.size {
+    posting = Posting { garage, position, line: lines[position], journal_size: machine.disk.size }
+    @notices.push((@now, :posted(posting)))
+    @lines_shown[garage] += 1
+  }
+}
+
+// Tells the operator once when a gate starts to hold things up, and once when it has caught up.
+fn World.check(edit self, gate: GateId) {
+  node = @reconcilers[@layout.sites[gate.garage].reconciler].node else return
+  if @overdue.has(gate) {
+    if not node.is_up_to_date(gate, @now) { return }
+    @overdue.swap_remove(gate)
+    @note(:caught_up(gate))
+  } else if node.is_overdue(gate, @now) {
+    holdup = node.garages[gate.garage].holdup(gate.lane) else return
+    @overdue.add(gate)
+    @note(:overdue(gate, holdup))
+  }
+}
+
+// The outcome comes from the disks alone, so every run also tries out recovery.
+fn World.finish(edit self) -> Outcome {
+  down = @layout.nodes().filter(node => not @is_up(node))
+  for at in 0..@reconcilers.size { @reload(at) }
+
+  var garages = List<Garage>()
+  for garage, site in @layout.sites {
+    node = @reconcilers[site.reconciler].node else panic("it was just reloaded")
+    garages.push(node.garages[garage])
+  }
+
+  Outcome {
+    end: @now,
+    notices: replace(edit @notices, []),
+    garages,
+    gate_logs: Map.of_pairs(@booths.map((gate, booth) => (gate, booth.machine.disk))),
+    journals: @reconcilers.map(machine => machine.disk),
+    slips: @booths.values().flat_map(booth => booth.slips),
+    down,
+    messages: @network.tally,
+  }
+}

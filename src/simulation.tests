@@ -1,0 +1,64 @@
+import ./script
+
+const visit: Str = """
+  garage harbor on r1 has north south ramp
+  1:00 north entry A
+  2:00 south exit A
+  """
+
+fn play(more: Str, faults: Faults = Faults {}, seed: Int = 1) -> Outcome {
+  run(script.parse("{visit}\n{more}") catch _ { panic("bad script") }, faults, seed)
+}
+
+// The minute at which each line was shown.
+fn Outcome.posting_minutes(self) -> List<Int> {
+  @notices.filter_map(((time, notice)) => if notice is :posted(_) { time / 60 } else { none })
+}
+
+fn Outcome.has_just_the_stay(self) -> Bool {
+  @posting_minutes().size == 1
+    and @garages[0].ledger.standing.keys() is [:stay(entry, exit)]
+    and (entry.time, exit.time) == (3600, 7200)
+}
+
+test "a stay is final with the next watermarks" {
+  expect play("").has_just_the_stay() and play("").posting_minutes() == [120]
+}
+
+test "a cut gate keeps a stay waiting, and is the only one named" {
+  outcome = play("1:30 ramp cut until 3:00")
+  ramp = GateId { garage: 0, lane: 2 }
+  expect outcome.has_just_the_stay() and outcome.posting_minutes() == [180]
+  expect outcome.notices.filter(((_, notice)) => notice is :overdue(_, _) | :caught_up(_)) == [
+    (7260, :overdue(ramp, Holdup { complete_until: 5370, held: 1, missing: 0 })),
+    (10_860, :caught_up(ramp)),
+  ]
+}
+
+test "a gate that never comes back keeps it waiting for good" {
+  outcome = play(each("1:30 ramp cut", "1:30 ramp crash"))
+  expect outcome.posting_minutes().is_empty() and outcome.garages[0].waiting.size == 1
+}
+
+test "a crash of any node, at any step, neither loses the stay nor doubles it" {
+  node = each("north", "south", "ramp", "r1")
+  onset = each("", "before-saving", "after-saving")
+  time = each("1:00:00", "0:59:59", "1:00:01", "1:59:59", "2:00:01", "2:00:02", "2:00:31", "2:01")
+  outcome = play("{time} {node} crash {onset} until 2:30")
+  expect outcome.garages[0].ledger.standing.keys() is [:stay(entry, exit)]
+    and (entry.time, exit.time) == (3600, 7200)
+}
+
+test "a line that was saved just before a crash is shown at the restart, once" {
+  outcome = play("""
+    1:30 ramp cut until 3:00
+    2:30 north cut
+    2:30 south cut
+    2:59 r1 crash after-saving until 3:20
+    """)
+  expect outcome.has_just_the_stay() and outcome.posting_minutes() == [200]
+}
+
+test "the stay gets through a network that loses most messages" (seed: u8) {
+  expect play("", Faults { loss: 60, repeat: 50, max_delay: 300 }, seed).has_just_the_stay()
+}
