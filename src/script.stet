@@ -10,7 +10,7 @@ pub table Problem  | message: Str {
   bad_time         | "expected a time, such as 08:30 or 08:30:15"
   unknown_node     | "no garage line above declares that gate or reconciler"
   not_a_gate       | "that can only happen to a gate"
-  bad_incident     | "expected entry, exit, cut or crash, in one of the forms that --help shows"
+  bad_incident     | "expected entry, exit, cut or crash, as in \"08:30 north exit AB123\" or \"09:00 north cut until 10:00\""
   slip_from_future | "a slip can't be keyed in before the time that's written on it"
   outage_backward  | "an outage has to end after it begins"
 }

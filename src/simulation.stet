@@ -249,3 +249,15 @@ fn World.finish(edit self) -> Outcome {
     messages: @network.tally,
   }
 }
+
+// How many of a garage's events are only in a gate's log or on a slip.
+pub fn Outcome.undelivered(self, garage: Size) -> Int {
+  var count = @slips.count(slip => slip.gate.garage == garage)
+  for lane, feed in @garages[garage].feeds {
+    for number in feed.first_missing..@gate_logs[GateId { garage, lane }].size {
+      if not feed.has(number) { count += 1 }
+    }
+  }
+
+  count
+}

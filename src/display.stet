@@ -1,0 +1,155 @@
+// Words an outcome for the operator.
+import unicode
+import ./clock { show }
+import ./garage { Garage, Holdup }
+import ./pairing { Finding }
+import ./passage { GateId, Passage }
+import ./scenario { Layout, Node }
+import ./simulation { Notice, Outcome, Posting }
+
+// Everything that the operator saw, as it happened.
+pub fn timeline(layout: Layout, outcome: Outcome) -> Text {
+  var text = ""
+  for (time, notice) in outcome.notices {
+    text.add("{show(time)}  {describe_notice(layout, notice)}\n")
+  }
+
+  text
+}
+
+fn describe_notice(layout: Layout, notice: Notice) -> Text {
+  match notice {
+    :posted(posting) => describe_posting(layout, posting)
+    :cut(gate, some(until)) => "{gate_name(layout, gate)} loses its link until {show(until)}"
+    :cut(gate, none) => "{gate_name(layout, gate)} loses its link for good"
+    :crashed(node) => "{node_name(layout, node)} crashes"
+    :restarted(node) => "{node_name(layout, node)} restarts"
+    :overdue(gate, holdup) => "HELD UP  {describe_holdup(layout, gate, holdup)}"
+    :caught_up(gate) => "{gate_name(layout, gate)} has caught up"
+  }
+}
+
+// People count lines from 1.
+fn line_name(layout: Layout, garage: Size, position: Size) -> Text {
+  "{layout.sites[garage].name} #{position + 1}"
+}
+
+fn describe_posting(layout: Layout, posting: Posting) -> Text {
+  name = line_name(layout, posting.garage, posting.position)
+  findings = posting.line.findings.map(finding => describe_finding(layout, finding))
+  earlier = posting.line.corrects else return "{name}  {findings.join("; ")}"
+
+  var text = "{name}  CORRECTS #{earlier.line + 1}\n            was  {describe_finding(layout, earlier.finding)}"
+  for finding in findings { text.add("\n            now  {finding}") }
+  text
+}
+
+fn describe_finding(layout: Layout, finding: Finding) -> Text {
+  match finding {
+    :stay(entry, exit) =>
+      "stay      {entry.plate}  {describe_passage(layout, entry)}, {describe_passage(layout, exit)}"
+    :no_exit(entry) => "no exit   {entry.plate}  {describe_passage(layout, entry)}"
+    :no_entry(exit) => "no entry  {exit.plate}  {describe_passage(layout, exit)}"
+  }
+}
+
+fn describe_passage(layout: Layout, passage: Passage) -> Text {
+  way = if passage.direction == :entry { "in" } else { "out" }
+  note = if passage.source == :handwritten { " (handwritten)" } else { "" }
+  "{way} {show(passage.time)} {layout.name_of(:gate(passage.gate))}{note}"
+}
+
+fn describe_holdup(layout: Layout, gate: GateId, holdup: Holdup) -> Text {
+  reason = if holdup.missing > 0 {
+    "is missing {holdup.missing.with_noun("event", "events")} since {show(holdup.complete_until)}"
+  } else {
+    "has no watermark since {show(holdup.complete_until)}"
+  }
+
+  waiting = holdup.held.with_noun("event waits", "events wait")
+  "{layout.sites[gate.garage].name}: {waiting} for {gate_name(layout, gate)}, which {reason}"
+}
+
+fn gate_name(layout: Layout, gate: GateId) -> Text { node_name(layout, :gate(gate)) }
+
+fn node_name(layout: Layout, node: Node) -> Text {
+  "{if node is :gate(_) { "gate" } else { "reconciler" }} {layout.name_of(node)}"
+}
+
+// The findings that still lack a partner, and the passages that aren't final, one to a line.
+pub fn loose_ends(layout: Layout, outcome: Outcome) -> Text {
+  var unmatched = List<Text>(), waiting = List<Text>()
+  for at, garage in outcome.garages {
+    standing = garage.ledger.standing.entry_list().filter(entry => entry.key is not :stay(_, _))
+    for entry in standing.sorted_by(entry => entry.value) {
+      unmatched.push("{line_name(layout, at, entry.value)}  {describe_finding(layout, entry.key)}")
+    }
+
+    for passage in garage.waiting.unordered().sorted_by(passage => passage.rank()) {
+      waiting.push("{layout.sites[at].name}  {passage.plate}  {describe_passage(layout, passage)}")
+    }
+  }
+
+  section("Still unmatched", unmatched) + section("Not final yet", waiting)
+}
+
+// Where each garage stands at the end, and what's holding it up.
+pub fn summary(layout: Layout, outcome: Outcome) -> Text {
+  var rows: List<List<Text>> = [
+    [
+      "garage", "final before", "stays", "no exit", "no entry", "corrections", "parked", "waiting",
+      "to arrive",
+    ],
+  ]
+  var holdups = List<Text>()
+  for at, garage in outcome.garages {
+    rows.push(
+      [layout.sites[at].name, show(garage.horizon())] + totals(garage, outcome.undelivered(at))
+    )
+    holdups.append(holdups_at(layout, outcome, at))
+  }
+
+  messages = outcome.messages
+  section(
+    "At {show(outcome.end)}",
+    unicode.format_table(rows, [unicode.Align.left] + List.filled(8, unicode.Align.right))
+      .lines()
+      .map(line => copy line),
+  )
+    + section("Held up", holdups)
+    + section("Down", outcome.down.map(node => node_name(layout, node)))
+    + "\nMessages: {messages.sent} sent, {messages.lost} lost, {messages.repeated} repeated\n"
+}
+
+fn totals(garage: Garage, undelivered: Int) -> List<Text> {
+  ledger = garage.ledger
+  counts = [
+    ledger.standing.count((finding, _) => finding is :stay(_, _)),
+    ledger.standing.count((finding, _) => finding is :no_exit(_)),
+    ledger.standing.count((finding, _) => finding is :no_entry(_)),
+    ledger.lines.count(line => line.corrects is not none),
+    ledger.parked().size,
+    garage.waiting.size,
+    undelivered,
+  ]
+  counts.map(count => "{count}")
+}
+
+// The gate that's furthest behind comes first. No gate is blamed for a reconciler that's down.
+fn holdups_at(layout: Layout, outcome: Outcome, at: Size) -> List<Text> {
+  garage = outcome.garages[at]
+  reconciler = Node.reconciler(layout.sites[at].reconciler)
+  if outcome.down.has(reconciler) {
+    return [
+      "{layout.sites[at].name}: everything waits for {node_name(layout, reconciler)}, which is down",
+    ]
+  }
+
+  layout.gates_of(at)
+    .sorted_by(gate => garage.feeds[gate.lane].complete_until)
+    .filter_map(gate => describe_holdup(layout, gate, try garage.holdup(gate.lane)))
+}
+
+fn section(title: Str, lines: [Text]) -> Text {
+  if lines.is_empty() { "" } else { "\n{title}\n  {lines.join("\n  ")}\n" }
+}

@@ -1,0 +1,53 @@
+// These tests run the real main on a simulated machine.
+import server/scenarios { CommandResult, run_command }
+
+const harbor: Str = embed "../examples/harbor.txt"
+const harbor_output: Str = embed "../test/golden/harbor.out"
+
+fn with_tool(scene: fn()) {
+  scenarios.run(main, autostart: false, files: [("harbor", harbor)], scene)
+}
+
+test "the example script" with scenarios {
+  with_tool(() => {
+    expect run_command("play harbor") == CommandResult { stdout: harbor_output }
+  })
+}
+
+test "stopping early shows what's waiting, and for which gate" with scenarios {
+  with_tool(() => {
+    output = run_command("play harbor --until 10:00").stdout
+    expect output.contains(
+      "Not final yet\n  harbor  CD456  in 09:10:00 north\n  harbor  CD456  out 09:40:00 south\n"
+    )
+    expect output.contains(
+      "Held up\n  harbor: 2 events wait for gate ramp, which has no watermark since 08:59:30\n\n"
+    )
+  })
+}
+
+test "a reconciler that's down is blamed, and not its gates" with scenarios {
+  with_tool(() => {
+    output = run_command("play harbor --quiet --until 15:10").stdout
+    expect output.contains(
+      "Held up\n  harbor: everything waits for reconciler r1, which is down\n\n"
+    )
+    expect output.contains("Down\n  reconciler r1\n")
+  })
+}
+
+test "bad input is refused" with scenarios {
+  with_tool(() => {
+    expect run_command("play -", input: "garage g on r has a\n1:00 b entry X\n") == CommandResult {
+      exit_code: 2,
+      stderr: "lategate: line 2: no garage line above declares that gate or reconciler\n",
+    }
+
+    expect run_command("play -", input: "")
+      == CommandResult { exit_code: 2, stderr: "lategate: the script has no garage\n" }
+    expect run_command("play nowhere").exit_code == 2
+    expect run_command("play harbor --loss 101").exit_code == 2
+    expect run_command("play harbor --max-delay 0s").exit_code == 2
+    expect run_command("play harbor --until noon").exit_code == 2
+  })
+}
