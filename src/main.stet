@@ -1,6 +1,7 @@
 import cli
 import io
 import system
+import ./audit
 import ./clock { Time }
 import ./display
 import ./network { Faults, Percent }
@@ -85,5 +86,10 @@ fn main() -> u8 {
     return io.report(3, "lategate: output was lost: {e}")
   }
 
+  audit.check(scenario.layout, outcome) catch violation {
+    return io.report(1, "lategate: the audit failed: {system.unquoted_line(violation.message)}")
+  }
+
+  Console.print("The audit passed.")
   0
 }

@@ -25,3 +25,4 @@ At 18:04:00
   harbor      18:03:00      4        0         2            2       0        0          0
 
 Messages: 6539 sent, 897 lost, 561 repeated
+The audit passed.

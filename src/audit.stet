@@ -1,0 +1,142 @@
+// Checks a finished run against the rules, from the nodes' disks and what the operator was shown.
+// It calls none of the nodes' code, so that a mistake there can't hide here too.
+import ./clock { Time }
+import ./pairing { Finding }
+import ./passage { GateId, Passage }
+import ./protocol { Report }
+import ./scenario { Layout }
+import ./simulation { Outcome, Posting }
+
+pub table Violation | message: Str {
+  too_soon          | "a line was final before every gate had vouched for it"
+  rewritten         | "the ledger differs from the lines that the operator was shown"
+  bad_correction    | "a correction doesn't point to a standing finding"
+  counted_twice     | "a finding was stated twice"
+  wrong_findings    | "the ledger isn't the pairing of the events that arrived"
+  wrong_event       | "an event that arrived isn't the one in its gate's log"
+}
+
+// A finding without its gates, which depend on which report of a passage came first.
+pub data Visit { plate: Text, entry: Time?, exit: Time? }
+
+pub fn visit_of(finding: Finding) -> Visit {
+  match finding {
+    :stay(entry, exit) => Visit { plate: entry.plate, entry: entry.time, exit: exit.time }
+    :no_exit(entry) => Visit { plate: entry.plate, entry: entry.time, exit: none }
+    :no_entry(exit) => Visit { plate: exit.plate, entry: none, exit: exit.time }
+  }
+}
+
+// Pairs passages the plain way, with all of them at hand.
+pub fn pair_all(passages: [Passage]) -> Set<Visit> {
+  var events = passages.map(passage => (passage.time, passage.direction == :entry, passage.plate))
+  events.sort()
+  events.dedup()
+
+  var inside_since = Map<Text, Time>(), visits = Set<Visit>()
+  for (time, is_entry, plate) in events {
+    entry = inside_since.swap_remove(plate)
+    if is_entry { inside_since[plate] = time }
+    if not is_entry {
+      visits.add(Visit { plate, entry, exit: time })
+    } else if entry is not none {
+      visits.add(Visit { plate, entry, exit: none })
+    }
+  }
+
+  visits
+}
+
+// Fails with the first violation that it finds.
+pub fn check(layout: Layout, outcome: Outcome) {
+  var postings = List.filled(layout.sites.size, List<Posting>())
+  for (_, notice) in outcome.notices {
+    if notice is :posted(posting) { postings[posting.garage].push(posting) }
+  }
+
+  for garage in 0..layout.sites.size { check_garage(layout, outcome, garage, postings[garage]) }
+}
+
+fn check_garage(layout: Layout, outcome: Outcome, garage: Size, postings: [Posting]) {
+  if postings.map(posting => posting.line) != outcome.garages[garage].ledger.lines {
+    fail Violation.rewritten
+  }
+
+  journal = outcome.journals[layout.sites[garage].reconciler]
+  vouched = layout.gates_of(garage).map(gate => vouched_times(journal, gate))
+  for posting in postings {
+    horizon = horizon_at(vouched, posting.journal_size)
+    for visit in posting.line.findings.map(visit_of) {
+      if [visit.entry, visit.exit].any(time => time is some(t) and t >= horizon) {
+        fail Violation.too_soon
+      }
+    }
+  }
+
+  final_horizon = horizon_at(vouched, journal.size)
+  var due = List<Passage>()
+  for report in journal {
+    :event(number, passage) = report else continue
+    if passage.gate.garage != garage { continue }
+    if outcome.gate_logs[passage.gate].get(number) != passage { fail Violation.wrong_event }
+    if passage.time < final_horizon { due.push(passage) }
+  }
+
+  if read_ledger(postings) != pair_all(due) { fail Violation.wrong_findings }
+}
+
+// What the lines come to, once their corrections are applied.
+fn read_ledger(postings: [Posting]) -> Set<Visit> {
+  var stated_at = Map<Visit, Int>()
+  for position, posting in postings {
+    if posting.line.corrects is some(earlier)
+        and stated_at.swap_remove(visit_of(earlier.finding)) != earlier.line {
+      fail Violation.bad_correction
+    }
+
+    for finding in posting.line.findings {
+      if stated_at.put(visit_of(finding), position) is not none { fail Violation.counted_twice }
+    }
+  }
+
+  Set.of(stated_at.keys())
+}
+
+// A gate had vouched for everything before `until` once the journal had this many records.
+data Vouched { journal_size: Int, until: Time }
+
+// The result rises in both fields.
+fn vouched_times(journal: [Report], gate: GateId) -> List<Vouched> {
+  var arrived_at = Map<Int, Int>()
+  for at, report in journal {
+    if report is :event(number, passage) and passage.gate == gate {
+      _ = arrived_at.get_or_insert(number, at + 1)
+    }
+  }
+
+  // How long the journal was when the first n events were all in it.
+  var all_in: List<Int> = [0]
+  while arrived_at.get(all_in.size - 1) is some(size) {
+    all_in.push(max(size, all_in[all_in.size - 1]))
+  }
+
+  var steps: List<Vouched> = [Vouched { journal_size: 0, until: 0 }]
+  for at, report in journal {
+    if report is :watermark(sender, mark)
+        and sender == gate
+        and all_in.get(mark.count) is some(size) {
+      steps.push(Vouched { journal_size: max(size, at + 1), until: mark.until })
+    }
+  }
+
+  steps.sort_by(step => step.journal_size)
+  for at in 1..steps.size { steps[at].until = max(steps[at].until, steps[at - 1].until) }
+  steps
+}
+
+fn horizon_at(gates: [List<Vouched>], journal_size: Int) -> Time {
+  times = gates.map(
+    steps => steps[steps.partition_point(step => step.journal_size <= journal_size) - 1].until
+  )
+  times.min() else panic("a garage has a gate")
+}

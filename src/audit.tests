@@ -1,0 +1,79 @@
+// An audit that passed everything would be worthless, so these forge each kind of violation.
+import ./ledger { Line, Reference }
+import ./network { Faults }
+import ./samples { seen }
+import ./script
+import ./simulation
+
+// It has two lines: a stay, and a correction of it.
+const story: Str = """
+  garage harbor on r1 has north south
+  0:01 north entry CAR
+  0:05 north exit CAR
+  0:09 south exit CAR written 0:03
+  """
+
+fn audit_after(forge: fn(edit Outcome)) -> Violation? {
+  scenario = script.parse(story) catch _ { panic("bad script") }
+  var outcome = simulation.run(scenario, Faults {}, 1)
+  forge(edit outcome)
+  check(scenario.layout, outcome) catch violation { return violation }
+  none
+}
+
+fn edit_first_posting(edit outcome: Outcome, change: fn(edit Posting)) {
+  if edit outcome.notices[0].1 is :posted(posting) { change(edit posting) }
+}
+
+test "an honest run passes" {
+  expect audit_after(_ => {}) is none
+}
+
+test "a line that came one record too soon" {
+  expect audit_after(
+    outcome => edit_first_posting(edit outcome, posting => posting.journal_size -= 1)
+  ) == :too_soon
+}
+
+test "a line whose watermark covers an event that never arrived" {
+  expect audit_after(outcome => outcome.journals[0].retain(report => report is not :event(1, _)))
+    == :too_soon
+}
+
+test "a line that changed" {
+  expect audit_after(
+    outcome => edit_first_posting(edit outcome, posting => posting.line.findings.clear())
+  ) == :rewritten
+}
+
+test "an event that the ledger left out" {
+  lost = seen(:exit, 1, "LOST")
+  expect audit_after(outcome => {
+    outcome.gate_logs[lost.gate].push(lost)
+    outcome.journals[0].push(:event(2, lost))
+  }) == :wrong_findings
+}
+
+test "a number that was given to two events" {
+  other = seen(:exit, 1, "OTHER")
+  expect audit_after(outcome => outcome.gate_logs[other.gate][0] = other) == :wrong_event
+}
+
+fn posted(lines: [Line]) -> List<Posting> {
+  List.filled_by(lines.size, position => Posting {
+    garage: 0,
+    position,
+    line: lines[position],
+    journal_size: 0,
+  })
+}
+
+test "a finding that's stated twice, or corrected at the wrong line" {
+  finding = Finding.no_entry(seen(:exit, 1))
+  line = Line { findings: [finding] }
+  expect read_ledger(posted([line, line])) fails :counted_twice
+  expect read_ledger(posted([
+    line,
+    Line { findings: [], corrects: Reference { line: 1, finding } },
+  ])) fails :bad_correction
+}
