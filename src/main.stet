@@ -8,6 +8,7 @@ import ./network { Faults, Percent }
 import ./scenario { Scenario }
 import ./script
 import ./simulation
+import ./traffic
 
 // Pairs garage entries with exits, on simulated nodes and a faulty simulated network.
 data Options {
@@ -21,6 +22,7 @@ data Options {
 }
 
 type Command =
+  | run(traffic.Plan)             // run on made-up traffic
   | play(script: cli.FileOrDash)  // play a script of cars and faults
 
 type Span = Duration where it >= 1s, "has to be at least 1s"
@@ -58,6 +60,9 @@ fn read_script(file: cli.FileOrDash) -> Scenario {
 
 fn load(options: Options) -> Scenario {
   match options.command {
+    :run(plan) => traffic.generate(plan, options.seed) catch e {
+      fail BadInput { message: "--silence: there's no gate named {e.name}" }
+    }
     :play(file) => read_script(file)
   }
 }

@@ -51,3 +51,15 @@ test "bad input is refused" with scenarios {
     expect run_command("play harbor --until noon").exit_code == 2
   })
 }
+
+test "a seed repeats its run, and a silenced gate holds up only its own garage" with scenarios {
+  with_tool(() => {
+    command = "run --quiet --visits 30 --hours 2 --garages 2 --gates 2 --silence G2.1"
+    result = run_command(command)
+    expect result.exit_code == 0 and result == run_command(command)
+    expect result != run_command("{command} --seed 2")
+    expect result.stdout.count("for gate") == 1 and result.stdout.contains("for gate G2.1")
+    expect run_command("run --silence R1")
+      == CommandResult { exit_code: 2, stderr: "lategate: --silence: there's no gate named R1\n" }
+  })
+}

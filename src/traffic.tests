@@ -1,0 +1,71 @@
+// Whole runs on made-up traffic, compared with what the cars really did.
+import ./audit { pair_all, visit_of }
+import ./network { Faults }
+import ./simulation { Outcome }
+
+const stormy = Plan {
+  garages: 2,
+  gates: 2,
+  reconcilers: 2,
+  visits: 30,
+  hours: 3,
+  late: 25,
+  missed: 10,
+  crashes: 20,
+}
+
+const bad_network = Faults { loss: 40, repeat: 40, max_delay: 300 }
+
+fn audited_run(plan: Plan, faults: Faults, seed: Int, until: Time? = none) -> Outcome {
+  scenario = generate(plan, seed)
+  outcome = simulation.run(scenario, faults, seed, until)
+  audit.check(scenario.layout, outcome)
+  outcome
+}
+
+test "in the end, the ledgers pair exactly the passages that anyone recorded" (seed: Int) {
+  set_time_limit(120s)
+  outcome = audited_run(stormy, bad_network, seed)
+  for at, garage in outcome.garages {
+    recorded = generate(stormy, seed).incidents
+      .filter_map(
+        ((_, incident)) => if incident is :passage(passage) and passage.gate.garage == at {
+          passage
+        } else {
+          none
+        }
+      )
+    expect Set.of(garage.ledger.standing.keys().map(visit_of)) == pair_all(recorded)
+    expect garage.waiting.is_empty() and outcome.undelivered(at) == 0
+  }
+}
+
+test "if nothing is missed, each visit ends up as exactly one stay" (seed: Int) {
+  set_time_limit(120s)
+  outcome = audited_run(Plan { ..stormy, missed: 0 }, bad_network, seed)
+  findings = outcome.garages.flat_map(garage => garage.ledger.standing.keys())
+  expect findings.size == stormy.visits and findings.all(finding => finding is :stay(_, _))
+}
+
+test "the network alone never causes a correction" (seed: Int) {
+  set_time_limit(120s)
+  outcome = audited_run(Plan { ..stormy, late: 0, crashes: 0 }, bad_network, seed)
+  expect outcome.garages.all(garage => garage.ledger.lines.all(line => line.corrects is none))
+}
+
+test "the audit passes at any moment, on any network" (seed: Int, loss: Percent, until: u16) {
+  set_time_limit(120s)
+  expect audited_run(stormy, Faults { ..bad_network, loss }, seed, Int(until) / 3) succeeds
+}
+
+test "a stormy run really has corrections, both kinds of crash, and passages recorded twice" {
+  outcome = audited_run(Plan { ..stormy, visits: 200 }, bad_network, 1)
+  notices = outcome.notices.map(((_, notice)) => notice)
+  expect notices.any(notice => notice is :posted(posting) and posting.line.corrects is not none)
+  expect notices.any(notice => notice is :crashed(:gate(_)))
+  expect notices.any(notice => notice is :crashed(:reconciler(_)))
+
+  logged =
+    outcome.gate_logs.values().flat_map(log => log.map(passage => (passage.plate, passage.time)))
+  expect Set.of(logged).size < logged.size
+}
