@@ -24,7 +24,7 @@ fn describe_notice(layout: Layout, notice: Notice) -> Text {
     :cut(gate, none) => "{gate_name(layout, gate)} loses its link for good"
     :crashed(node) => "{node_name(layout, node)} crashes"
     :restarted(node) => "{node_name(layout, node)} restarts"
-    :overdue(gate, holdup) => "HELD UP  {describe_holdup(layout, gate, holdup)}"
+    :overdue(gate, holdup) => "HELD UP at {describe_holdup(layout, gate, holdup)}"
     :caught_up(gate) => "{gate_name(layout, gate)} has caught up"
   }
 }
@@ -60,14 +60,15 @@ fn describe_passage(layout: Layout, passage: Passage) -> Text {
 }
 
 fn describe_holdup(layout: Layout, gate: GateId, holdup: Holdup) -> Text {
+  time = show(holdup.last_watermark)
   reason = if holdup.missing > 0 {
-    "is missing {holdup.missing.with_noun("event", "events")} since {show(holdup.complete_until)}"
+    "its watermark of {time} covers {holdup.missing.with_noun("missing event", "missing events")}"
   } else {
-    "has no watermark since {show(holdup.complete_until)}"
+    "no watermark since {time}"
   }
 
   waiting = holdup.held.with_noun("event waits", "events wait")
-  "{layout.sites[gate.garage].name}: {waiting} for {gate_name(layout, gate)}, which {reason}"
+  "{layout.sites[gate.garage].name} by {gate_name(layout, gate)}: {reason}, {waiting} for it"
 }
 
 fn gate_name(layout: Layout, gate: GateId) -> Text { node_name(layout, :gate(gate)) }
@@ -140,14 +141,17 @@ fn holdups_at(layout: Layout, outcome: Outcome, at: Size) -> List<Text> {
   garage = outcome.garages[at]
   reconciler = Node.reconciler(layout.sites[at].reconciler)
   if outcome.down.has(reconciler) {
-    return [
-      "{layout.sites[at].name}: everything waits for {node_name(layout, reconciler)}, which is down",
-    ]
+    return ["{layout.sites[at].name} by {node_name(layout, reconciler)}: it's down"]
   }
 
-  layout.gates_of(at)
-    .sorted_by(gate => garage.feeds[gate.lane].complete_until)
-    .filter_map(gate => describe_holdup(layout, gate, try garage.holdup(gate.lane)))
+  layout.gates_of(at).sorted_by(gate => garage.feeds[gate.lane].complete_until).filter_map(gate => {
+    holdup = garage.holdup(gate.lane)
+    if holdup.held > 0 or outcome.overdue.has(gate) {
+      describe_holdup(layout, gate, holdup)
+    } else {
+      none
+    }
+  })
 }
 
 fn section(title: Str, lines: [Text]) -> Text {

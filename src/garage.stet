@@ -152,21 +152,18 @@ fn file_before(horizon: Time, edit waiting: Heap<Passage>, edit ledger: Ledger) 
   }
 }
 
-// Why a gate is keeping passages from becoming final.
+// What a gate is keeping from becoming final, and why.
 pub data Holdup {
-  complete_until: Time,
   held: Int,  // how many passages are waiting for it
-
-  // How many events its watermarks cover that haven't arrived. If it's 0, the gate has just not
-  // been heard from since `complete_until`.
-  missing: Int,
+  last_watermark: Time,
+  missing: Int,  // how many events its watermarks cover that haven't arrived
 }
 
-pub fn Garage.holdup(self, lane: Size) -> Holdup? {
+pub fn Garage.holdup(self, lane: Size) -> Holdup {
   require lane < @feeds.size
 
   // **The right gates are named:** those that don't vouch for something that's waiting.
-  claim (result is not none)
+  claim (result.held > 0)
     == any passage in @waiting.items() { not @feeds[lane].vouches_for(passage.time) }
 
   feed = @feeds[lane]
@@ -177,12 +174,8 @@ pub fn Garage.holdup(self, lane: Size) -> Holdup? {
   }
 
   held = @waiting.unordered().count(passage => passage.time >= feed.complete_until)
-  if held == 0 { return none }
-  missing = if feed.pending.max_by(mark => mark.count) is some(mark) {
-    feed.missing(mark).size
-  } else {
-    0
+  match feed.pending.max_by(mark => mark.until) {
+    some(mark) => Holdup { held, last_watermark: mark.until, missing: feed.missing(mark).size }
+    none => Holdup { held, last_watermark: feed.complete_until, missing: 0 }
   }
-
-  Holdup { complete_until: feed.complete_until, held, missing }
 }

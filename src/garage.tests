@@ -48,7 +48,7 @@ test "an event from behind the watermarks corrects a final stay, once" {
 
 test "a holdup tells a silent gate from one whose events are missing" {
   garage = garage_after([watermark(0, 99, 1), watermark(1, 20, 1), watermark(2, 99, 2)])
-  expect garage.holdup(0) is none
-  expect garage.holdup(1) == Holdup { complete_until: 20, held: 1, missing: 0 }
-  expect garage.holdup(2) == Holdup { complete_until: 0, held: 2, missing: 2 }
+  expect garage.holdup(0) == Holdup { held: 0, last_watermark: 99, missing: 0 }
+  expect garage.holdup(1) == Holdup { held: 1, last_watermark: 20, missing: 0 }
+  expect garage.holdup(2) == Holdup { held: 2, last_watermark: 99, missing: 2 }
 }

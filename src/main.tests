@@ -21,7 +21,7 @@ test "stopping early shows what's waiting, and for which gate" with scenarios {
       "Not final yet\n  harbor  CD456  in 09:10:00 north\n  harbor  CD456  out 09:40:00 south\n"
     )
     expect output.contains(
-      "Held up\n  harbor: 2 events wait for gate ramp, which has no watermark since 08:59:30\n\n"
+      "Held up\n  harbor by gate ramp: no watermark since 08:59:30, 2 events wait for it\n\n"
     )
   })
 }
@@ -29,9 +29,7 @@ test "stopping early shows what's waiting, and for which gate" with scenarios {
 test "a reconciler that's down is blamed, and not its gates" with scenarios {
   with_tool(() => {
     output = run_command("play harbor --quiet --until 15:10").stdout
-    expect output.contains(
-      "Held up\n  harbor: everything waits for reconciler r1, which is down\n\n"
-    )
+    expect output.contains("Held up\n  harbor by reconciler r1: it's down\n\n")
     expect output.contains("Down\n  reconciler r1\n")
   })
 }
@@ -58,8 +56,17 @@ test "a seed repeats its run, and a silenced gate holds up only its own garage" 
     result = run_command(command)
     expect result.exit_code == 0 and result == run_command(command)
     expect result != run_command("{command} --seed 2")
-    expect result.stdout.count("for gate") == 1 and result.stdout.contains("for gate G2.1")
+    expect result.stdout.count("by gate") == 1 and result.stdout.contains("by gate G2.1")
     expect run_command("run --silence R1")
       == CommandResult { exit_code: 2, stderr: "lategate: --silence: there's no gate named R1\n" }
+  })
+}
+
+test "a garage's only gate is named, though nothing has reached the reconciler" with scenarios {
+  with_tool(() => {
+    input = "garage g on r has only\n1:00 only cut\n2:00 only entry A\n3:00 only exit A\n"
+    output = run_command("play - --loss 0 --max-delay 1s", input: input).stdout
+    expect output.contains("01:10:00  HELD UP at g by gate only: no watermark since 00:59:30")
+    expect output.contains("Held up\n  g by gate only: no watermark since 00:59:30")
   })
 }

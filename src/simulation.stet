@@ -35,6 +35,7 @@ pub data Outcome {
   journals: List<List<Report>>,  // by reconciler
   slips: List<Passage>,          // written while a gate was down, and not keyed in yet
   down: List<Node>,
+  overdue: Set<GateId>,
   messages: Tally,
 }
 
@@ -213,7 +214,8 @@ fn World.show_new_lines(edit self, garage: Size) {
   }
 }
 
-// Tells the operator once when a gate starts to hold things up, and once when it has caught up.
+// Tells the operator once when a gate is overdue, and once when it has caught up. That doesn't
+// depend on anything waiting here, since the stays may all be stuck behind the gate itself.
 fn World.check(edit self, gate: GateId) {
   node = @reconcilers[@layout.sites[gate.garage].reconciler].node else return
   if @overdue.has(gate) {
@@ -221,7 +223,7 @@ fn World.check(edit self, gate: GateId) {
     @overdue.swap_remove(gate)
     @note(:caught_up(gate))
   } else if node.is_overdue(gate, @now) {
-    holdup = node.garages[gate.garage].holdup(gate.lane) else return
+    holdup = node.garages[gate.garage].holdup(gate.lane)
     @overdue.add(gate)
     @note(:overdue(gate, holdup))
   }
@@ -246,6 +248,7 @@ fn World.finish(edit self) -> Outcome {
     journals: @reconcilers.map(machine => machine.disk),
     slips: @booths.values().flat_map(booth => booth.slips),
     down,
+    overdue: @overdue,
     messages: @network.tally,
   }
 }

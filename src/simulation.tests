@@ -30,7 +30,7 @@ test "a cut gate keeps a stay waiting, and is the only one named" {
   ramp = GateId { garage: 0, lane: 2 }
   expect outcome.has_just_the_stay() and outcome.posting_minutes() == [180]
   expect outcome.notices.filter(((_, notice)) => notice is :overdue(_, _) | :caught_up(_)) == [
-    (7260, :overdue(ramp, Holdup { complete_until: 5370, held: 1, missing: 0 })),
+    (6000, :overdue(ramp, Holdup { held: 0, last_watermark: 5370, missing: 0 })),
     (10_860, :caught_up(ramp)),
   ]
 }

@@ -1,6 +1,6 @@
 08:46:22  harbor #1  stay      AB123  in 08:00:00 north, out 08:45:00 south
 09:00:00  gate ramp loses its link until 11:00:00
-09:11:00  HELD UP  harbor: 1 event waits for gate ramp, which has no watermark since 08:59:30
+09:10:00  HELD UP at harbor by gate ramp: no watermark since 08:59:30, 0 events wait for it
 11:00:08  harbor #2  stay      CD456  in 09:10:00 north, out 09:40:00 south
 11:01:00  gate ramp has caught up
 14:02:11  harbor #3  no exit   EF789  in 12:00:00 north
