@@ -105,7 +105,9 @@ fn World.handle(edit self, event: Event) {
   match event {
     :incident(:passage(passage)) => @record(passage)
     :incident(:cut(gate, until)) => {
-      @booths[gate].cut_until = max(@booths[gate].cut_until, until else end_of_time)
+      end = until else end_of_time
+      if end <= @booths[gate].cut_until { return }  // An earlier cut outlasts this one.
+      @booths[gate].cut_until = end
       @note(:cut(gate, until))
     }
     :incident(:crash(node, onset, until)) => {

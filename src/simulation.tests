@@ -62,3 +62,9 @@ test "a line that was saved just before a crash is shown at the restart, once" {
 test "the stay gets through a network that loses most messages" (seed: u8) {
   expect play("", Faults { loss: 60, repeat: 50, max_delay: 300 }, seed).has_just_the_stay()
 }
+
+test "a short cut inside a longer one neither ends it nor is announced" {
+  outcome = play("1:30 ramp cut until 3:00\n1:40 ramp cut until 1:50")
+  expect outcome.posting_minutes() == [180]
+  expect outcome.notices.count(((_, notice)) => notice is :cut(_, _)) == 1
+}
