@@ -54,16 +54,30 @@ pub fn check(layout: Layout, outcome: Outcome) {
     if notice is :posted(posting) { postings[posting.garage].push(posting) }
   }
 
-  for garage in 0..layout.sites.size { check_garage(layout, outcome, garage, postings[garage]) }
+  var positions = Map.of(layout.gates(), gate => (gate, List<Int>()))
+  for journal in outcome.journals {
+    for at, report in journal { positions[report.sender()].push(at) }
+  }
+
+  for garage in 0..layout.sites.size {
+    check_garage(layout, outcome, garage, postings[garage], positions)
+  }
 }
 
-fn check_garage(layout: Layout, outcome: Outcome, garage: Size, postings: [Posting]) {
+// `positions` says where each gate's reports are in its reconciler's journal.
+fn check_garage(
+  layout: Layout,
+  outcome: Outcome,
+  garage: Size,
+  postings: [Posting],
+  positions: Map<GateId, List<Int>>,
+) {
   if postings.map(posting => posting.line) != outcome.garages[garage].ledger.lines {
     fail Violation.rewritten
   }
 
   journal = outcome.journals[layout.sites[garage].reconciler]
-  vouched = layout.gates_of(garage).map(gate => vouched_times(journal, gate))
+  vouched = layout.gates_of(garage).map(gate => vouched_times(journal, positions[gate]))
   for posting in postings {
     horizon = horizon_at(vouched, posting.journal_size)
     for visit in posting.line.findings.map(visit_of) {
@@ -75,9 +89,8 @@ fn check_garage(layout: Layout, outcome: Outcome, garage: Size, postings: [Posti
 
   final_horizon = horizon_at(vouched, journal.size)
   var due = List<Passage>()
-  for report in journal {
-    :event(number, passage) = report else continue
-    if passage.gate.garage != garage { continue }
+  for at in layout.gates_of(garage).flat_map(gate => positions[gate]) {
+    :event(number, passage) = journal[at] else continue
     if outcome.gate_logs[passage.gate].get(number) != passage { fail Violation.wrong_event }
     if passage.time < final_horizon { due.push(passage) }
   }
@@ -106,12 +119,10 @@ fn read_ledger(postings: [Posting]) -> Set<Visit> {
 data Vouched { journal_size: Int, until: Time }
 
 // The result rises in both fields.
-fn vouched_times(journal: [Report], gate: GateId) -> List<Vouched> {
+fn vouched_times(journal: [Report], positions: [Int]) -> List<Vouched> {
   var arrived_at = Map<Int, Int>()
-  for at, report in journal {
-    if report is :event(number, passage) and passage.gate == gate {
-      _ = arrived_at.get_or_insert(number, at + 1)
-    }
+  for at in positions {
+    if journal[at] is :event(number, _) { _ = arrived_at.get_or_insert(number, at + 1) }
   }
 
   // How long the journal was when the first n events were all in it.
@@ -121,10 +132,8 @@ fn vouched_times(journal: [Report], gate: GateId) -> List<Vouched> {
   }
 
   var steps: List<Vouched> = [Vouched { journal_size: 0, until: 0 }]
-  for at, report in journal {
-    if report is :watermark(sender, mark)
-        and sender == gate
-        and all_in.get(mark.count) is some(size) {
+  for at in positions {
+    if journal[at] is :watermark(_, mark) and all_in.get(mark.count) is some(size) {
       steps.push(Vouched { journal_size: max(size, at + 1), until: mark.until })
     }
   }

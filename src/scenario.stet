@@ -41,7 +41,13 @@ pub fn Layout.name_of(self, node: Node) -> Str {
 }
 
 pub fn Layout.find(self, name: Str) -> Node? {
-  @nodes().first_where(node => @name_of(node) == name)
+  for garage, site in @sites {
+    if site.gates.find_where(gate => gate == name) is some(lane) {
+      return :gate(GateId { garage, lane })
+    }
+  }
+
+  :reconciler(try @reconcilers.find_where(reconciler => reconciler == name))
 }
 
 // How many gates there are at each of a reconciler's garages.

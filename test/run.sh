@@ -1,0 +1,30 @@
+#!/bin/sh
+# Runs the built program, $PROGRAM, on more traffic than the other tests can afford.
+set -eu
+
+# Runs the program, which exits with 1 if its audit fails, and checks that the ledgers end up with
+# exactly this many stays and nothing unmatched, parked, waiting or still to arrive.
+expect_stays() {
+  stays=$1
+  shift
+  "$PROGRAM" run --quiet --missed 0 --visits "$stays" "$@" > out
+  totals=$(awk '$1 ~ /^G[0-9]+$/ { stays += $3; loose += $4 + $5 + $7 + $8 + $9 }
+    END { print stays, loose }' out)
+  [ "$totals" = "$stays 0" ] || { echo "run $*: expected $stays stays, but got:"; cat out; exit 1; }
+}
+
+# A busy week, and then many garages.
+expect_stays 100000 --hours 168 --garages 10 --gates 4 --crashes 50 --cuts 50
+expect_stays 5000 --hours 2 --garages 100 --reconcilers 7
+
+for seed in $(seq 1 40); do
+  expect_stays 300 --seed "$seed" --hours 4 --loss 40 --repeat 40 --max-delay 5m --late 20 --crashes 80
+done
+
+# A script on standard input, and one that's missing.
+printf 'garage g on r has a\n1:00 a entry x\n2:00 a exit x\n' | "$PROGRAM" play - > out
+grep -q 'g #1  stay      X  in 01:00:00 a, out 02:00:00 a' out
+code=0
+"$PROGRAM" play missing 2> err || code=$?
+[ "$code" = 2 ]
+grep -q 'no such file' err
