@@ -3,6 +3,8 @@
 ## Open questions about the spec
 - **What is a watermark "past" an exit?** Here a watermark of 10:00:00 vouches for everything
   before that second. So it settles an exit at 09:59:59, and not one at 10:00:00.
+- **Which of a gate's watermarks has to be complete?** Here any one that's past the exit. A newer
+  one whose events are still on their way doesn't hold the stay back.
 - **Does every late event make a correction?** Here only one that contradicts a final line does.
   One that arrives while its stay is still waiting is simply used. One that contradicts nothing,
   such as the exit of a car that was thought to be parked, makes an ordinary line.
@@ -17,3 +19,22 @@
 4. **No stay is lost,** whatever the network drops and whichever node crashes.
 5. **No stay is counted twice,** however often it's reported, and no entry or exit is in two stays.
 6. **The operator is told which gates are holding things up,** and no other gate is blamed.
+
+## Other rules that a user would notice
+- An exit pairs with the entry just before it, for the same plate at the same garage.
+- An entry is shown as `no exit` only once the car's next entry is final. Until then it's `parked`,
+  however long that is. An exit with no entry just before it is shown as `no entry`. Both are final
+  lines, which wait for the gates and can be corrected just as a stay can.
+- Reports with the same garage, plate, direction and second are one event, even from different
+  gates. The line names the gate of the one that was filed first. A second apart, they're two events.
+- If a correction is itself contradicted, the new one points to it, and so back to the first line.
+- Each garage has one reconciler. While that's down, its garages wait, and no other takes over.
+- Cars that pass a crashed gate are written on slips, which are keyed in five minutes after it
+  restarts. Its watermarks don't wait for them, so they're late evidence.
+- The operator is alerted once when a gate is ten minutes behind, even if nothing waits for it yet,
+  and once when it has caught up. A reconciler that has just restarted first gives its gates ten
+  minutes. The summary also names any gate that something is waiting for, however briefly.
+- Without `--until`, a run ends an hour, plus four times `--max-delay`, after the last thing in its
+  scenario. What a very bad network hasn't delivered by then is shown as waiting or to arrive.
+- A script's plates are put in capitals, and a slip can't be dated later than it's keyed in.
+- All nodes share one clock, and a crash never damages what a disk has already saved.
