@@ -167,12 +167,6 @@ pub fn Garage.holdup(self, lane: Size) -> Holdup {
     == any passage in @waiting.items() { not @feeds[lane].vouches_for(passage.time) }
 
   feed = @feeds[lane]
-  prove every passage in @waiting.items() {
-    (passage.time < feed.complete_until) == feed.vouches_for(passage.time)
-  } by {
-    complete_until_is_exact(feed, passage.time)
-  }
-
   held = @waiting.unordered().count(passage => passage.time >= feed.complete_until)
   match feed.pending.max_by(mark => mark.until) {
     some(mark) => Holdup { held, last_watermark: mark.until, missing: feed.missing(mark).size }

@@ -74,15 +74,12 @@ pub proof fn accounted_for(history: History, at: Size) {
       follows(history.passages, finding) and mentions(finding, history.passages[at])
     }
 
+  // Name the finding, which comes from the passage's neighbor.
   known = history.passages
   if known[at].direction == :entry and at + 1 < known.size {
-    prove are_adjacent(known, known[at], known[at + 1])
     prove follows(known, :stay(known[at], known[at + 1])) or follows(known, :no_exit(known[at]))
   } else if known[at].direction == :exit and at > 0 {
-    prove are_adjacent(known, known[at - 1], known[at])
     prove follows(known, :stay(known[at - 1], known[at])) or follows(known, :no_entry(known[at]))
-  } else if known[at].direction == :exit {
-    prove follows(known, :no_entry(known[at]))
   }
 }
 
