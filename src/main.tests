@@ -70,3 +70,14 @@ test "a garage's only gate is named, though nothing has reached the reconciler" 
     expect output.contains("Held up\n  g by gate only: no watermark since 00:59:30")
   })
 }
+
+test "a gate whose watermark has overtaken its event is named for that" with scenarios {
+  with_tool(() => {
+    // The event is sent while the link is down, and the run stops before it has been asked for.
+    input = "garage g on r has a\n1:00 a cut until 1:01\n1:00:10 a entry X\n1:01 a entry Y\n"
+    output = run_command("play - --loss 0 --max-delay 1s --until 1:01:01", input: input).stdout
+    expect output.contains(
+      "g by gate a: its watermark of 01:01:00 covers 1 missing event, 1 event waits for it"
+    )
+  })
+}

@@ -45,6 +45,8 @@ test problem_in {
   "1:00 r1 cut"                     => :not_a_gate
   "1:00"                            => :bad_incident
   "1:00 north entry"                => :bad_incident
+  "1:00 north leave A"              => :bad_incident
+  "1:00 north exit A at 0:30"       => :bad_incident
   "1:00 north crash soon"           => :bad_incident
   "1:00 north exit A written 1:01"  => :slip_from_future
   "1:00 north cut until 1:00"       => :outage_backward

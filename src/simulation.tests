@@ -68,3 +68,8 @@ test "a short cut inside a longer one neither ends it nor is announced" {
   expect outcome.posting_minutes() == [180]
   expect outcome.notices.count(((_, notice)) => notice is :cut(_, _)) == 1
 }
+
+test "if a reconciler never comes back, the events are still at their gates" {
+  outcome = play("0:30 r1 crash")
+  expect outcome.down == [:reconciler(0)] and outcome.undelivered(0) == 2
+}
