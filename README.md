@@ -53,12 +53,13 @@ Logs and journals are never trimmed, and a restart replays the whole journal. A 
 a week take about 20 seconds and 3 GB.
 
 ## What's proved
-For a reconciler, whatever reports reach it and in whatever order:
+For each garage at a reconciler, whatever reports it's given and in whatever order:
 - No entry or exit is in a final line until every gate at its garage has sent a watermark past it,
   and the events which that watermark covers have arrived. None is kept waiting after that.
 - No report changes or removes a line. A correction points to an earlier line that stated what it
   withdraws.
-- An event that arrives under a new number stays held, either waiting or filed, and none is made up.
+- An event that arrives under a new number stays held, either waiting or filed (once, if it was
+  recorded twice), and none is made up.
 - Read with its corrections, a ledger counts each stay or unmatched event exactly once if it follows
   from the filed events, and otherwise not at all. No entry or exit is in two of them, and each is
   in one, except the entry of a car that's still parked.
@@ -75,6 +76,6 @@ lines, and that the ledgers are exactly the pairing of the events that had becom
 
 ## What's only tested
 Recovery from crashes, including that nodes save before they send or show. That every recorded
-event gets through in the end. When the operator is alerted, and all that's printed. The simulator,
-the scripts and the made-up traffic. The tests crash each node around each step of a stay, and
-compare whole stormy runs with what the cars really did.
+event gets through to its garage in the end. When the operator is alerted, and all that's printed.
+The simulator, the scripts and the made-up traffic. The tests crash each node around each step of a
+stay, and compare whole stormy runs with what the cars really did.
