@@ -26,6 +26,16 @@ test "stopping early shows what's waiting, and for which gate" with scenarios {
   })
 }
 
+test "a gate that has just caught up isn't blamed, though the operator hasn't been told yet"
+    with scenarios {
+  with_tool(() => {
+    expect run_command("play harbor --until 10:59:59").stdout.contains("Held up")
+    output = run_command("play harbor --until 11:00:50").stdout
+    expect output.contains("11:00:08  harbor #2") and not output.contains("has caught up")
+    expect not output.contains("Held up")
+  })
+}
+
 test "a reconciler that's down is blamed, and not its gates" with scenarios {
   with_tool(() => {
     output = run_command("play harbor --quiet --until 15:10").stdout

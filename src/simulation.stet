@@ -35,7 +35,7 @@ pub data Outcome {
   journals: List<List<Report>>,  // by reconciler
   slips: List<Passage>,          // written while a gate was down, and not keyed in yet
   down: List<Node>,
-  overdue: Set<GateId>,
+  overdue: Set<GateId>,  // those that the operator was alerted to, and that are still behind
   messages: Tally,
 }
 
@@ -240,6 +240,11 @@ fn World.finish(edit self) -> Outcome {
   for garage, site in @layout.sites {
     node = @reconcilers[site.reconciler].node else panic("it was just reloaded")
     garages.push(node.garages[garage])
+
+    // A gate may have caught up since it was last checked.
+    for gate in @layout.gates_of(garage) {
+      if node.is_up_to_date(gate, @now) { @overdue.swap_remove(gate) }
+    }
   }
 
   Outcome {
