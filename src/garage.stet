@@ -30,6 +30,15 @@ pub type Garage {
 pub fn Garage.new(gate_count: Size) -> Garage {
   require gate_count > 0
 
+  // Every gate has a feed to be waited for, and none has vouched for anything yet.
+  claim result.feeds.size == gate_count
+  claim every feed in result.feeds {
+    feed.heard.size == 0 and every number: Size { not feed.has(number) }
+  }
+
+  claim result.waiting.items().is_empty() and result.ledger.lines.is_empty()
+  claim every passage: Passage { not result.ledger.has(passage) }
+
   Garage { feeds: List.filled(gate_count, Feed()), waiting: Heap(), ledger: Ledger() }
 }
 

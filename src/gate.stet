@@ -5,13 +5,18 @@ import ./protocol { Report, Watermark }
 
 pub type Gate { pub readonly id: GateId, pub readonly log: List<Passage> }
 
-pub fn Gate.start(id: GateId, take saved_log: List<Passage>) -> Gate { Gate { id, log: saved_log } }
+pub fn Gate.start(id: GateId, take saved_log: List<Passage>) -> Gate {
+  // A restart forgets no event, and so gives no number out again.
+  claim result.id == id and result.log == saved_log
+
+  Gate { id, log: saved_log }
+}
 
 // Numbers an event, which may be older than the last watermark. The host has to save the passage
 // before it sends the report, or else a crash could give the same number to another event.
 pub fn Gate.record(edit self, passage: Passage) -> Report {
   require passage.gate == @id
-  claim @log == old @log + [passage]
+  claim @id == old @id and @log == old @log + [passage]
   claim result is :event(number, sent) and number == old @log.size and sent == passage
 
   @log.push(passage)
@@ -19,8 +24,11 @@ pub fn Gate.record(edit self, passage: Passage) -> Report {
 }
 
 pub fn Gate.watermark(self, now: Time) -> Report {
-  // It covers all that the gate has recorded.
-  claim result is :watermark(_, mark) and mark.until == now and mark.count == @log.size
+  // It speaks for this gate alone, and covers all that the gate has recorded.
+  claim result is :watermark(gate, mark)
+    and gate == @id
+    and mark.until == now
+    and mark.count == @log.size
 
   :watermark(@id, Watermark { until: now, count: @log.size })
 }

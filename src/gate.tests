@@ -2,6 +2,10 @@ import ./samples { seen }
 
 const id = GateId { garage: 0, lane: 0 }
 
+test "a watermark names its own gate" (own: GateId) {
+  expect Gate.start(own, []).watermark(30).sender() == own
+}
+
 test "a restarted gate goes on numbering, and can send its old events again" {
   var gate = Gate.start(id, [])
   expect gate.record(seen(:entry, 10)) == :event(0, seen(:entry, 10))
