@@ -13,6 +13,7 @@ pub type Feed {
   // bad link might never complete one.
   pub readonly pending: List<Watermark> = [],
 
+  // The watermarks that told it something new, which are the ones that a journal has too.
   pub readonly heard: ProofOnly<List<Watermark>> = proof_only([]),
 }
   claim not @ahead.has(@first_missing)
@@ -43,11 +44,26 @@ pub proof fn complete_until_is_exact(feed: Feed, time: Time) {
   prove not feed.has(feed.first_missing)
 }
 
+// The watermark has been heard, or it's too old to add anything to those that have.
+pub spec fn Feed.has_watermark(self, mark: Watermark) -> Bool {
+  @heard.has(mark) or mark.until <= @complete_until
+}
+
+// **No watermark is ignored,** not even one that was too old to keep.
+pub proof fn every_watermark_counts(feed: Feed, mark: Watermark, time: Time) {
+  require feed.has_watermark(mark), time < mark.until
+  require every number in 0..mark.count { feed.has(number) }
+  claim feed.vouches_for(time)
+
+  complete_until_is_exact(feed, time)
+}
+
 // Notes that an event has arrived. Returns false for a repeat.
 pub fn Feed.add_event(edit self, number: Size) -> Bool {
   claim result == not (old self).has(number)
   claim every other: Size { @has(other) == (other == number or (old self).has(other)) }
   claim @heard == old @heard and @complete_until >= old @complete_until
+  claim result or identical(self, old self)
 
   if @has(number) { return false }
   @ahead.add(number)
@@ -63,11 +79,13 @@ pub fn Feed.add_event(edit self, number: Size) -> Bool {
 
 // Notes that a watermark has arrived. Returns false if it's a repeat, or too old to matter.
 pub fn Feed.add_watermark(edit self, mark: Watermark) -> Bool {
-  claim @heard == old @heard + [mark] and @complete_until >= old @complete_until
+  claim result == not (old self).has_watermark(mark)
+  claim if result { @heard == old @heard + [mark] } else { identical(self, old self) }
+  claim @complete_until >= old @complete_until
   claim every number: Size { @has(number) == (old self).has(number) }
 
-  @heard = proof_only(@heard + [mark])
   if mark.until <= @complete_until or @pending.has(mark) { return false }
+  @heard = proof_only(@heard + [mark])
   if mark.count <= @first_missing { @complete_until = mark.until } else { @pending.push(mark) }
   true
 }

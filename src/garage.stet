@@ -69,6 +69,14 @@ pub spec fn Garage.holds(self, passage: Passage) -> Bool {
   @waiting.items().has(passage) or @ledger.knows(passage)
 }
 
+// The report has been taken in already, or would add nothing to those that have.
+pub spec fn Garage.has_report(self, report: Report) -> Bool {
+  match report {
+    :event(number, passage) => @feeds.get(passage.gate.lane) is some(feed) and feed.has(number)
+    :watermark(gate, mark) => @feeds.get(gate.lane) is some(feed) and feed.has_watermark(mark)
+  }
+}
+
 // Everything before this time is final.
 pub fn Garage.horizon(self) -> Time { horizon_of(@feeds) }
 
@@ -83,6 +91,15 @@ fn horizon_of(feeds: [Feed]) -> Time {
 // Takes in a report from one of this garage's gates. Returns false if it told us nothing new.
 pub fn Garage.receive(edit self, report: Report) -> Bool {
   require report.sender().lane < @feeds.size
+
+  // Only what's new has to be saved, since anything else changes nothing at all.
+  claim result == not (old self).has_report(report)
+  claim result or identical(self, old self)
+
+  // No report is ignored or forgotten.
+  claim every other: Report {
+    if other == report or (old self).has_report(other) { @has_report(other) }
+  }
 
   // **Never rewritten.**
   claim (old @ledger.lines).is_prefix_of(@ledger.lines)
@@ -118,7 +135,11 @@ pub fn Garage.receive(edit self, report: Report) -> Bool {
   claim every lane, feed in @feeds {
     feed.heard
       == (old @feeds)[lane].heard
-        + if report is :watermark(gate, mark) and gate.lane == lane { [mark] } else { [] }
+        + if result and report is :watermark(gate, mark) and gate.lane == lane {
+          [mark]
+        } else {
+          []
+        }
   }
 
   match report {
