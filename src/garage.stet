@@ -154,6 +154,14 @@ pub fn Garage.receive(edit self, report: Report) -> Bool {
   true
 }
 
+// What a report would make of this garage. Proofs use it to say that a report was handed over, and
+// to them it's none if `receive` doesn't return.
+pub fn Garage.after(self, report: Report) -> Garage? {
+  var garage = copy self
+  _ = garage.receive(report)
+  garage
+}
+
 // Files the oldest first, so that only late evidence can contradict a line.
 fn file_before(horizon: Time, edit waiting: Heap<Passage>, edit ledger: Ledger) {
   proved require is_heap(waiting.items(), (a, b) => a.rank() < b.rank())

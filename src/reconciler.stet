@@ -31,6 +31,24 @@ pub fn Reconciler.start(gate_counts: Map<Size, Size>, journal: [Report], now: Ti
 pub fn Reconciler.receive(edit self, report: Report) -> Response {
   require @garages.has(report.sender().garage)
 
+  // The report goes to its own garage, so all that `Garage.receive` claims is true of that one. The
+  // others stay as they were.
+  claim every id: Size { @garages.has(id) == (old @garages).has(id) }
+  claim every id, garage in old @garages {
+    if id == report.sender().garage {
+      garage.after(report) is some(after) and identical(@garages[id], after)
+    } else {
+      identical(@garages[id], garage)
+    }
+  }
+
+  // **Never lost.** A new event is held at its garage, and has to be saved.
+  claim if report is :event(_, passage) and result.must_save {
+    @garages[passage.gate.garage].holds(passage)
+  }
+
+  claim result.must_save == not (old @garages)[report.sender().garage].has_report(report)
+
   // **Never rewritten,** at this garage or any other.
   claim every id, garage in old @garages {
     @garages.has(id) and garage.ledger.lines.is_prefix_of(@garages[id].ledger.lines)

@@ -1,4 +1,4 @@
-import ./passage { Direction, GateId }
+import ./passage { Direction, GateId, Passage }
 import ./samples { seen, watermark }
 
 fn node_from(journal: [Report]) -> Reconciler {
@@ -12,6 +12,14 @@ test "a watermark is answered with a request for what's missing" {
   expect node.receive(watermark(1, 60, 3)) == Response { must_save: true, request }
   expect node.receive(watermark(1, 60, 3)) == Response { must_save: false, request }
   expect node.receive(watermark(0, 60, 0)) == Response { must_save: true }
+}
+
+test "a report changes its own garage, and no other" {
+  var node = Reconciler.start(Map.of_pairs([(0, 1), (4, 2)]), [], now: 0)
+  exit = Passage { ..seen(:exit, 5), gate: GateId { garage: 4, lane: 1 } }
+  expect node.receive(:event(0, exit)).must_save
+  expect node.garages[4].waiting.unordered() == [exit] and node.garages[4].feeds.size == 2
+  expect node.garages[0].waiting.is_empty() and not node.garages[0].feeds[0].has(0)
 }
 
 type Lane = Int where 0 <= it <= 1
