@@ -10,7 +10,44 @@ import ./protocol { Report, Request }
 // How far a gate may fall behind before it's worth the operator's attention.
 const patience = 10 * 60
 
-pub type Reconciler { pub readonly garages: Map<Size, Garage>, started_at: Time }
+pub type Reconciler {
+  pub readonly garages: Map<Size, Garage>,
+  started_at: Time,
+
+  // What it was started from, and then each report that it said to save.
+  pub readonly journal: ProofOnly<List<Report>>,
+}
+  // All that it knows of a garage comes from the journal.
+  claim every id, garage in @garages { is_replay(garage, id, @journal) }
+
+// The garage is exactly what a new one becomes, when it's given its reports from the journal.
+pub spec fn is_replay(garage: Garage, id: Size, journal: [Report]) -> Bool {
+  replay(id, garage.feeds.size, journal) is some(replayed) and identical(replayed, garage)
+}
+
+pub spec fn replay(id: Size, gate_count: Size, journal: [Report]) -> Garage? {
+  last = journal.last() else return new_garage(gate_count)
+  before = try replay(id, gate_count, journal[..journal.size - 1])
+  if last.sender().garage == id { before.after(last) } else { before }
+}
+
+fn new_garage(gate_count: Size) -> Garage? {
+  if gate_count > 0 { Garage(gate_count) } else { none }
+}
+
+// **A crash loses nothing.** A node that's started from another's journal has the same garages:
+// the same lines, the same events waiting, and the same record of what each gate has sent.
+pub proof fn restart_gives_back(crashed: Reconciler, restarted: Reconciler, id: Size) {
+  require restarted.journal == crashed.journal
+  require crashed.garages.has(id), restarted.garages.has(id)
+  require restarted.garages[id].feeds.size == crashed.garages[id].feeds.size
+  claim identical(restarted.garages[id], crashed.garages[id])
+}
+
+// It has just these garages, each with a feed for every gate.
+pub spec fn Reconciler.has_gates(self, gate_counts: Map<Size, Size>) -> Bool {
+  every id: Size { @garages.get(id)?.feeds.size == gate_counts.get(id) }
+}
 
 // What the host has to do after a report.
 pub data Response {
@@ -22,10 +59,19 @@ pub data Response {
 
 // Starts or restarts a node. `gate_counts` says how many gates each of its garages has.
 pub fn Reconciler.start(gate_counts: Map<Size, Size>, journal: [Report], now: Time) -> Reconciler {
-  var node = Reconciler { garages: Map(), started_at: now }
-  for garage, count in gate_counts { node.garages[garage] = Garage(count) }
-  for report in journal { _ = node.garages[report.sender().garage].receive(report) }
-  node
+  claim result.journal == journal
+  claim result.has_gates(gate_counts)
+
+  var garages = Map<Size, Garage>()
+  for id, count in gate_counts { garages[id] = Garage(count) }
+  for at, report in journal {
+    invariant every id: Size { garages.get(id)?.feeds.size == gate_counts.get(id) }
+    invariant every id, garage in garages { is_replay(garage, id, journal[..at]) }
+
+    _ = garages[report.sender().garage].receive(report)
+  }
+
+  Reconciler { garages, started_at: now, journal: proof_only(journal) }
 }
 
 pub fn Reconciler.receive(edit self, report: Report) -> Response {
@@ -49,6 +95,8 @@ pub fn Reconciler.receive(edit self, report: Report) -> Response {
 
   claim result.must_save == not (old @garages)[report.sender().garage].has_report(report)
 
+  claim @journal == old @journal + if result.must_save { [report] } else { [] }
+
   // **Never rewritten,** at this garage or any other.
   claim every id, garage in old @garages {
     @garages.has(id) and garage.ledger.lines.is_prefix_of(@garages[id].ledger.lines)
@@ -62,12 +110,12 @@ pub fn Reconciler.receive(edit self, report: Report) -> Response {
     }
   }
 
-  edit garage = @garages[report.sender().garage]
-  must_save = garage.receive(report)
+  must_save = @garages[report.sender().garage].receive(report)
+  if must_save { @journal = proof_only(@journal + [report]) }
   :watermark(gate, mark) = report else return Response { must_save }
 
   // A repeated watermark is answered too, in case the last answer was lost.
-  numbers = garage.feeds[gate.lane].missing(mark)
+  numbers = @garages[gate.garage].feeds[gate.lane].missing(mark)
   Response { must_save, request: if numbers.is_empty() { none } else { Request { gate, numbers } } }
 }
 

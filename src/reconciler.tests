@@ -42,7 +42,10 @@ test "a node that crashes keeps the same ledger as one that never does" (steps: 
     response = crashing.receive(report)
     if response.must_save { journal.push(report) }
     expect response == steady.receive(report)
-    expect crashing.garages[0].ledger.lines == steady.garages[0].ledger.lines
+    (after, before) = (crashing.garages[0], steady.garages[0])
+    expect after.ledger.lines == before.ledger.lines
+    expect after.waiting.unordered() == before.waiting.unordered()
+    expect after.holdup(0) == before.holdup(0) and after.holdup(1) == before.holdup(1)
   }
 }
 
