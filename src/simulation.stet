@@ -63,6 +63,21 @@ type World {
   lines_shown: List<Size>,  // by garage
   overdue: Set<GateId> = Set(),
 }
+  // **A crash takes nothing back.** All that a running node knows is on its disk.
+  claim every gate, booth in @booths {
+    if booth.machine.node is some(node) { node.id == gate and node.log == booth.machine.disk }
+  }
+
+  claim every machine in @reconcilers {
+    if machine.node is some(node) { node.journal == machine.disk }
+  }
+
+  // A gate's log is only ever added to.
+  claim every method {
+    every gate, booth in old @booths {
+      @booths.has(gate) and booth.machine.disk.is_prefix_of(@booths[gate].machine.disk)
+    }
+  }
 
 // The same arguments always give the same outcome. By default the run ends once the last incident
 // has had ample time to settle.
@@ -152,12 +167,26 @@ fn World.is_up(self, node: Node) -> Bool {
 
 // Sends a message over a gate's link, in either direction.
 fn World.send(edit self, gate: GateId, arrival: Event) {
+  // **Saved before it's sent,** so a crash can't give an event's number to another.
+  proved require if arrival is :report_arrives(report) {
+    @booths.get(gate) is some(booth) and match report {
+      :event(number, passage) => booth.machine.disk.get(number) == passage
+      :watermark(sender, mark) =>
+        sender == gate and mark.until == @now and mark.count == booth.machine.disk.size
+    }
+  }
+
   for time in @network.arrivals(@now, @now < @booths[gate].cut_until) { @agenda.add(time, arrival) }
 }
 
 // If the gate can't confirm a passage, the attendant writes a slip. A gate that crashed just after
 // saving therefore gets the same passage twice.
 fn World.record(edit self, passage: Passage) {
+  // **Never lost.** The passage ends up in the gate's log or on a slip.
+  claim @booths[passage.gate].machine.disk == (old @booths)[passage.gate].machine.disk + [passage]
+    or @booths[passage.gate].slips
+      == (old @booths)[passage.gate].slips + [Passage { ..passage, source: :handwritten }]
+
   edit booth = @booths[passage.gate]
   slip = Passage { ..passage, source: :handwritten }
   edit node = booth.machine.node else return booth.slips.push(slip)
