@@ -52,6 +52,15 @@ pub fn Layout.find(self, name: Str) -> Node? {
 
 // How many gates there are at each of a reconciler's garages.
 pub fn Layout.gate_counts(self, reconciler: Size) -> Map<Size, Size> {
+  claim every garage: Size {
+    result.get(garage)
+      == if @sites.get(garage) is some(site) and site.reconciler == reconciler {
+        site.gates.size
+      } else {
+        none
+      }
+  }
+
   var counts = Map<Size, Size>()
   for garage, site in @sites {
     if site.reconciler == reconciler { counts[garage] = site.gates.size }

@@ -8,7 +8,7 @@ import ./machine { Machine }
 import ./network { Faults, Network, Tally }
 import ./passage { GateId, Passage }
 import ./protocol { Report, Request }
-import ./reconciler { Reconciler }
+import ./reconciler { Reconciler, replay }
 import ./scenario { Incident, Layout, Node, Scenario }
 
 const watermark_interval = 30
@@ -72,6 +72,22 @@ type World {
     if machine.node is some(node) { node.journal == machine.disk }
   }
 
+  // A running reconciler waits for every gate that the layout gives its garages.
+  claim every garage, site in @layout.sites {
+    if @reconcilers.get(site.reconciler)?.node is some(node) {
+      node.garages.get(garage)?.feeds.size == site.gates.size
+    }
+  }
+
+  // **Saved before it's shown.** The operator has seen only lines that a restart would give back.
+  claim @lines_shown.size == @layout.sites.size
+  claim every garage, site in @layout.sites {
+    shown(@notices, garage).size == @lines_shown[garage]
+      and shown(@notices, garage).is_prefix_of(
+        saved_lines(garage, site.gates.size, @reconcilers.get(site.reconciler)?.disk else [])
+      )
+  }
+
   // A gate's log is only ever added to.
   claim every method {
     every gate, booth in old @booths {
@@ -79,9 +95,32 @@ type World {
     }
   }
 
+// The lines that the operator has been shown for a garage, in order.
+pub spec fn shown(notices: [(Time, Notice)], garage: Size) -> [Line] {
+  notices.flat_map(((_, notice)) => if notice is :posted(posting) and posting.garage == garage {
+    [posting.line]
+  } else {
+    []
+  })
+}
+
+spec fn saved_lines(garage: Size, gate_count: Size, journal: [Report]) -> [Line] {
+  if replay(garage, gate_count, journal) is some(replayed) { replayed.ledger.lines } else { [] }
+}
+
+pub spec fn Outcome.matches_what_was_shown(self, layout: Layout) -> Bool {
+  @garages.size == layout.sites.size and every id, garage in @garages {
+    garage.feeds.size == layout.sites[id].gates.size and garage.ledger.lines == shown(@notices, id)
+  }
+}
+
 // The same arguments always give the same outcome. By default the run ends once the last incident
 // has had ample time to settle.
 pub fn run(scenario: Scenario, faults: Faults, seed: Int, until: Time? = none) -> Outcome {
+  // **Never rewritten, and shown once,** whatever crashed: the ledgers that the disks give back at
+  // the end are exactly the lines that the operator was shown along the way.
+  claim result.matches_what_was_shown(scenario.layout)
+
   end = until else (scenario.last_time() + 3600 + 4 * faults.max_delay)
   var world = World(scenario, Network(faults, seed))
   while world.agenda.next(end) is some((time, event)) {
@@ -156,7 +195,11 @@ fn World.handle(edit self, event: Event) {
   }
 }
 
-fn World.note(edit self, take notice: Notice) { @notices.push((@now, notice)) }
+fn World.note(edit self, take notice: Notice) {
+  proved require notice is not :posted(_)
+
+  @notices.push((@now, notice))
+}
 
 fn World.is_up(self, node: Node) -> Bool {
   match node {
@@ -225,6 +268,11 @@ fn World.restart_reconciler(edit self, at: Size) {
 
 // Rebuilds a reconciler from its disk, and shows any lines that a crash kept it from showing.
 fn World.reload(edit self, at: Size) {
+  claim identical(@layout, old @layout) and @reconcilers.size == old @reconcilers.size
+  claim every garage, site in @layout.sites {
+    if site.reconciler == at or (old self).has_shown_all(garage) { @has_shown_all(garage) }
+  }
+
   @reconcilers[at].node = @recover(at, @reconcilers[at].disk)
   for garage in @layout.gate_counts(at).keys() { @show_new_lines(garage) }
 }
@@ -233,12 +281,30 @@ fn World.recover(self, at: Size, journal: [Report]) -> Reconciler {
   Reconciler.start(@layout.gate_counts(at), journal, @now)
 }
 
+spec fn World.has_shown_all(self, garage: Size) -> Bool {
+  @layout.sites.get(garage) is some(site)
+    and @reconcilers.get(site.reconciler)?.node is some(node)
+    and node.garages.get(garage)?.ledger.lines == shown(@notices, garage)
+}
+
 // The operator reads each ledger from where they left off, so a restart shows no line twice.
 fn World.show_new_lines(edit self, garage: Size) {
+  claim identical(self, World { ..old self, notices: @notices, lines_shown: @lines_shown })
+  claim @has_shown_all(garage)
+  claim every other: Size {
+    other == garage or shown(@notices, other) == shown(old @notices, other)
+  }
+
   machine = @reconcilers[@layout.sites[garage].reconciler]
   node = machine.node else panic("only a running reconciler shows lines")
   lines = node.garages[garage].ledger.lines
   for position in @lines_shown[garage]..lines.size {
+    invariant @lines_shown == (old @lines_shown).with_item_at(garage, position)
+    invariant shown(@notices, garage) == lines[..position]
+    invariant every other: Size {
+      other == garage or shown(@notices, other) == shown(old @notices, other)
+    }
+
     posting = Posting { garage, position, line: lines[position], journal_size: machine.disk.size }
     @notices.push((@now, :posted(posting)))
     @lines_shown[garage] += 1
@@ -261,12 +327,26 @@ fn World.check(edit self, gate: GateId) {
 }
 
 // The outcome comes from the disks alone, so every run also tries out recovery.
-fn World.finish(edit self) -> Outcome {
+fn World.finish(take self) -> Outcome {
+  claim result.matches_what_was_shown(old @layout)
+
   down = @layout.nodes().filter(node => not @is_up(node))
-  for at in 0..@reconcilers.size { @reload(at) }
+  for at in 0..@reconcilers.size {
+    invariant identical(@layout, old @layout) and @reconcilers.size == old @reconcilers.size
+    invariant every garage, site in @layout.sites {
+      if site.reconciler < at { @has_shown_all(garage) }
+    }
+
+    @reload(at)
+  }
 
   var garages = List<Garage>()
   for garage, site in @layout.sites {
+    invariant garages.size == garage
+    invariant every id, done in garages {
+      done.feeds.size == @layout.sites[id].gates.size and done.ledger.lines == shown(@notices, id)
+    }
+
     node = @reconcilers[site.reconciler].node else panic("it was just reloaded")
     garages.push(node.garages[garage])
 
@@ -278,7 +358,7 @@ fn World.finish(edit self) -> Outcome {
 
   Outcome {
     end: @now,
-    notices: replace(edit @notices, []),
+    notices: @notices,
     garages,
     gate_logs: Map.of_pairs(@booths.map((gate, booth) => (gate, booth.machine.disk))),
     journals: @reconcilers.map(machine => machine.disk),
