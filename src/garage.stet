@@ -2,7 +2,7 @@
 // time, and then go into the ledger.
 import ./clock { Time }
 import ./feed { Feed, complete_until_is_exact }
-import ./ledger { Ledger }
+import ./ledger { Ledger, filed }
 import ./pairing { mentions }
 import ./passage { Passage }
 import ./protocol { Report }
@@ -64,6 +64,18 @@ pub proof fn never_waits_longer(garage: Garage, passage: Passage) {
   }
 }
 
+proof fn later_means_vouched(garage: Garage, passage: Passage) {
+  require garage.ledger.has_later(passage)
+  claim every feed in garage.feeds { feed.vouches_for(passage.time) }
+  claim not garage.waiting.items().has(passage)
+
+  prove every known in filed(garage.ledger.histories, passage.plate) { garage.ledger.has(known) }
+  prove every feed in garage.feeds { passage.time < feed.complete_until }
+  prove every feed in garage.feeds { feed.vouches_for(passage.time) } by {
+    complete_until_is_exact(feed, passage.time)
+  }
+}
+
 // The event is waiting or filed, perhaps as another report of it.
 pub spec fn Garage.holds(self, passage: Passage) -> Bool {
   @waiting.items().has(passage) or @ledger.knows(passage)
@@ -103,6 +115,16 @@ pub fn Garage.receive(edit self, report: Report) -> Bool {
 
   // **Never rewritten.**
   claim (old @ledger.lines).is_prefix_of(@ledger.lines)
+
+  // **Only late evidence causes a correction:** an event that's in the correction, and whose time
+  // every gate had already vouched for.
+  claim every at in old @ledger.lines.size..@ledger.lines.size {
+    if @ledger.lines[at].corrects is not none {
+      report is :event(_, passage)
+        and @ledger.lines[at].cites(passage)
+        and every feed in old @feeds { feed.vouches_for(passage.time) }
+    }
+  }
 
   // **Never lost.** An event is held from the moment that it counts as arrived.
   claim if report is :event(number, passage) and not (old @feeds)[passage.gate.lane].has(number) {
@@ -150,6 +172,16 @@ pub fn Garage.receive(edit self, report: Report) -> Bool {
     :watermark(gate, mark) => if not @feeds[gate.lane].add_watermark(mark) { return false }
   }
 
+  prove every late in @waiting.items() {
+    if @ledger.has_later(late) {
+      report is :event(_, passage)
+        and passage == late
+        and every feed in old @feeds { feed.vouches_for(late.time) }
+    }
+  } by {
+    later_means_vouched(old self, late)
+  }
+
   file_before(horizon_of(@feeds), edit @waiting, edit @ledger)
   true
 }
@@ -184,7 +216,43 @@ fn file_before(horizon: Time, edit waiting: Heap<Passage>, edit ledger: Ledger) 
     }
   }
 
+  claim before Ledger.file(_, next) {
+    every Ledger.file(_, earlier) returned _ { earlier.rank() <= next.rank() }
+  }
+
+  claim every at in old ledger.lines.size..ledger.lines.size {
+    if ledger.lines[at].corrects is not none {
+      any late in (old waiting).items() {
+        ledger.lines[at].cites(late) and (old ledger).has_later(late)
+      }
+    }
+  }
+
   while waiting.peek() is some(oldest) and oldest.time < horizon {
+    invariant every Ledger.file(_, earlier) returned _ {
+      every next in waiting.items() { earlier.rank() <= next.rank() }
+    }
+
+    invariant every next in waiting.items() { (old waiting).items().has(next) }
+    invariant every known: Passage {
+      if ledger.has(known) and not (old ledger).has(known) {
+        every next in waiting.items() { known.rank() <= next.rank() }
+      }
+    }
+
+    invariant every at in old ledger.lines.size..ledger.lines.size {
+      if ledger.lines[at].corrects is not none {
+        any late in (old waiting).items() {
+          ledger.lines[at].cites(late) and (old ledger).has_later(late)
+        }
+      }
+    }
+
+    prove every next in waiting.items() { oldest.rank() <= next.rank() }
+    prove (old waiting).items().has(oldest) or (old ledger).has(oldest)
+    prove (old waiting).items().has(oldest)
+    prove every known in filed(ledger.histories, oldest.plate) { ledger.has(known) }
+    prove if ledger.has_later(oldest) { (old ledger).has_later(oldest) }
     ledger.file(oldest)
     waiting.pop((a, b) => a.rank() < b.rank())
   }

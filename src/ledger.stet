@@ -9,6 +9,10 @@ pub data Reference { line: Size, finding: Finding }
 // A line states some findings. If it's a correction, they replace the one that it `corrects`.
 pub data Line { findings: List<Finding>, corrects: Reference? = none }
 
+pub spec fn Line.cites(self, passage: Passage) -> Bool {
+  any finding in @findings { mentions(finding, passage) }
+}
+
 pub type Ledger {
   pub readonly lines: List<Line> = [],
   pub readonly histories: Map<Text, History> = Map(),  // by plate
@@ -72,6 +76,19 @@ pub fn Ledger.file(edit self, passage: Passage) {
     if other == passage or (old self).knows(other) { @knows(other) }
   }
 
+  // **Late evidence gets a correction of its own,** which points to the line that last stated what
+  // it contradicts. Nothing else makes one.
+  claim @lines.size <= old @lines.size + 1
+  claim every finding, at in old @standing {
+    @standing.get(finding) == at
+      or (@lines.size > old @lines.size
+        and @lines[old @lines.size].corrects == Reference { line: at, finding })
+  }
+
+  claim every at in old @lines.size..@lines.size {
+    @lines[at].corrects is none or (@lines[at].cites(passage) and (old self).has_later(passage))
+  }
+
   change = @histories.get_or_insert(passage.plate, History()).add(passage)
   prove every finding in change.added { finding.first().plate == passage.plate }
   prove if change.withdrawn is some(finding) { finding.first().plate == passage.plate }
@@ -111,6 +128,11 @@ pub spec fn Ledger.has(self, passage: Passage) -> Bool {
 // This passage is filed, or another report of the same event is.
 pub spec fn Ledger.knows(self, passage: Passage) -> Bool {
   any known in filed(@histories, passage.plate) { known.rank() == passage.rank() }
+}
+
+// A later passage of the same car is filed already.
+pub spec fn Ledger.has_later(self, passage: Passage) -> Bool {
+  any known in filed(@histories, passage.plate) { passage.rank() < known.rank() }
 }
 
 // The entries of the cars that are still inside.

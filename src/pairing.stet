@@ -129,6 +129,12 @@ pub fn History.add(edit self, passage: Passage) -> Change {
 
   claim every finding in result.added { result.added.count_of(finding) == 1 }
 
+  // Only a passage that's out of order contradicts anything, and it's part of the replacement.
+  claim if result.withdrawn is not none {
+    (any known in old @passages { passage.rank() < known.rank() })
+      and any finding in result.added { mentions(finding, passage) }
+  }
+
   at = @passages.partition_point(known => known.rank() < passage.rank())
   if @passages.get(at) is some(next) and next.rank() == passage.rank() {
     return Change { withdrawn: none, added: [] }
