@@ -90,14 +90,22 @@ pub fn Feed.add_watermark(edit self, mark: Watermark) -> Bool {
   true
 }
 
+pub spec fn Feed.count_missing(self, mark: Watermark) -> Int {
+  range_list(0, mark.count).count(number => number >= @first_missing and not @ahead.has(number))
+}
+
 // The events that a watermark covers and that haven't arrived.
 pub fn Feed.missing(self, mark: Watermark) -> List<Size> {
   claim every number: Size {
     result.has(number) == (number < mark.count and not @has(number))
   }
 
+  claim result.size == @count_missing(mark)
+
   var numbers = List<Size>()
   for number in @first_missing..mark.count {
+    invariant numbers.size == @count_missing(Watermark { ..mark, count: number })
+
     if not @ahead.has(number) { numbers.push(number) }
   }
 

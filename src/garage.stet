@@ -5,7 +5,7 @@ import ./feed { Feed, complete_until_is_exact }
 import ./ledger { Ledger, filed }
 import ./pairing { mentions }
 import ./passage { Passage }
-import ./protocol { Report }
+import ./protocol { Report, Watermark }
 
 pub type Garage {
   pub readonly feeds: List<Feed>,  // by lane
@@ -262,7 +262,7 @@ fn file_before(horizon: Time, edit waiting: Heap<Passage>, edit ledger: Ledger) 
 pub data Holdup {
   held: Int,  // how many passages are waiting for it
   last_watermark: Time,
-  missing: Int,  // how many events its watermarks cover that haven't arrived
+  missing: Int,  // how many events that watermark covers that haven't arrived
 }
 
 pub fn Garage.holdup(self, lane: Size) -> Holdup {
@@ -272,10 +272,28 @@ pub fn Garage.holdup(self, lane: Size) -> Holdup {
   claim (result.held > 0)
     == any passage in @waiting.items() { not @feeds[lane].vouches_for(passage.time) }
 
+  claim result.held == @waiting.items().count(passage => not @feeds[lane].vouches_for(passage.time))
+
+  // **And so is the reason:** the gate's newest watermark, if any, and how many events that lacks.
+  claim every mark in @feeds[lane].heard { mark.until <= result.last_watermark }
+  claim any mark in @feeds[lane].heard + [Watermark { until: 0, count: 0 }] {
+    result.last_watermark == mark.until and result.missing == @feeds[lane].count_missing(mark)
+  }
+
   feed = @feeds[lane]
+  prove every passage in @waiting.items() {
+    (passage.time < feed.complete_until) == feed.vouches_for(passage.time)
+  } by {
+    complete_until_is_exact(feed, passage.time)
+  }
+
   held = @waiting.unordered().count(passage => passage.time >= feed.complete_until)
   match feed.pending.max_by(mark => mark.until) {
-    some(mark) => Holdup { held, last_watermark: mark.until, missing: feed.missing(mark).size }
-    none => Holdup { held, last_watermark: feed.complete_until, missing: 0 }
+    some(mark) if mark.until > feed.complete_until => Holdup {
+      held,
+      last_watermark: mark.until,
+      missing: feed.missing(mark).size,
+    }
+    else => Holdup { held, last_watermark: feed.complete_until, missing: 0 }
   }
 }

@@ -52,3 +52,19 @@ test "a holdup tells a silent gate from one whose events are missing" {
   expect garage.holdup(1) == Holdup { held: 1, last_watermark: 20, missing: 0 }
   expect garage.holdup(2) == Holdup { held: 2, last_watermark: 99, missing: 2 }
 }
+
+test "a holdup gives the newest watermark that lacks events, in whichever order they came" {
+  (older, newer) = (watermark(2, 60, 1), watermark(2, 90, 3))
+  garage = garage_after(each([older, newer], [newer, older]))
+  expect garage.holdup(2) == Holdup { held: 2, last_watermark: 90, missing: 3 }
+}
+
+test "a gate holds up an event from the very second of its watermark" {
+  expect garage_after([watermark(2, 50, 0)]).holdup(2).held == 1
+  expect garage_after([watermark(2, 51, 0)]).holdup(2).held == 0
+}
+
+test "a watermark that lacks events is no excuse once a newer one is complete" {
+  garage = garage_after([watermark(2, 20, 2), watermark(2, 30, 0)])
+  expect garage.holdup(2) == Holdup { held: 1, last_watermark: 30, missing: 0 }
+}

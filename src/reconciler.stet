@@ -120,11 +120,20 @@ pub fn Reconciler.receive(edit self, report: Report) -> Response {
 }
 
 pub fn Reconciler.is_up_to_date(self, gate: GateId, now: Time) -> Bool {
+  claim if now >= 600 {
+    result == @garages[gate.garage].feeds[gate.lane].vouches_for(now - 600)
+  }
+
   now - @garages[gate.garage].feeds[gate.lane].complete_until < patience
 }
 
 // After a restart, every gate looks behind through no fault of its own, so each gets time to
 // catch up.
 pub fn Reconciler.is_overdue(self, gate: GateId, now: Time) -> Bool {
+  // It's overdue if it can't vouch for ten minutes ago, and this node was running by then.
+  claim result
+    == (now - 600 >= @started_at
+      and not @garages[gate.garage].feeds[gate.lane].vouches_for(now - 600))
+
   now - @started_at >= patience and not @is_up_to_date(gate, now)
 }
