@@ -1,0 +1,98 @@
+import ./network { Faults }
+import ./script
+import ./simulation
+
+// Plays a script on a perfect network, and returns what `view` makes of the outcome.
+fn played(story: Str, until: Str, view: fn(Layout, Outcome) -> Text) -> Text {
+  scenario = script.parse(story) catch _ { panic("bad script") }
+  end = clock.parse(until) else panic("bad time")
+  view(scenario.layout, simulation.run(scenario, Faults {}, 1, end))
+}
+
+// Each of the pier's totals is a different number, so that no column can pass for another.
+const two_garages: Str = """
+  garage mill on r2 has door
+  garage pier on r1 has north south ramp
+
+  # Two stays, one of them corrected, which also makes one of four exits with no entry.
+  0:01 north entry A
+  0:01 north entry B
+  0:04 south exit A
+  0:05 south exit B
+  0:07 south exit B written 0:03
+  0:08 south exit C
+  0:08 south exit D
+  0:08 south exit E
+
+  # Three entries with no exit, and five cars still parked.
+  0:10 north entry F
+  0:11 north entry F
+  0:12 north entry F
+  0:13 north entry F
+  0:14 north entry G
+  0:14 north entry H
+  0:14 north entry I
+  0:14 north entry J
+
+  # Six events wait for the ramp, and three of them for the south gate too.
+  0:20 ramp cut
+  0:22 north exit G
+  0:21 north exit F
+  0:23 north exit H
+  0:25 south crash
+  0:26 north exit I
+  0:27 north exit J
+  0:28 north entry K
+
+  # Seven are still to arrive: three in the ramp's log, and four on slips.
+  0:30 ramp entry L
+  0:30 ramp entry M
+  0:30 ramp entry N
+  0:31 south entry O
+  0:31 south entry P
+  0:31 south entry Q
+  0:31 south entry R
+  """
+
+test "the summary has each garage's own totals, and the gate that's furthest behind first" {
+  expect played(two_garages, "0:32", summary) == """
+
+    At 00:32:00
+      garage  final before  stays  no exit  no entry  corrections  parked  waiting  to arrive
+      mill        00:31:30      0        0         0            0       0        0          0
+      pier        00:19:30      2        3         4            1       5        6          7
+
+    Held up
+      pier by gate ramp: no watermark since 00:19:30, 6 events wait for it
+      pier by gate south: no watermark since 00:24:30, 3 events wait for it
+
+    Down
+      gate south
+
+    Messages: 270 sent, 28 lost, 0 repeated
+
+    """
+}
+
+test "unmatched lines are listed in the ledger's order, and waiting events oldest first" {
+  expect played(two_garages, "0:32", loose_ends) == """
+
+    Still unmatched
+      pier #3  no entry  B  out 00:05:00 south
+      pier #4  no entry  C  out 00:08:00 south
+      pier #5  no entry  D  out 00:08:00 south
+      pier #6  no entry  E  out 00:08:00 south
+      pier #7  no exit   F  in 00:10:00 north
+      pier #8  no exit   F  in 00:11:00 north
+      pier #9  no exit   F  in 00:12:00 north
+
+    Not final yet
+      pier  F  out 00:21:00 north
+      pier  G  out 00:22:00 north
+      pier  H  out 00:23:00 north
+      pier  I  out 00:26:00 north
+      pier  J  out 00:27:00 north
+      pier  K  in 00:28:00 north
+
+    """
+}
