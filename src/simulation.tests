@@ -6,8 +6,8 @@ const visit: Str = """
   2:00 south exit A
   """
 
-fn play(more: Str, faults: Faults = Faults {}, seed: Int = 1) -> Outcome {
-  run(script.parse("{visit}\n{more}") catch _ { panic("bad script") }, faults, seed)
+fn play(more: Str, faults: Faults = Faults {}, seed: Int = 1, until: Time? = none) -> Outcome {
+  run(script.parse("{visit}\n{more}") catch _ { panic("bad script") }, faults, seed, until)
 }
 
 // The minute at which each line was shown.
@@ -72,4 +72,37 @@ test "a short cut inside a longer one neither ends it nor is announced" {
 test "if a reconciler never comes back, the events are still at their gates" {
   outcome = play("0:30 r1 crash")
   expect outcome.down == [:reconciler(0)] and outcome.undelivered(0) == 2
+}
+
+const south = GateId { garage: 0, lane: 1 }
+
+test "a crashed gate's slip is keyed in five minutes after it restarts" {
+  outage = "1:50 south crash until 2:10"
+  keyed_in = 2 * 3600 + 15 * 60
+  before = play(outage, until: keyed_in - 1)
+  expect before.slips is [slip] and slip.source == :handwritten and slip.time == 7200
+  expect before.gate_logs[south].is_empty() and before.undelivered(0) == 1
+
+  after = play(outage, until: keyed_in)
+  expect after.slips.is_empty() and after.gate_logs[south] == before.slips
+  expect play(outage).has_just_the_stay() and play(outage).posting_minutes() == [135]
+}
+
+test "slips outlast a second crash before they're keyed in" {
+  // A slip that reached the log needn't wait to be keyed in again.
+  (onset, minute) = each(("", 155), ("before-saving", 155), ("after-saving", 150))
+  outcome = play("1:50 south crash until 2:10\n2:12 south crash {onset} until 2:30")
+  expect outcome.has_just_the_stay() and outcome.posting_minutes() == [minute]
+}
+
+test "a cut link loses a reconciler's request too" {
+  // The exit is lost. The watermark of 2:00:30 arrives a second later, and is answered at once.
+  lost_exit = "1:59:59 south cut until 2:00:01"
+  soon_after = 7200 + 59
+  expect play(lost_exit, until: soon_after).has_just_the_stay()
+
+  // This cut is over by the time that the gate would send the exit again.
+  lost_request = "{lost_exit}\n2:00:31 south cut until 2:00:32"
+  expect play(lost_request, until: soon_after).undelivered(0) == 1
+  expect play(lost_request).has_just_the_stay() and play(lost_request).posting_minutes() == [121]
 }
