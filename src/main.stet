@@ -5,9 +5,9 @@ import ./audit
 import ./clock { Time }
 import ./display
 import ./network { Faults, Percent }
-import ./scenario { Scenario }
+import ./scenario { Layout, Scenario }
 import ./script
-import ./simulation
+import ./simulation { Outcome }
 import ./traffic
 
 // Pairs garage entries with exits, on simulated nodes and a faulty simulated network.
@@ -68,6 +68,13 @@ fn load(options: Options) -> Scenario {
 }
 
 fn main() -> u8 {
+  // No run ends well unless its audit has passed.
+  claim if result == 0 {
+    after simulation.run(_, _, _, _) returned _ { audit.check returned _ }
+  }
+
+  claim if audit.check failed _ { result == 1 }
+
   options = cli.read<Options>("lategate") catch e { return cli.report(e) }
   scenario = load(options) catch e {
     return io.report(2, "lategate: {system.unquoted_line(e.message)}")
@@ -80,18 +87,22 @@ fn main() -> u8 {
   }
 
   outcome = simulation.run(scenario, faults, options.seed, options.until?.time)
+  present(scenario.layout, outcome, options.quiet)
+}
 
+// Prints an outcome and audits it, and returns the exit code.
+fn present(layout: Layout, outcome: Outcome, is_quiet: Bool) -> u8 {
   var text = ""
-  if not options.quiet {
-    text = display.timeline(scenario.layout, outcome) + display.loose_ends(scenario.layout, outcome)
+  if not is_quiet {
+    text = display.timeline(layout, outcome) + display.loose_ends(layout, outcome)
   }
 
-  text += display.summary(scenario.layout, outcome)
+  text += display.summary(layout, outcome)
   io.with_stdout(add => add(text.trim_start())) catch e {
     return io.report(3, "lategate: output was lost: {e}")
   }
 
-  audit.check(scenario.layout, outcome) catch violation {
+  audit.check(layout, outcome) catch violation {
     return io.report(1, "lategate: the audit failed: {system.unquoted_line(violation.message)}")
   }
 

@@ -1,5 +1,5 @@
 // These tests run the real main on a simulated machine.
-import server/scenarios { CommandResult, run_command }
+import server/scenarios { CommandResult, run_command, write_file }
 
 const harbor: Str = embed "../examples/harbor.txt"
 const harbor_output: Str = embed "../test/golden/harbor.out"
@@ -53,6 +53,9 @@ test "bad input is refused" with scenarios {
 
     expect run_command("play -", input: "")
       == CommandResult { exit_code: 2, stderr: "lategate: the script has no garage\n" }
+    write_file("latin1", [0xe9])
+    expect run_command("play latin1")
+      == CommandResult { exit_code: 2, stderr: "lategate: the script isn't UTF-8\n" }
     expect run_command("play nowhere").exit_code == 2
     expect run_command("play harbor --loss 101").exit_code == 2
     expect run_command("play harbor --max-delay 0s").exit_code == 2
@@ -89,5 +92,23 @@ test "a gate whose watermark has overtaken its event is named for that" with sce
     expect output.contains(
       "g by gate a: its watermark of 01:01:00 covers 1 missing event, 1 event waits for it"
     )
+  })
+}
+
+// An honest run never fails its audit, so this one has the operator miss every line.
+fn main_with_forged_outcome() -> u8 {
+  scenario = script.parse(harbor) catch _ { panic("bad script") }
+  var outcome = simulation.run(scenario, Faults {}, 1)
+  outcome.notices.clear()
+  present(scenario.layout, outcome, is_quiet: true)
+}
+
+test "a failed audit is reported after the summary, and exits with 1" with scenarios {
+  scenarios.run(main_with_forged_outcome, autostart: false, () => {
+    result = run_command("")
+    expect result.exit_code == 1
+    expect result.stderr
+      == "lategate: the audit failed: the ledger differs from the lines that the operator was shown\n"
+    expect result.stdout.starts_with("At 18:00:04\n") and not result.stdout.contains("passed")
   })
 }

@@ -28,3 +28,11 @@ code=0
 "$PROGRAM" play missing 2> err || code=$?
 [ "$code" = 2 ]
 grep -q 'no such file' err
+
+# Output that can't be written.
+if [ -w /dev/full ]; then
+  code=0
+  "$PROGRAM" run --visits 5 > /dev/full 2> err || code=$?
+  [ "$code" = 3 ]
+  grep -q 'output was lost' err
+fi
