@@ -96,3 +96,56 @@ test "unmatched lines are listed in the ledger's order, and waiting events oldes
 
     """
 }
+
+test "the timeline tells of each crash once, when it strikes" {
+  story = """
+    garage mill on r1 has door
+    garage pier on r2 has north
+    0:01 north crash before-saving until 0:03
+    0:02 north exit A
+    0:04 r2 crash after-saving until 0:05
+    0:06 r1 crash until 0:09
+    0:07 r1 crash until 0:08
+    0:09 door crash after-saving until 0:10  # It writes nothing, so it never crashes.
+    0:11 door cut
+    """
+  expect played(story, "0:12", timeline) == """
+    00:02:00  gate north crashes
+    00:03:00  gate north restarts
+    00:04:01  reconciler r2 crashes
+    00:05:00  reconciler r2 restarts
+    00:06:00  reconciler r1 crashes
+    00:08:01  pier #1  no entry  A  out 00:02:00 north (handwritten)
+    00:09:00  reconciler r1 restarts
+    00:11:00  gate door loses its link for good
+
+    """
+}
+
+test "a reconciler that's down is blamed at its own garages only" {
+  expect played("{two_garages}\n0:31 r2 crash", "0:32", summary)
+    .contains("Held up\n  mill by reconciler r2: it's down\n  pier by gate ramp:")
+  expect played("{two_garages}\n0:31 r1 crash", "0:32", summary)
+    .contains("Held up\n  pier by reconciler r1: it's down\n\n")
+}
+
+test "an unmatched line keeps its place when an earlier one is corrected" {
+  story = """
+    garage pier on r1 has north
+    0:02 north exit A
+    0:03 north exit B
+    0:04 north exit C
+    0:05 north exit E
+    0:06 north entry A written 0:01
+    0:08 north exit D
+    """
+  expect played(story, "0:09", loose_ends) == """
+
+    Still unmatched
+      pier #2  no entry  B  out 00:03:00 north
+      pier #3  no entry  C  out 00:04:00 north
+      pier #4  no entry  E  out 00:05:00 north
+      pier #6  no entry  D  out 00:08:00 north
+
+    """
+}

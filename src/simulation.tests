@@ -106,3 +106,20 @@ test "a cut link loses a reconciler's request too" {
   expect play(lost_request, until: soon_after).undelivered(0) == 1
   expect play(lost_request).has_just_the_stay() and play(lost_request).posting_minutes() == [121]
 }
+
+test "a reconciler's restart neither clears a silent gate, nor blames the others" {
+  outcome = play("1:30 ramp cut\n2:10 r1 crash until 2:40")
+  ramp = GateId { garage: 0, lane: 2 }
+  expect outcome.notices.filter(((_, notice)) => notice is :overdue(_, _) | :caught_up(_))
+    == [(6000, :overdue(ramp, Holdup { held: 0, last_watermark: 5370, missing: 0 }))]
+  expect outcome.overdue.keys() == [ramp]
+}
+
+test "an event that has overtaken a lost one isn't still to arrive" {
+  outcome = play("1:59:59 south cut until 2:00:01\n2:00:05 south entry B", until: 7210)
+  expect outcome.gate_logs[south].size == 2 and outcome.undelivered(0) == 1
+}
+
+test "a run goes on until a long outage is over" {
+  expect play("1:30 {each("r1 crash", "south crash", "south cut")} until 9:00").has_just_the_stay()
+}
