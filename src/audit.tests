@@ -1,7 +1,7 @@
 // An audit that passed everything would be worthless, so these forge each kind of violation.
 import ./ledger { Line, Reference }
 import ./network { Faults }
-import ./samples { seen }
+import ./samples { seen, watermark }
 import ./script
 import ./simulation
 
@@ -13,8 +13,8 @@ const story: Str = """
   0:09 south exit CAR written 0:03
   """
 
-fn audit_after(forge: fn(edit Outcome)) -> Violation? {
-  scenario = script.parse(story) catch _ { panic("bad script") }
+fn audit_after(forge: fn(edit Outcome), played: Str = story) -> Violation? {
+  scenario = script.parse(played) catch _ { panic("bad script") }
   var outcome = simulation.run(scenario, Faults {}, 1)
   forge(edit outcome)
   check(scenario.layout, outcome) catch violation { return violation }
@@ -38,6 +38,27 @@ test "a line that came one record too soon" {
 test "a line whose watermark covers an event that never arrived" {
   expect audit_after(outcome => outcome.journals[0].retain(report => report is not :event(1, _)))
     == :too_soon
+}
+
+test "a line with no exit that came too soon, at the last garage" {
+  two_entries = """
+    garage mill on r1 has door
+    garage harbor on r2 has north
+    0:01 north entry CAR
+    0:02 north entry CAR
+    """
+  expect audit_after(_ => {}, two_entries) is none
+  expect audit_after(
+    outcome => edit_first_posting(edit outcome, posting => posting.journal_size = 0),
+    two_entries,
+  ) == :too_soon
+}
+
+test "a watermark vouches only once the last of its events is in, whichever that is" {
+  event = Report.event(1, seen(:exit, 2))
+  overtaken = Report.event(0, seen(:entry, 1))
+  expect vouched_times([watermark(0, 60, 2), event, overtaken], [0, 1, 2])
+    == [Vouched { journal_size: 0, until: 0 }, Vouched { journal_size: 3, until: 60 }]
 }
 
 test "a line that changed" {
