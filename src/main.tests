@@ -112,3 +112,14 @@ test "a failed audit is reported after the summary, and exits with 1" with scena
     expect result.stdout.starts_with("At 18:00:04\n") and not result.stdout.contains("passed")
   })
 }
+
+test "--loss and --repeat each set their own fault" with scenarios {
+  with_tool(() => {
+    // One gate sends a watermark every 30 seconds.
+    input = "garage g on r has a\n"
+    expect run_command("play - --until 0:05 --loss 0 --repeat 100", input: input).stdout
+      .contains("11 sent, 0 lost, 11 repeated")
+    expect run_command("play - --until 0:05 --loss 100 --repeat 0", input: input).stdout
+      .contains("11 sent, 11 lost, 0 repeated")
+  })
+}

@@ -52,3 +52,9 @@ test problem_in {
   "1:00 north cut until 1:00"       => :outage_backward
   "1:00 north entry \u{1b}[2J"      => :unprintable
 }
+
+test "a garage can have a reconciler of its own, and a slip can be keyed in at once" {
+  scenario = parse("{harbor}garage mill on r2 has ramp\n1:00 ramp exit A written 1:00")
+  expect scenario.layout.sites.map(site => site.reconciler) == [0, 1]
+  expect scenario.incidents is [(3600, :passage(slip))] and slip.source == :handwritten
+}

@@ -69,3 +69,27 @@ test "a stormy run really has corrections, both kinds of crash, and passages rec
     outcome.gate_logs.values().flat_map(log => log.map(passage => (passage.plate, passage.time)))
   expect Set.of(logged).size < logged.size
 }
+
+// The tests above would pass on traffic that had none of the trouble that they're about.
+test "the traffic has every kind of trouble that its plan asks for, at every node" {
+  scenario = generate(Plan { ..stormy, visits: 500, crashes: 100, cuts: 7, silence: ["G2.1"] }, 1)
+  expect scenario.layout.sites.map(site => site.reconciler) == [0, 1]
+
+  var passages = List<Passage>(), crashes = Set<(Node, Onset)>(), cuts = 0
+  for (time, incident) in scenario.incidents {
+    match incident {
+      :passage(passage) => {
+        expect (time > passage.time) == (passage.source == :handwritten)
+        passages.push(passage)
+      }
+      :crash(node, onset, _) => crashes.add((node, onset))
+      :cut(_, some(_)) => cuts += 1
+      :cut(gate, none) => expect gate == GateId { garage: 1, lane: 0 } and time == 90 * minute
+    }
+  }
+
+  expect 860 < passages.size < 940
+  expect 180 < passages.count(passage => passage.source == :handwritten) < 270
+  expect Set.of(passages.map(passage => passage.gate)) == Set.of(scenario.layout.gates())
+  expect crashes.size == 6 * 3 and cuts == 7
+}
