@@ -54,8 +54,6 @@ pub proof fn every_watermark_counts(feed: Feed, mark: Watermark, time: Time) {
   require feed.has_watermark(mark), time < mark.until
   require every number in 0..mark.count { feed.has(number) }
   claim feed.vouches_for(time)
-
-  complete_until_is_exact(feed, time)
 }
 
 // Notes that an event has arrived. Returns false for a repeat.

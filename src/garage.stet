@@ -64,16 +64,11 @@ pub proof fn never_waits_longer(garage: Garage, passage: Passage) {
   }
 }
 
+// If a later passage is final, every gate has vouched for this one's time, so it can't be waiting.
 proof fn later_means_vouched(garage: Garage, passage: Passage) {
   require garage.ledger.has_later(passage)
   claim every feed in garage.feeds { feed.vouches_for(passage.time) }
   claim not garage.waiting.items().has(passage)
-
-  prove every known in filed(garage.ledger.histories, passage.plate) { garage.ledger.has(known) }
-  prove every feed in garage.feeds { passage.time < feed.complete_until }
-  prove every feed in garage.feeds { feed.vouches_for(passage.time) } by {
-    complete_until_is_exact(feed, passage.time)
-  }
 }
 
 // The event is waiting or filed, perhaps as another report of it.
@@ -172,6 +167,7 @@ pub fn Garage.receive(edit self, report: Report) -> Bool {
     :watermark(gate, mark) => if not @feeds[gate.lane].add_watermark(mark) { return false }
   }
 
+  // Only the event that has just arrived can be older than something that's filed.
   prove every late in @waiting.items() {
     if @ledger.has_later(late) {
       report is :event(_, passage)
@@ -216,6 +212,7 @@ fn file_before(horizon: Time, edit waiting: Heap<Passage>, edit ledger: Ledger) 
     }
   }
 
+  // **Oldest first,** so a correction needs a passage that was out of order before this call.
   claim before Ledger.file(_, next) {
     every Ledger.file(_, earlier) returned _ { earlier.rank() <= next.rank() }
   }
@@ -248,6 +245,7 @@ fn file_before(horizon: Time, edit waiting: Heap<Passage>, edit ledger: Ledger) 
       }
     }
 
+    // Nothing that this loop has filed is later than the oldest that's left.
     prove every next in waiting.items() { oldest.rank() <= next.rank() }
     prove (old waiting).items().has(oldest) or (old ledger).has(oldest)
     prove (old waiting).items().has(oldest)

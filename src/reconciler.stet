@@ -21,7 +21,7 @@ pub type Reconciler {
   claim every id, garage in @garages { is_replay(garage, id, @journal) }
 
 // The garage is exactly what a new one becomes, when it's given its reports from the journal.
-pub spec fn is_replay(garage: Garage, id: Size, journal: [Report]) -> Bool {
+spec fn is_replay(garage: Garage, id: Size, journal: [Report]) -> Bool {
   replay(id, garage.feeds.size, journal) is some(replayed) and identical(replayed, garage)
 }
 
@@ -31,6 +31,7 @@ pub spec fn replay(id: Size, gate_count: Size, journal: [Report]) -> Garage? {
   if last.sender().garage == id { before.after(last) } else { before }
 }
 
+// Only proofs call this, as with `Garage.after`.
 fn new_garage(gate_count: Size) -> Garage? {
   if gate_count > 0 { Garage(gate_count) } else { none }
 }
@@ -65,7 +66,6 @@ pub fn Reconciler.start(gate_counts: Map<Size, Size>, journal: [Report], now: Ti
   var garages = Map<Size, Garage>()
   for id, count in gate_counts { garages[id] = Garage(count) }
   for at, report in journal {
-    invariant every id: Size { garages.get(id)?.feeds.size == gate_counts.get(id) }
     invariant every id, garage in garages { is_replay(garage, id, journal[..at]) }
 
     _ = garages[report.sender().garage].receive(report)

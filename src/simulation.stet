@@ -108,6 +108,7 @@ spec fn saved_lines(garage: Size, gate_count: Size, journal: [Report]) -> [Line]
   if replay(garage, gate_count, journal) is some(replayed) { replayed.ledger.lines } else { [] }
 }
 
+// Each garage waits for all of its gates, and its ledger has just the lines that were shown.
 pub spec fn Outcome.matches_what_was_shown(self, layout: Layout) -> Bool {
   @garages.size == layout.sites.size and every id, garage in @garages {
     garage.feeds.size == layout.sites[id].gates.size and garage.ledger.lines == shown(@notices, id)
@@ -332,7 +333,6 @@ fn World.finish(take self) -> Outcome {
 
   down = @layout.nodes().filter(node => not @is_up(node))
   for at in 0..@reconcilers.size {
-    invariant identical(@layout, old @layout) and @reconcilers.size == old @reconcilers.size
     invariant every garage, site in @layout.sites {
       if site.reconciler < at { @has_shown_all(garage) }
     }
@@ -342,7 +342,6 @@ fn World.finish(take self) -> Outcome {
 
   var garages = List<Garage>()
   for garage, site in @layout.sites {
-    invariant garages.size == garage
     invariant every id, done in garages {
       done.feeds.size == @layout.sites[id].gates.size and done.ledger.lines == shown(@notices, id)
     }
