@@ -88,7 +88,14 @@ type World {
       )
   }
 
-  // A gate's log is only ever added to.
+  // Logs, journals and what the operator has seen are only ever added to.
+  claim every method { (old @notices).is_prefix_of(@notices) }
+  claim every method {
+    every at, machine in old @reconcilers {
+      at < @reconcilers.size and machine.disk.is_prefix_of(@reconcilers[at].disk)
+    }
+  }
+
   claim every method {
     every gate, booth in old @booths {
       @booths.has(gate) and booth.machine.disk.is_prefix_of(@booths[gate].machine.disk)
@@ -330,6 +337,7 @@ fn World.check(edit self, gate: GateId) {
 // The outcome comes from the disks alone, so every run also tries out recovery.
 fn World.finish(take self) -> Outcome {
   claim result.matches_what_was_shown(old @layout)
+  claim (old @notices).is_prefix_of(result.notices)
 
   down = @layout.nodes().filter(node => not @is_up(node))
   for at in 0..@reconcilers.size {
