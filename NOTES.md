@@ -30,10 +30,13 @@
 - If a correction is itself contradicted, the new one points to it, and so back to the first line.
 - Each garage has one reconciler. While that's down, its garages wait, and no other takes over.
 - Cars that pass a crashed gate are written on slips, which are keyed in five minutes after it
-  restarts. Its watermarks don't wait for them, so they're late evidence.
+  restarts, along with any from a further crash that's over by then. Its watermarks don't wait for
+  them, so they're late evidence.
 - The operator is alerted once when a gate is ten minutes behind, even if nothing waits for it yet,
   and once when it has caught up. A reconciler that has just restarted first gives its gates ten
-  minutes. The summary also names any gate that something is waiting for, however briefly.
+  minutes. The summary names each such gate that's still behind, and any gate that something is
+  waiting for, however briefly. The one that's furthest behind comes first.
+- If a reconciler is down when a run ends, the lines that it had saved but not shown are shown then.
 - Without `--until`, a run ends an hour, plus four times `--max-delay`, after the last thing in its
   scenario. What a very bad network hasn't delivered by then is shown as waiting or to arrive.
 - A script's plates are put in capitals, and a slip can't be dated later than it's keyed in.

@@ -55,27 +55,58 @@ a week take about 20 seconds and 3 GB.
 ## What's proved
 For each garage at a reconciler, whatever reports it's given and in whatever order:
 - No entry or exit is in a final line until every gate at its garage has sent a watermark past it,
-  and the events which that watermark covers have arrived. None is kept waiting after that.
+  and the events which that watermark covers have arrived. None is kept waiting after that, and
+  waiting events are filed oldest first.
 - No report changes or removes a line. A correction points to an earlier line that stated what it
-  withdraws.
+  withdraws, and every finding that's contradicted gets one.
+- Only late evidence causes a correction: an event that's in the correction, and whose time every
+  gate had vouched for before it arrived.
 - An event that arrives under a new number stays held, either waiting or filed (once, if it was
   recorded twice), and none is made up.
 - Read with its corrections, a ledger counts each stay or unmatched event exactly once if it follows
   from the filed events, and otherwise not at all. No entry or exit is in two of them, and each is
   in one, except the entry of a car that's still parked.
 - A watermark is answered with a request for exactly the events that are missing under it.
-- A gate is counted as holding events up exactly when it doesn't vouch for one that's waiting.
+- A gate's holdup counts exactly the waiting events that it doesn't vouch for, and gives its newest
+  watermark and how many events that lacks. It counts as overdue exactly when it doesn't vouch for
+  ten minutes ago, and its reconciler has been running that long.
 
-For a gate: recording only adds to its log, a watermark counts the whole log, and an event is sent
-and sent again under its own number.
+For a reconciler:
+- Each report goes to its own garage, and leaves the others as they were.
+- A report has to be saved exactly when it's new, and one that isn't new changes nothing.
+- Restarted from its journal, it has the very same garages: the lines, the waiting events, and what
+  each gate has sent.
+
+For a gate: it restarts with its whole log, and recording only adds to that. A watermark names its
+own gate and counts the whole log, and an event is sent and sent again under its own number.
+
+For the simulation, on any scenario, network and crashes:
+- Between steps, each running node's log or journal is exactly what's on its disk, and disks are
+  only added to. A gate sends no event that it hasn't saved.
+- A reconciler waits for as many gates as its garage has in the scenario.
+- The operator is shown a line only once a restart would give it back. By the end they've been shown
+  every line of every ledger, once and in order, and no other.
+- A passage that's given to a gate ends up in its log or on a slip.
+- A run exits with 0 only if its audit passed, and with 1 if that failed.
+
+### Where the proofs stop
+- They say what happens to a report that reaches a running reconciler, and not that any does.
+- A line counts as shown once it's in the simulation's list of notices. They don't cover its wording.
+- They cover calls that return, and so don't rule out a panic or running out of memory. `stet prove`
+  lists `Garage.after` and `new_garage` as assumed to return. Those only repeat, for the proofs, calls
+  of `Garage.receive` and `Garage.new` that the reconciler makes.
+- A crash is the simulated kind, which saves a record whole or not at all.
 
 ## What's checked on every run
 The audit has its own pairing and its own reading of the watermarks. From the disks and from what
 the operator was shown, it checks that no line came too soon, that a restart gives back the same
-lines, and that the ledgers are exactly the pairing of the events that had become final.
+lines, that each event in a journal is the one in its gate's log, and that the ledgers are exactly
+the pairing of the events that had become final.
 
 ## What's only tested
-Recovery from crashes, including that nodes save before they send or show. That every recorded
-event gets through to its garage in the end. When the operator is alerted, and all that's printed.
-The simulator, the scripts and the made-up traffic. The tests crash each node around each step of a
-stay, and compare whole stormy runs with what the cars really did.
+- That every recorded event gets through to its garage in the end, and that slips are kept until
+  they're keyed in. The tests crash each node around each step of a stay, and compare whole stormy
+  runs with what the cars really did.
+- When the operator is alerted, which gates the summary names and in what order, its totals, and all
+  else that's printed.
+- The network, the timing of crashes, the scripts, the made-up traffic, and the audit itself.
