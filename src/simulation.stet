@@ -282,7 +282,17 @@ fn World.reload(edit self, at: Size) {
   }
 
   @reconcilers[at].node = @recover(at, @reconcilers[at].disk)
-  for garage in @layout.gate_counts(at).keys() { @show_new_lines(garage) }
+  garages = @layout.gate_counts(at).keys()
+  for done, garage in garages {
+    // The garages at other reconcilers stay as they were, and this one's catch up in turn.
+    invariant every other, site in @layout.sites {
+      if (site.reconciler != at and (old self).has_shown_all(other)) or garages[..done].has(other) {
+        @has_shown_all(other)
+      }
+    }
+
+    @show_new_lines(garage)
+  }
 }
 
 fn World.recover(self, at: Size, journal: [Report]) -> Reconciler {
@@ -298,9 +308,8 @@ spec fn World.has_shown_all(self, garage: Size) -> Bool {
 // The operator reads each ledger from where they left off, so a restart shows no line twice.
 fn World.show_new_lines(edit self, garage: Size) {
   claim identical(self, World { ..old self, notices: @notices, lines_shown: @lines_shown })
-  claim @has_shown_all(garage)
   claim every other: Size {
-    other == garage or shown(@notices, other) == shown(old @notices, other)
+    if other == garage or (old self).has_shown_all(other) { @has_shown_all(other) }
   }
 
   machine = @reconcilers[@layout.sites[garage].reconciler]
