@@ -149,3 +149,21 @@ test "an unmatched line keeps its place when an earlier one is corrected" {
 
     """
 }
+
+// The gate crashes just after saving the exit, so the attendant writes a slip for it too.
+const recorded_twice: Str = """
+  garage pier on r1 has north ramp
+  0:01 north entry A
+  0:02 north crash after-saving until 0:04
+  0:03 north exit A
+  """
+
+test "an exit that a crash had recorded twice is one event, wherever it's counted" {
+  // It's in the log and on the slip, and then it's final while the slip is still to be keyed in.
+  expect played(recorded_twice, "0:03", summary).contains("1        0          1\n")
+  expect played(recorded_twice, "0:05", summary).contains("0        0          0\n")
+
+  held_up = "{recorded_twice}\n0:02 ramp cut"
+  expect played(held_up, "0:10", summary).contains("1 event waits for it")
+  expect played(held_up, "0:10", loose_ends) == "\nNot final yet\n  pier  A  out 00:03:00 north\n"
+}
