@@ -27,6 +27,15 @@ pub type Garage {
     any feed in @feeds { feed.complete_until <= passage.time }
   }
 
+  // **Counted once,** even before it's final. No event waits twice, however often it was recorded.
+  claim each_once(@waiting.items())
+
+spec fn each_once(passages: [Passage]) -> Bool {
+  every passage in passages {
+    passages.count(other => other.plate == passage.plate and other.rank() == passage.rank()) == 1
+  }
+}
+
 pub fn Garage.new(gate_count: Size) -> Garage {
   require gate_count > 0
 

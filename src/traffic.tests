@@ -58,6 +58,36 @@ test "the audit passes at any moment, on any network" (seed: Int, loss: Percent,
   expect audited_run(stormy, Faults { ..bad_network, loss }, seed, Int(until) / 3) succeeds
 }
 
+test "at any moment, each event is counted once: as filed, waiting or to arrive" (
+  seed: Int,
+  minutes: u8,
+) {
+  set_time_limit(120s)
+  until = Int(minutes) * minute
+
+  // Half of the passages are keyed in again later, besides those that a crash doubles.
+  var scenario = generate(stormy, seed), rng = random.new(seed)
+  for (time, incident) in copy scenario.incidents {
+    if incident is :passage(passage) and rng.below(2) == 0 {
+      again = Passage { ..passage, gate: GateId { ..passage.gate, lane: 0 }, source: :handwritten }
+      scenario.incidents.push((time + rng.below(hour), :passage(again)))
+    }
+  }
+
+  outcome = simulation.run(scenario, bad_network, seed, until)
+  for at, garage in outcome.garages {
+    var recorded = Set<(Text, Direction, Time)>()
+    for (time, incident) in scenario.incidents {
+      if incident is :passage(passage) and passage.gate.garage == at and time <= until {
+        recorded.add((passage.plate, passage.direction, passage.time))
+      }
+    }
+
+    filed = garage.ledger.histories.values().sum(history => history.passages.size)
+    expect filed + garage.waiting.size + outcome.undelivered(at) == recorded.size
+  }
+}
+
 test "a stormy run really has corrections, both kinds of crash, and passages recorded twice" {
   outcome = audited_run(Plan { ..stormy, visits: 200 }, bad_network, 1)
   notices = outcome.notices.map(((_, notice)) => notice)
