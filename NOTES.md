@@ -18,6 +18,7 @@
 3. **Late evidence gets a correction of its own,** which points back to the line that it corrects.
 4. **No stay is lost,** whatever the network drops and whichever node crashes.
 5. **No stay is counted twice,** however often it's reported, and no entry or exit is in two stays.
+   The totals count each event once too, whether it's final, waiting or still to arrive.
 6. **The operator is told which gates are holding things up,** and no other gate is blamed.
 
 ## Other rules that a user would notice
@@ -26,7 +27,8 @@
   however long that is. An exit with no entry just before it is shown as `no entry`. Both are final
   lines, which wait for the gates and can be corrected just as a stay can.
 - Reports with the same garage, plate, direction and second are one event, even from different
-  gates. The line names the gate of the one that was filed first. A second apart, they're two events.
+  gates. The line names the gate of the one that reached the reconciler first. A second apart, they're
+  two events. Only a watermark's "missing events" count each report, since nobody has seen them yet.
 - If a correction is itself contradicted, the new one points to it, and so back to the first line.
 - Each garage has one reconciler. While that's down, its garages wait, and no other takes over.
 - Cars that pass a crashed gate are written on slips, which are keyed in five minutes after it

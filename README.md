@@ -61,8 +61,8 @@ For each garage at a reconciler, whatever reports it's given and in whatever ord
   withdraws, and every finding that's contradicted gets one.
 - Only late evidence causes a correction: an event that's in the correction, and whose time every
   gate had vouched for before it arrived.
-- An event that arrives under a new number stays held, either waiting or filed (once, if it was
-  recorded twice), and none is made up.
+- An event that arrives under a new number stays held, and none is made up. It's either waiting or
+  filed, and only once, even if it was recorded twice.
 - Read with its corrections, a ledger counts each stay or unmatched event exactly once if it follows
   from the filed events, and otherwise not at all. No entry or exit is in two of them, and each is
   in one, except the entry of a car that's still parked.

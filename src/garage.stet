@@ -4,13 +4,14 @@ import ./clock { Time }
 import ./feed { Feed, complete_until_is_exact }
 import ./ledger { Ledger, filed }
 import ./pairing { mentions }
-import ./passage { Passage }
+import ./passage { EventKey, Passage }
 import ./protocol { Report, Watermark }
 
 pub type Garage {
   pub readonly feeds: List<Feed>,  // by lane
   pub readonly waiting: Heap<Passage>,
   pub readonly ledger: Ledger,
+  pub readonly arrived: Set<EventKey> = Set(),  // each event that's waiting or filed
 }
   claim @feeds.size > 0
   claim is_heap(@waiting.items(), (a, b) => a.rank() < b.rank())
@@ -29,6 +30,7 @@ pub type Garage {
 
   // **Counted once,** even before it's final. No event waits twice, however often it was recorded.
   claim each_once(@waiting.items())
+  claim every passage: Passage { @arrived.has(passage.key()) == @holds(passage) }
 
 spec fn each_once(passages: [Passage]) -> Bool {
   every passage in passages {
@@ -82,7 +84,13 @@ proof fn later_means_vouched(garage: Garage, passage: Passage) {
 
 // The event is waiting or filed, perhaps as another report of it.
 pub spec fn Garage.holds(self, passage: Passage) -> Bool {
-  @waiting.items().has(passage) or @ledger.knows(passage)
+  is_held(@waiting.items(), @ledger, passage)
+}
+
+spec fn is_held(waiting: [Passage], ledger: Ledger, passage: Passage) -> Bool {
+  ledger.knows(passage) or any other in waiting {
+    other.plate == passage.plate and other.rank() == passage.rank()
+  }
 }
 
 // The report has been taken in already, or would add nothing to those that have.
@@ -171,7 +179,7 @@ pub fn Garage.receive(edit self, report: Report) -> Bool {
   match report {
     :event(number, passage) => {
       if not @feeds[passage.gate.lane].add_event(number) { return false }
-      @waiting.push(passage, (a, b) => a.rank() < b.rank())
+      if @arrived.add(passage.key()) { @waiting.push(passage, (a, b) => a.rank() < b.rank()) }
     }
     :watermark(gate, mark) => if not @feeds[gate.lane].add_watermark(mark) { return false }
   }
@@ -202,7 +210,9 @@ pub fn Garage.after(self, report: Report) -> Garage? {
 // Files the oldest first, so that only late evidence can contradict a line.
 fn file_before(horizon: Time, edit waiting: Heap<Passage>, edit ledger: Ledger) {
   proved require is_heap(waiting.items(), (a, b) => a.rank() < b.rank())
+  proved require each_once(waiting.items())
   claim is_heap(waiting.items(), (a, b) => a.rank() < b.rank())
+  claim each_once(waiting.items())
   claim every passage in waiting.items() { passage.time >= horizon }
   claim (old ledger.lines).is_prefix_of(ledger.lines)
   claim every passage: Passage {
@@ -210,9 +220,7 @@ fn file_before(horizon: Time, edit waiting: Heap<Passage>, edit ledger: Ledger) 
   }
 
   claim every passage: Passage {
-    if (old waiting).items().has(passage) or (old ledger).knows(passage) {
-      waiting.items().has(passage) or ledger.knows(passage)
-    }
+    is_held(waiting.items(), ledger, passage) == is_held((old waiting).items(), old ledger, passage)
   }
 
   claim every passage: Passage {

@@ -17,3 +17,8 @@ pub fn Passage.rank(self) -> Int {
 
   2 * @time + if @direction == :entry { 1 } else { 0 }
 }
+
+// What all the reports of one event at a garage have in common.
+pub data EventKey { plate: Text, rank: Int }
+
+pub fn Passage.key(self) -> EventKey { EventKey { plate: @plate, rank: @rank() } }

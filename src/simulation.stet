@@ -387,12 +387,12 @@ fn World.finish(take self) -> Outcome {
 
 // How many of a garage's events are only in a gate's log or on a slip.
 pub fn Outcome.undelivered(self, garage: Size) -> Int {
-  var count = @slips.count(slip => slip.gate.garage == garage)
+  var events = Set.of(@slips.filter(slip => slip.gate.garage == garage).map(slip => slip.key()))
   for lane, feed in @garages[garage].feeds {
-    for number in feed.first_missing..@gate_logs[GateId { garage, lane }].size {
-      if not feed.has(number) { count += 1 }
+    for passage in @gate_logs[GateId { garage, lane }][feed.first_missing..] {
+      events.add(passage.key())
     }
   }
 
-  count
+  events.count(event => not @garages[garage].arrived.has(event))
 }
