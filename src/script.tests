@@ -58,3 +58,18 @@ test "a garage can have a reconciler of its own, and a slip can be keyed in at o
   expect scenario.layout.sites.map(site => site.reconciler) == [0, 1]
   expect scenario.incidents is [(3600, :passage(slip))] and slip.source == :handwritten
 }
+
+fn plate_in(line: Str) -> Text? {
+  scenario = parse("{harbor}{line}") catch _ { return none }
+  [(_, :passage(passage))] = scenario.incidents else return none
+  passage.plate
+}
+
+// However a plate is typed, it's the same car.
+test plate_in {
+  "1:00 north exit GÖ1"             => "GÖ1"
+  "1:00 north exit gö1"             => "GÖ1"
+  "1:00 north exit go\u{308}1"      => "GÖ1"
+  "1:00 north exit GÖ1\u{a0}"       => "GÖ1"
+  "1:00\tnorth\u{3000}exit\tа123вс" => "А123ВС"
+}
