@@ -41,5 +41,7 @@
 - If a reconciler is down when a run ends, the lines that it had saved but not shown are shown then.
 - Without `--until`, a run ends an hour, plus four times `--max-delay`, after the last thing in its
   scenario. What a very bad network hasn't delivered by then is shown as waiting or to arrive.
-- A script's plates are put in capitals, and a slip can't be dated later than it's keyed in.
+- A script's plates are put in capitals, in any alphabet, and it doesn't matter how an accent was
+  typed. Letters that only look alike, such as a Latin and a Cyrillic A, make different plates.
+- Any kind of space separates a script's words. A slip can't be dated later than it's keyed in.
 - All nodes share one clock, and a crash never damages what a disk has already saved.

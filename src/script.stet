@@ -1,4 +1,5 @@
 // Reads a scenario that someone wrote by hand. README.md describes the lines.
+import unicode
 import ./clock { Time }
 import ./passage { Direction, GateId, Passage }
 import ./scenario { Incident, Layout, Node, Scenario, Site }
@@ -21,19 +22,18 @@ pub fn parse(text: Str) -> Scenario {
   var scenario = Scenario {}
   for at, line in text.lines() {
     (content, _comment) = line.cut('#')
-    add_line(edit scenario, content.words().list()) catch problem {
-      fail Error { line_number: at + 1, problem }
-    }
+    add_line(edit scenario, content) catch problem { fail Error { line_number: at + 1, problem } }
   }
 
   scenario
 }
 
-fn add_line(edit scenario: Scenario, words: [Str]) {
-  if words.any(word => word.chars.any(char => char.is_unsafe_to_print())) {
+fn add_line(edit scenario: Scenario, line: Str) {
+  if line.words().any(word => word.chars.any(char => char.is_unsafe_to_print())) {
     fail Problem.unprintable
   }
 
+  words = unicode.words(line)
   match words {
     [] => {}
     ["garage", name, "on", reconciler, "has", _, ..] =>
@@ -73,7 +73,7 @@ fn read_passage(now: Time, node: Node, words: [Str]) -> Passage {
   [verb, plate, ..] = words else fail Problem.bad_incident
   direction = Direction.from_name(verb) else fail Problem.bad_incident
   seen = Passage {
-    plate: plate.upper_ascii(),
+    plate: unicode.nfc(unicode.upper(plate)),
     direction,
     time: now,
     gate: as_gate(node),
