@@ -73,3 +73,7 @@ test plate_in {
   "1:00 north exit GÖ1\u{a0}"       => "GÖ1"
   "1:00\tnorth\u{3000}exit\tа123вс" => "А123ВС"
 }
+
+test "a script whose lines end in CR alone isn't read as one long garage line" {
+  expect parse("garage g on r has a\r1:00 b entry X\r") fails Error { line_number: 1, .. }
+}
