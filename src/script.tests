@@ -77,3 +77,17 @@ test plate_in {
 test "a script whose lines end in CR alone isn't read as one long garage line" {
   expect parse("garage g on r has a\r1:00 b entry X\r") fails Error { line_number: 1, .. }
 }
+
+// These are all the ways in which Unicode ends a line.
+test "what an editor shows as a line is either read or refused, and never skipped" {
+  ending = each("\n", "\r\n", "\r", "\u{b}", "\u{c}", "\u{85}", "\u{2028}", "\u{2029}")
+  first = each("garage mill on r1 has ramp", "1:00 north cut # a comment", "# a comment")
+  text = "{harbor}{first}{ending}2:00 west entry A{ending}"
+
+  // There's no gate named west, so reading that line shows as an error on it.
+  if ending.ends_with("\n") {
+    expect parse(text) fails Error { line_number: 3, problem: :unknown_node }
+  } else {
+    expect parse(text) fails Error { line_number: 2, .. }
+  }
+}
