@@ -43,5 +43,7 @@
   scenario. What a very bad network hasn't delivered by then is shown as waiting or to arrive.
 - A script's plates are put in capitals, in any alphabet, and it doesn't matter how an accent was
   typed. Letters that only look alike, such as a Latin and a Cyrillic A, make different plates.
-- Any kind of space separates a script's words. A slip can't be dated later than it's keyed in.
+- Any kind of space separates a script's words. Its lines end with LF or CR LF, and any other line
+  break inside one is refused, even in a comment.
+- A slip can't be dated later than it's keyed in.
 - All nodes share one clock, and a crash never damages what a disk has already saved.

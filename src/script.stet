@@ -6,6 +6,7 @@ import ./scenario { Incident, Layout, Node, Scenario, Site }
 
 pub table Problem  | message: Str {
   unprintable      | "it has a control character"
+  stray_line_break | "lines have to end with LF or CR LF"
   bad_garage       | "expected: garage NAME on RECONCILER has GATE..."
   name_taken       | "a garage, gate or reconciler already has that name"
   bad_time         | "expected a time, such as 08:30 or 08:30:15"
@@ -21,19 +22,22 @@ pub data Error { line_number: Int, problem: Problem }
 pub fn parse(text: Str) -> Scenario {
   var scenario = Scenario {}
   for at, line in text.lines() {
-    (content, _comment) = line.cut('#')
-    add_line(edit scenario, content) catch problem { fail Error { line_number: at + 1, problem } }
+    add_line(edit scenario, line) catch problem { fail Error { line_number: at + 1, problem } }
   }
 
   scenario
 }
 
 fn add_line(edit scenario: Scenario, line: Str) {
-  if line.words().any(word => word.chars.any(char => char.is_unsafe_to_print())) {
+  // What an editor shows as the next line mustn't pass for more of a comment, or for more gates.
+  if line.trim().chars.any(is_line_break) { fail Problem.stray_line_break }
+
+  (content, _comment) = line.cut('#')
+  words = unicode.words(content)
+  if words.any(word => word.chars.any(char => char.is_unsafe_to_print())) {
     fail Problem.unprintable
   }
 
-  words = unicode.words(line)
   match words {
     [] => {}
     ["garage", name, "on", reconciler, "has", _, ..] =>
@@ -47,6 +51,8 @@ fn add_line(edit scenario: Scenario, line: Str) {
     else => fail Problem.bad_incident
   }
 }
+
+fn is_line_break(char: Char) -> Bool { char is '\n'..='\r' | '\u{85}' | '\u{2028}' | '\u{2029}' }
 
 fn add_site(edit layout: Layout, name: Str, reconciler_name: Str, gates: [Str]) {
   if layout.sites.any(site => site.name == name) { fail Problem.name_taken }

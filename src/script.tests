@@ -88,6 +88,6 @@ test "what an editor shows as a line is either read or refused, and never skippe
   if ending.ends_with("\n") {
     expect parse(text) fails Error { line_number: 3, problem: :unknown_node }
   } else {
-    expect parse(text) fails Error { line_number: 2, .. }
+    expect parse(text) fails Error { line_number: 2, problem: :stray_line_break }
   }
 }
