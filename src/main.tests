@@ -1,5 +1,5 @@
 // These tests run the real main on a simulated machine.
-import server/scenarios { CommandResult, run_command, write_file }
+import server/scenarios { CommandResult, run_command, start_command, write_file }
 
 const harbor: Str = embed "../examples/harbor.txt"
 const harbor_output: Str = embed "../test/golden/harbor.out"
@@ -121,5 +121,14 @@ test "--loss and --repeat each set their own fault" with scenarios {
       .contains("11 sent, 0 lost, 11 repeated")
     expect run_command("play - --until 0:05 --loss 100 --repeat 0", input: input).stdout
       .contains("11 sent, 11 lost, 0 repeated")
+  })
+}
+
+test "output that nobody reads is reported as lost, and exits with 3" with scenarios {
+  with_tool(() => {
+    process = start_command(each("play harbor", "--help"), has_piped_output: true)
+    process.close_output()
+    expect process.wait_for_exit(1m) == 3
+    expect process.stderr().starts_with("lategate: output was lost")
   })
 }

@@ -36,3 +36,8 @@ if [ -w /dev/full ]; then
   [ "$code" = 3 ]
   grep -q 'output was lost' err
 fi
+
+# A reader that leaves early, while the timeline is being printed.
+{ code=0; "$PROGRAM" run --visits 20000 2> err || code=$?; echo "$code" > code; } | head -n 1 > out
+[ "$(cat code)" = 3 ]
+grep -q 'output was lost' err
