@@ -75,7 +75,14 @@ fn main() -> u8 {
 
   claim if audit.check failed _ { result == 1 }
 
-  options = cli.read<Options>("lategate") catch e { return cli.report(e) }
+  options = cli.read<Options>("lategate", prints_help: false) catch e {
+    return if e.reason == :help {
+      print(e.help.map(line => "{line}\n").join(""))
+    } else {
+      cli.report(e)
+    }
+  }
+
   scenario = load(options) catch e {
     return io.report(2, "lategate: {system.unquoted_line(e.message)}")
   }
@@ -98,14 +105,18 @@ fn present(layout: Layout, outcome: Outcome, is_quiet: Bool) -> u8 {
   }
 
   text += display.summary(layout, outcome)
-  io.with_stdout(add => add(text.trim_start())) catch e {
-    return io.report(3, "lategate: output was lost: {e}")
-  }
+  code = print(text.trim_start())
+  if code != 0 { return code }
 
   audit.check(layout, outcome) catch violation {
     return io.report(1, "lategate: the audit failed: {system.unquoted_line(violation.message)}")
   }
 
-  Console.print("The audit passed.")
+  print("The audit passed.\n")
+}
+
+// Returns the exit code. With any other way of printing, the runtime would choose that.
+fn print(text: Str) -> u8 {
+  io.write_stdout(text) catch e { return io.report(3, "lategate: output was lost: {e}") }
   0
 }

@@ -132,3 +132,11 @@ test "output that nobody reads is reported as lost, and exits with 3" with scena
     expect process.stderr().starts_with("lategate: output was lost")
   })
 }
+
+test "--help describes the command that it follows" with scenarios {
+  with_tool(() => {
+    result = run_command("run --help")
+    expect result.exit_code == 0 and result.stderr == ""
+    expect result.stdout.starts_with("usage: lategate run [options]\nrun on made-up traffic\n")
+  })
+}
