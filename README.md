@@ -86,7 +86,8 @@ For the simulation, on any scenario, network and crashes:
 - A reconciler waits for as many gates as its garage has in the scenario.
 - The operator is shown a line only once a restart would give it back. By the end they've been shown
   every line of every ledger, once and in order, and no other.
-- A passage that's given to a gate ends up in its log or on a slip.
+- A passage whose turn comes ends up in its gate's log or on a slip, and a slip is kept until it's in
+  the log.
 - A run exits with 0 only if its audit passed, and with 1 if that failed.
 
 ### Where the proofs stop
@@ -104,9 +105,9 @@ lines, that each event in a journal is the one in its gate's log, and that the l
 the pairing of the events that had become final.
 
 ## What's only tested
-- That every recorded event gets through to its garage in the end, and that slips are kept until
-  they're keyed in. The tests crash each node around each step of a stay, and compare whole stormy
-  runs with what the cars really did.
+- That slips are keyed in, and that every recorded event gets through to its garage in the end. The
+  tests crash each node around each step of a stay, and compare whole stormy runs with what the cars
+  really did.
 - When the operator is alerted, which gates the summary names and in what order, its totals, and all
   else that's printed.
 - The network, the timing of crashes, the scripts, the made-up traffic, and the audit itself.

@@ -102,6 +102,24 @@ type World {
     }
   }
 
+  // **A crash loses no passage.** A slip is only thrown away once it's in the log.
+  claim every gate, booth in @booths {
+    every slip in booth.slips { slip.gate == gate and slip.source == :handwritten }
+  }
+
+  claim every method {
+    every passage: Passage {
+      if (old self).has_record_of(passage) { @has_record_of(passage) }
+    }
+  }
+
+// The passage is in its gate's log, or there's a slip for it, keyed in or not.
+spec fn World.has_record_of(self, passage: Passage) -> Bool {
+  slip = Passage { ..passage, source: :handwritten }
+  @booths.get(passage.gate) is some(booth)
+    and (booth.machine.disk.has(passage) or booth.machine.disk.has(slip) or booth.slips.has(slip))
+}
+
 // The lines that the operator has been shown for a garage, in order.
 pub spec fn shown(notices: [(Time, Notice)], garage: Size) -> [Line] {
   notices.flat_map(((_, notice)) => if notice is :posted(posting) and posting.garage == garage {
@@ -164,6 +182,9 @@ fn World.new(scenario: Scenario, network: Network) -> World {
 }
 
 fn World.handle(edit self, event: Event) {
+  // A car that goes by is recorded, whatever state its gate and its link are in.
+  claim if event is :incident(:passage(passage)) { @has_record_of(passage) }
+
   match event {
     :incident(:passage(passage)) => @record(passage)
     :incident(:cut(gate, until)) => {
@@ -195,7 +216,7 @@ fn World.handle(edit self, event: Event) {
     :request_arrives(request) => if @booths[request.gate].machine.node is some(node) {
       for report in node.resend(request.numbers) { @send(request.gate, :report_arrives(report)) }
     }
-    :key_in_slips(gate) => for slip in replace(edit @booths[gate].slips, []) { @record(slip) }
+    :key_in_slips(gate) => @key_in_slips(gate)
     :check_gates => {
       for gate in @layout.gates() { @check(gate) }
       @agenda.add(@now + check_interval, event)
@@ -245,6 +266,20 @@ fn World.record(edit self, passage: Passage) {
   if booth.machine.save(passage) { return @send(passage.gate, :report_arrives(report)) }
   booth.slips.push(slip)
   @note(:crashed(:gate(passage.gate)))
+}
+
+// If the gate is down again, or crashes at one of them, the rest go back on slips.
+fn World.key_in_slips(edit self, gate: GateId) {
+  slips = replace(edit @booths[gate].slips, [])
+  for at, slip in slips {
+    invariant every passage: Passage {
+      if (old self).has_record_of(passage) {
+        @has_record_of(passage) or slips[at..].has(Passage { ..passage, source: :handwritten })
+      }
+    }
+
+    @record(slip)
+  }
 }
 
 fn World.deliver(edit self, report: Report) {
