@@ -83,6 +83,8 @@ own gate and counts the whole log, and an event is sent and sent again under its
 For the simulation, on any scenario, network and crashes:
 - Between steps, each running node's log or journal is exactly what's on its disk, and disks are
   only added to. A gate sends no event that it hasn't saved.
+- A report that reaches a running reconciler is taken in, unless that crashes on it. A journal gets
+  nothing but reports, just as they arrived.
 - A reconciler waits for as many gates as its garage has in the scenario.
 - The operator is shown a line only once a restart would give it back. By the end they've been shown
   every line of every ledger, once and in order, and no other.
@@ -91,7 +93,8 @@ For the simulation, on any scenario, network and crashes:
 - A run exits with 0 only if its audit passed, and with 1 if that failed.
 
 ### Where the proofs stop
-- They say what happens to a report that reaches a running reconciler, and not that any does.
+- They say what happens to a report that reaches a running reconciler, and not that any does, or that
+  the network leaves it as it was sent.
 - A line counts as shown once it's in the simulation's list of notices. They don't cover its wording.
 - They cover calls that return, and so don't rule out a panic or running out of memory. `stet prove`
   lists `Garage.after` and `new_garage` as assumed to return. Those only repeat, for the proofs, calls

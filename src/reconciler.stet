@@ -12,13 +12,14 @@ const patience = 10 * 60
 
 pub type Reconciler {
   pub readonly garages: Map<Size, Garage>,
-  started_at: Time,
+  pub readonly started_at: Time,
 
   // What it was started from, and then each report that it said to save.
   pub readonly journal: ProofOnly<List<Report>>,
 }
   // All that it knows of a garage comes from the journal.
   claim every id, garage in @garages { is_replay(garage, id, @journal) }
+  claim every method { @started_at == old @started_at }
 
 // The garage is exactly what a new one becomes, when it's given its reports from the journal.
 spec fn is_replay(garage: Garage, id: Size, journal: [Report]) -> Bool {
@@ -60,7 +61,7 @@ pub data Response {
 
 // Starts or restarts a node. `gate_counts` says how many gates each of its garages has.
 pub fn Reconciler.start(gate_counts: Map<Size, Size>, journal: [Report], now: Time) -> Reconciler {
-  claim result.journal == journal
+  claim result.journal == journal and result.started_at == now
   claim result.has_gates(gate_counts)
 
   var garages = Map<Size, Garage>()
@@ -91,6 +92,11 @@ pub fn Reconciler.receive(edit self, report: Report) -> Response {
   // **Never lost.** A new event is held at its garage, and has to be saved.
   claim if report is :event(_, passage) and result.must_save {
     @garages[passage.gate.garage].holds(passage)
+  }
+
+  // A watermark counts for the gate that it names.
+  claim if report is :watermark(gate, mark) {
+    @garages[gate.garage].feeds[gate.lane].has_watermark(mark)
   }
 
   claim result.must_save == not (old @garages)[report.sender().garage].has_report(report)

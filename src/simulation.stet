@@ -185,6 +185,21 @@ fn World.handle(edit self, event: Event) {
   // A car that goes by is recorded, whatever state its gate and its link are in.
   claim if event is :incident(:passage(passage)) { @has_record_of(passage) }
 
+  // A reconciler saves a report just as it arrived, and nothing else.
+  claim @reconcilers.size == old @reconcilers.size
+  claim every at, machine in old @reconcilers {
+    @reconcilers[at].disk == machine.disk
+      or (event is :report_arrives(report) and @reconcilers[at].disk == machine.disk + [report])
+  }
+
+  // If the reconciler is still running afterward, it has taken the report in.
+  claim if event is :report_arrives(report) {
+    garage = report.sender().garage
+    if @reconcilers[@layout.sites[garage].reconciler].node is some(node) {
+      node.garages[garage].has_report(report)
+    }
+  }
+
   match event {
     :incident(:passage(passage)) => @record(passage)
     :incident(:cut(gate, until)) => {
@@ -331,6 +346,9 @@ fn World.reload(edit self, at: Size) {
 }
 
 fn World.recover(self, at: Size, journal: [Report]) -> Reconciler {
+  // Its gates aren't blamed for the time that it was down.
+  claim result.started_at == @now
+
   Reconciler.start(@layout.gate_counts(at), journal, @now)
 }
 
