@@ -87,10 +87,11 @@ For the simulation, on any scenario, network and crashes:
   nothing but reports, just as they arrived.
 - A reconciler waits for as many gates as its garage has in the scenario.
 - The operator is shown a line only once a restart would give it back. By the end they've been shown
-  every line of every ledger, once and in order, and no other.
+  every line of every ledger, once, in order and under its own number, and no other.
 - A passage whose turn comes ends up in its gate's log or on a slip, and a slip is kept until it's in
   the log.
-- A run exits with 0 only if its audit passed, and with 1 if that failed.
+- A run exits with 0 only if the audit of that very run passed, with 1 if that failed, and with 3 if
+  a write of its output failed.
 
 ### Where the proofs stop
 - They say what happens to a report that reaches a running reconciler, and not that any does, or that

@@ -75,6 +75,17 @@ fn main() -> u8 {
 
   claim if audit.check failed _ { result == 1 }
 
+  // What's audited is the run itself, with all of its garages.
+  claim before audit.check(layout, audited) {
+    any simulation.run(played, _, _, _) returned ran {
+      identical(layout, played.layout) and identical(audited, ran)
+    }
+  }
+
+  // Lost output never goes unnoticed.
+  claim never uses Stdout except [io.write_stdout, cli.read, cli.report]
+  claim if io.write_stdout failed _ { result == 3 }
+
   options = cli.read<Options>("lategate", prints_help: false) catch e {
     return if e.reason == :help {
       print(e.help.map(line => "{line}\n").join(""))

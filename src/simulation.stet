@@ -88,6 +88,13 @@ type World {
       )
   }
 
+  // Each is shown under its own number, which is how a correction points to it.
+  claim every (_, notice) in @notices {
+    if notice is :posted(posting) {
+      shown(@notices, posting.garage).get(posting.position) == posting.line
+    }
+  }
+
   // Logs, journals and what the operator has seen are only ever added to.
   claim every method { (old @notices).is_prefix_of(@notices) }
   claim every method {
