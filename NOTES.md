@@ -9,7 +9,20 @@
   One that arrives while its stay is still waiting is simply used. One that contradicts nothing,
   such as the exit of a car that was thought to be parked, makes an ordinary line.
 - **Which comes first, if a car has an entry and an exit in the same second?** Here the exit does,
-  so a stay lasts at least a second.
+  so a stay lasts at least a second. A car that goes in and straight out shows as `no entry` and
+  `parked`. The entry could come first instead, whenever the car isn't already inside.
+- **May a restarted gate vouch for the time that it was down?** Here it does at once, five minutes
+  before its slips are keyed in. So a crash alone can make a wrong stay final, and it stands for as
+  long as the gate is down again. The watermark could wait for the slips instead.
+- **Should each restart of a reconciler give its gates ten more minutes?** Here it does, so one that
+  restarts every nine minutes never alerts anyone to a silent gate. It could add up the time that it
+  has been running instead.
+- **Should parked cars be listed?** Here they're only counted, so if a car's exit is missed and it
+  never comes back, its plate is shown nowhere. They could go under "Still unmatched".
+- **Should a run's last lines come from a reconciler that's down?** Here those that it had saved but
+  not shown are shown when the run ends. They could be left out, of the totals too.
+- **How long may a run be?** Here there's no limit, and each simulated hour costs memory even with no
+  cars. So a mistyped time, such as `20270106:00`, runs until memory is gone. It could be refused.
 
 ## Rules that must always hold
 1. **No stay is final too soon.** It waits until every gate at its garage has a watermark past its
@@ -38,12 +51,17 @@
   and once when it has caught up. A reconciler that has just restarted first gives its gates ten
   minutes. The summary names each such gate that's still behind, and any gate that something is
   waiting for, however briefly. The one that's furthest behind comes first.
-- If a reconciler is down when a run ends, the lines that it had saved but not shown are shown then.
+- Gates are checked once a minute, so an alert can come that much later.
+- If a reconciler is down when a run ends, the summary blames it alone at its garages, even where a
+  gate is behind too.
+- A node's outages that overlap end with the last of them, even if that's a crash at a write that
+  never came.
 - Without `--until`, a run ends an hour, plus four times `--max-delay`, after the last thing in its
   scenario. What a very bad network hasn't delivered by then is shown as waiting or to arrive.
 - A script's plates are put in capitals, in any alphabet, and it doesn't matter how an accent was
   typed. Letters that only look alike, such as a Latin and a Cyrillic A, make different plates.
 - Any kind of space separates a script's words. Its lines end with LF or CR LF, and any other line
   break inside one is refused, even in a comment.
+- No two gates or reconcilers in a script have the same name, even at different garages.
 - A slip can't be dated later than it's keyed in.
 - All nodes share one clock, and a crash never damages what a disk has already saved.

@@ -50,7 +50,7 @@ may have seconds, and hours go on past 24. An outage with no `until` never ends.
 - src/simulation.stet hosts the nodes, and src/audit.stet checks each run.
 
 Logs and journals are never trimmed, and a restart replays the whole journal. A million visits over
-a week take about 20 seconds and 3 GB.
+a week take about 30 seconds and 3.3 GB.
 
 ## What's proved
 For each garage at a reconciler, whatever reports it's given and in whatever order:
