@@ -1,26 +1,12 @@
 # Notes
 
 ## Open questions about the spec
-- **What is a watermark "past" an exit?** Here a watermark of 10:00:00 vouches for everything
-  before that second. So it settles an exit at 09:59:59, and not one at 10:00:00.
-- **Which of a gate's watermarks has to be complete?** Here any one that's past the exit. A newer
-  one whose events are still on their way doesn't hold the stay back.
-- **Does every late event make a correction?** Here only one that contradicts a final line does.
-  One that arrives while its stay is still waiting is simply used. One that contradicts nothing,
-  such as the exit of a car that was thought to be parked, makes an ordinary line.
-- **Which comes first, if a car has an entry and an exit in the same second?** Here the exit does,
-  so a stay lasts at least a second. A car that goes in and straight out shows as `no entry` and
-  `parked`. The entry could come first instead, whenever the car isn't already inside.
 - **May a restarted gate vouch for the time that it was down?** Here it does at once, five minutes
   before its slips are keyed in. So a crash alone can make a wrong stay final, and it stands for as
   long as the gate is down again. The watermark could wait for the slips instead.
 - **Should each restart of a reconciler give its gates ten more minutes?** Here it does, so one that
   restarts every nine minutes never alerts anyone to a silent gate. It could add up the time that it
   has been running instead.
-- **Should parked cars be listed?** Here they're only counted, so if a car's exit is missed and it
-  never comes back, its plate is shown nowhere. They could go under "Still unmatched".
-- **Should a run's last lines come from a reconciler that's down?** Here those that it had saved but
-  not shown are shown when the run ends. They could be left out, of the totals too.
 - **How long may a run be?** Here there's no limit, and each simulated hour costs memory even with no
   cars. So a mistyped time, such as `20270106:00`, runs until memory is gone. It could be refused.
 
@@ -35,10 +21,22 @@
 6. **The operator is told which gates are holding things up,** and no other gate is blamed.
 
 ## Other rules that a user would notice
+- A watermark vouches for the time before its own second. So one of 10:00:00 settles an exit at
+  09:59:59, and not one at 10:00:00.
+- Any complete watermark past the exit will do. A newer one whose events are still on their way
+  doesn't hold the stay back.
+- Only late evidence that contradicts a final line makes a correction. If its stay is still waiting,
+  it's simply used. If it contradicts nothing, as with the exit of a car that was thought to be
+  parked, it makes an ordinary line.
 - An exit pairs with the entry just before it, for the same plate at the same garage.
+- Within one second, a car's exit comes before its entry. So a stay lasts at least a second, and a
+  car that goes in and straight out shows as `no entry` and `parked`.
 - An entry is shown as `no exit` only once the car's next entry is final. Until then it's `parked`,
   however long that is. An exit with no entry just before it is shown as `no entry`. Both are final
   lines, which wait for the gates and can be corrected just as a stay can.
+- "Still parked" gives the entry of just those cars that the totals count as `parked`, even if a later
+  event of theirs is waiting. It's ordered by garage, as the totals are, then oldest first, then by
+  plate in code point order. It's left out when it's empty, and under `--quiet`.
 - Reports with the same garage, plate, direction and second are one event, even from different
   gates. The line names the gate of the one that reached the reconciler first. A second apart, they're
   two events. Only a watermark's "missing events" count each report, since nobody has seen them yet.
@@ -52,6 +50,7 @@
   minutes. The summary names each such gate that's still behind, and any gate that something is
   waiting for, however briefly. The one that's furthest behind comes first.
 - Gates are checked once a minute, so an alert can come that much later.
+- Lines that a reconciler had saved are shown when the run ends, even if it's down.
 - If a reconciler is down when a run ends, the summary blames it alone at its garages, even where a
   gate is behind too.
 - A node's outages that overlap end with the last of them, even if that's a crash at a write that
