@@ -25,8 +25,11 @@ It prints what the operator saw, as in these lines from the first command:
                 now  stay      AB123  in 08:00:00 north, out 08:20:00 ramp (handwritten)
                 now  no entry  AB123  out 08:45:00 south
 
-Then it lists what's unmatched or not final yet, each garage's totals, and who is holding things
-up. In the totals, `waiting` events are at the reconciler, and those `to arrive` are still at a gate.
+Then it lists what's unmatched, which cars are still parked, what isn't final yet, each garage's
+totals, and who is holding things up. A car whose exit was missed stays under "Still parked" until it
+comes back. In the totals, `waiting` events are at the reconciler, and those `to arrive` are still at
+a gate.
+
 It exits with 0, or with 1 if its audit of the run fails, 2 for bad input and 3 if output was lost.
 
 A script has these lines, and `#` starts a comment. Declare a garage before you use its names. Times

@@ -77,21 +77,32 @@ fn node_name(layout: Layout, node: Node) -> Text {
   "{if node is :gate(_) { "gate" } else { "reconciler" }} {layout.name_of(node)}"
 }
 
-// The findings that still lack a partner, and the passages that aren't final, one to a line.
+// The findings that still lack a partner, the entries of parked cars, and the passages that aren't
+// final, one to a line.
 pub fn loose_ends(layout: Layout, outcome: Outcome) -> Text {
-  var unmatched = List<Text>(), waiting = List<Text>()
+  var unmatched = List<Text>(), parked = List<Text>(), waiting = List<Text>()
   for at, garage in outcome.garages {
     standing = garage.ledger.standing.entry_list().filter(entry => entry.key is not :stay(_, _))
     for entry in standing.sorted_by(entry => entry.value) {
       unmatched.push("{line_name(layout, at, entry.value)}  {describe_finding(layout, entry.key)}")
     }
 
+    for entry in garage.ledger.parked().sorted_by(entry => (entry.time, entry.plate[..])) {
+      parked.push(describe_unpaired(layout, entry))
+    }
+
     for passage in garage.waiting.unordered().sorted_by(passage => passage.rank()) {
-      waiting.push("{layout.sites[at].name}  {passage.plate}  {describe_passage(layout, passage)}")
+      waiting.push(describe_unpaired(layout, passage))
     }
   }
 
-  section("Still unmatched", unmatched) + section("Not final yet", waiting)
+  section("Still unmatched", unmatched)
+    + section("Still parked", parked)
+    + section("Not final yet", waiting)
+}
+
+fn describe_unpaired(layout: Layout, passage: Passage) -> Text {
+  "{layout.sites[passage.gate.garage].name}  {passage.plate}  {describe_passage(layout, passage)}"
 }
 
 // Where each garage stands at the end, and what's holding it up.

@@ -74,7 +74,7 @@ test "the summary has each garage's own totals, and the gate that's furthest beh
     """
 }
 
-test "unmatched lines are listed in the ledger's order, and waiting events oldest first" {
+test "unmatched lines are listed in the ledger's order, and the rest oldest first" {
   expect played(two_garages, "0:32", loose_ends) == """
 
     Still unmatched
@@ -85,6 +85,13 @@ test "unmatched lines are listed in the ledger's order, and waiting events oldes
       pier #7  no exit   F  in 00:10:00 north
       pier #8  no exit   F  in 00:11:00 north
       pier #9  no exit   F  in 00:12:00 north
+
+    Still parked
+      pier  F  in 00:13:00 north
+      pier  G  in 00:14:00 north
+      pier  H  in 00:14:00 north
+      pier  I  in 00:14:00 north
+      pier  J  in 00:14:00 north
 
     Not final yet
       pier  F  out 00:21:00 north
@@ -165,5 +172,42 @@ test "an exit that a crash had recorded twice is one event, wherever it's counte
 
   held_up = "{recorded_twice}\n0:02 ramp cut"
   expect played(held_up, "0:10", summary).contains("1 event waits for it")
-  expect played(held_up, "0:10", loose_ends) == "\nNot final yet\n  pier  A  out 00:03:00 north\n"
+  expect played(held_up, "0:10", loose_ends) == """
+
+    Still parked
+      pier  A  in 00:01:00 north
+
+    Not final yet
+      pier  A  out 00:03:00 north
+
+    """
+}
+
+test "parked cars are listed by the time of their entry, and then by code point" {
+  story = """
+    garage pier on r1 has north
+    0:01 north entry BACK
+    0:02 north exit BACK
+    0:03 north entry 𐐀
+    0:03 north entry Ａ
+    0:03 north entry Ä
+    0:03 north entry Z9
+    0:03 north entry Z10
+    0:03 north entry GONE
+    0:04 north entry BACK
+    0:06 north entry SLIP written 0:02
+    0:06 north exit GONE written 0:04
+    """
+  expect played(story, "0:07", loose_ends) == """
+
+    Still parked
+      pier  SLIP  in 00:02:00 north (handwritten)
+      pier  Z10  in 00:03:00 north
+      pier  Z9  in 00:03:00 north
+      pier  Ä  in 00:03:00 north
+      pier  Ａ  in 00:03:00 north
+      pier  𐐀  in 00:03:00 north
+      pier  BACK  in 00:04:00 north
+
+    """
 }
