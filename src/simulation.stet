@@ -270,6 +270,11 @@ fn World.send(edit self, gate: GateId, arrival: Event) {
     }
   }
 
+  // **A watermark leaves nothing out.** All that was recorded at the gate is in the log that it counts.
+  proved require if arrival is :report_arrives(:watermark(_, _)) {
+    @booths.get(gate) is some(booth) and every slip in booth.slips { booth.machine.disk.has(slip) }
+  }
+
   for time in @network.arrivals(@now, @now < @booths[gate].cut_until) { @agenda.add(time, arrival) }
 }
 

@@ -23,18 +23,22 @@ fn audited_run(plan: Plan, faults: Faults, seed: Int, until: Time? = none) -> Ou
   outcome
 }
 
+// The passages that reach a garage's gates, to be logged or put on slips.
+fn recorded_at(scenario: Scenario, garage: Size) -> List<Passage> {
+  scenario.incidents.filter_map(
+    ((_, incident)) => if incident is :passage(passage) and passage.gate.garage == garage {
+      passage
+    } else {
+      none
+    }
+  )
+}
+
 test "in the end, the ledgers pair exactly the passages that anyone recorded" (seed: Int) {
   set_time_limit(120s)
   outcome = audited_run(stormy, bad_network, seed)
   for at, garage in outcome.garages {
-    recorded = generate(stormy, seed).incidents
-      .filter_map(
-        ((_, incident)) => if incident is :passage(passage) and passage.gate.garage == at {
-          passage
-        } else {
-          none
-        }
-      )
+    recorded = recorded_at(generate(stormy, seed), at)
     expect Set.of(garage.ledger.standing.keys().map(visit_of)) == pair_all(recorded)
     expect garage.waiting.is_empty() and outcome.undelivered(at) == 0
   }
@@ -51,6 +55,75 @@ test "the network alone never causes a correction" (seed: Int) {
   set_time_limit(120s)
   outcome = audited_run(Plan { ..stormy, late: 0, crashes: 0 }, bad_network, seed)
   expect outcome.garages.all(garage => garage.ledger.lines.all(line => line.corrects is none))
+}
+
+// Half an hour at one garage, with nothing late. Most times are on a watermark's beat, so that
+// cars, crashes, restarts and slips often fall in the same second. Outages overlap, and a few never
+// end.
+fn crowded(seed: Int) -> Scenario {
+  layout = layout_of(Plan { garages: 1, gates: 2, reconcilers: 1 })
+  var scenario = Scenario { layout }, rng = random.new(seed)
+  for _ in 0..30 {
+    passage = Passage {
+      plate: "CAR{rng.below(3)}",
+      direction: Direction.all[rng.below(2)],
+      time: near_a_beat(edit rng, 30 * minute),
+      gate: GateId { garage: 0, lane: rng.below(2) },
+      source: :camera,
+    }
+
+    scenario.incidents.push((passage.time, :passage(passage)))
+  }
+
+  for _ in 0..rng.below(10) {
+    start = near_a_beat(edit rng, 30 * minute)
+    until: Time? = if rng.below(20) == 0 { none } else { start + near_a_beat(edit rng, 6 * minute) }
+    scenario.incidents.push(
+      (start, :crash(layout.nodes()[rng.below(3)], Onset.all[rng.below(3)], until))
+    )
+  }
+
+  scenario
+}
+
+fn near_a_beat(edit rng: random.Rng, last_beat: Time) -> Time {
+  30 * rng.between(1, last_beat / 30) + [-1, 0, 0, 0, 1][rng.below(5)]
+}
+
+test "if nothing is late, every final line is true, whatever crashes and whenever the run stops" (
+  seed: Int,
+) {
+  set_time_limit(120s)
+  for scenario in [crowded(seed), generate(Plan { ..stormy, late: 0 }, seed)] {
+    settled: Time = scenario.last_time() + hour
+    midway: Time = random.stream(seed, 2).below(scenario.last_time())
+    for (faults, until) in [(Faults {}, settled), (bad_network, settled), (bad_network, midway)] {
+      for at, garage in simulation.run(scenario, faults, seed, until).garages {
+        truth = pair_all(recorded_at(scenario, at))
+        for line in garage.ledger.lines {
+          expect line.corrects is none
+          expect line.findings.all(finding => truth.has(visit_of(finding)))
+        }
+      }
+    }
+  }
+}
+
+test "a watermark covers every passage that had reached its gate, on a slip or not" (seed: Int) {
+  set_time_limit(120s)
+  for scenario in [crowded(seed), generate(stormy, seed)] {
+    outcome = simulation.run(scenario, Faults {}, seed)
+    for (time, incident) in scenario.incidents {
+      :passage(passage) = incident else continue
+      log = outcome.gate_logs[passage.gate]
+      number = log.find_where(logged => logged.key() == passage.key())
+      for report in outcome.journals[scenario.layout.sites[passage.gate.garage].reconciler] {
+        if report is :watermark(gate, mark) and gate == passage.gate and mark.until >= time {
+          expect number is some(logged_at) and logged_at < mark.count
+        }
+      }
+    }
+  }
 }
 
 test "the audit passes at any moment, on any network" (seed: Int, loss: Percent, until: u16) {
