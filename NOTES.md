@@ -1,9 +1,6 @@
 # Notes
 
 ## Open questions about the spec
-- **May a restarted gate vouch for the time that it was down?** Here it does at once, five minutes
-  before its slips are keyed in. So a crash alone can make a wrong stay final, and it stands for as
-  long as the gate is down again. The watermark could wait for the slips instead.
 - **Should each restart of a reconciler give its gates ten more minutes?** Here it does, so one that
   restarts every nine minutes never alerts anyone to a silent gate. It could add up the time that it
   has been running instead.
@@ -19,6 +16,9 @@
 5. **No stay is counted twice,** however often it's reported, and no entry or exit is in two stays.
    The totals count each event once too, whether it's final, waiting or still to arrive.
 6. **The operator is told which gates are holding things up,** and no other gate is blamed.
+7. **Crashes and network faults alone never cause a correction.** If no event is `written` or made
+   late by `--late`, no final line contradicts what the gates and their slips recorded, whenever the
+   run stops.
 
 ## Other rules that a user would notice
 - A watermark vouches for the time before its own second. So one of 10:00:00 settles an exit at
@@ -43,8 +43,12 @@
 - If a correction is itself contradicted, the new one points to it, and so back to the first line.
 - Each garage has one reconciler. While that's down, its garages wait, and no other takes over.
 - Cars that pass a crashed gate are written on slips, which are keyed in five minutes after it
-  restarts, along with any from a further crash that's over by then. Its watermarks don't wait for
-  them, so they're late evidence.
+  restarts, along with any from a further crash that's over by then.
+- A gate sends no watermark while it has slips to be keyed in. That includes a slip for an event that
+  it crashed while saving, even an earlier slip, and a `written` one that reached it while it was
+  down. Meanwhile it records, sends and resends events, and is reported like any other silent gate.
+  Its watermarks resume on their usual beat once the last slip is in its log, in that very second if
+  one is due. A gate that restarts with no slips doesn't wait.
 - The operator is alerted once when a gate is ten minutes behind, even if nothing waits for it yet,
   and once when it has caught up. A reconciler that has just restarted first gives its gates ten
   minutes. The summary names each such gate that's still behind, and any gate that something is

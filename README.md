@@ -48,8 +48,9 @@ may have seconds, and hours go on past 24. An outage with no `until` never ends.
 - **A reconciler** (src/reconciler.stet) answers a watermark by asking for the events that it lacks.
   Events wait (src/garage.stet) until every gate's feed (src/feed.stet) is complete past their time,
   and are then paired (src/pairing.stet) into a ledger that only grows (src/ledger.stet).
-- **After a crash,** a gate reads its log back. A reconciler replays its journal of reports, which
-  gives the same lines again, since it shows no line before the report behind it is saved.
+- **After a crash,** a gate reads its log back. Cars that passed meanwhile are on handwritten slips,
+  and it sends no watermark until those are keyed in. A reconciler replays its journal of reports,
+  which gives the same lines again, since it shows no line before the report behind it is saved.
 - src/simulation.stet hosts the nodes, and src/audit.stet checks each run.
 
 Logs and journals are never trimmed, and a restart replays the whole journal. A million visits over
@@ -86,6 +87,7 @@ own gate and counts the whole log, and an event is sent and sent again under its
 For the simulation, on any scenario, network and crashes:
 - Between steps, each running node's log or journal is exactly what's on its disk, and disks are
   only added to. A gate sends no event that it hasn't saved.
+- A gate sends a watermark only when every slip that it has is in the log that the watermark counts.
 - A report that reaches a running reconciler is taken in, unless that crashes on it. A journal gets
   nothing but reports, just as they arrived.
 - A reconciler waits for as many gates as its garage has in the scenario.
@@ -115,6 +117,9 @@ the pairing of the events that had become final.
 - That slips are keyed in, and that every recorded event gets through to its garage in the end. The
   tests crash each node around each step of a stay, and compare whole stormy runs with what the cars
   really did.
+- That crashes and network faults alone cause no correction and no wrong line. Drawn runs are compared
+  with what the cars did, both midway and at the end. So is each watermark.
+- That a gate's watermarks resume after its slips, and when.
 - When the operator is alerted, which gates the summary names and in what order, its totals, and all
   else that's printed.
 - The network, the timing of crashes, the scripts, the made-up traffic, and the audit itself.

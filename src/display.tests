@@ -111,6 +111,7 @@ test "the timeline tells of each crash once, when it strikes" {
     0:01 north crash before-saving until 0:03
     0:02 north exit A
     0:04 r2 crash after-saving until 0:05
+    0:04 north entry B
     0:06 r1 crash until 0:09
     0:07 r1 crash until 0:08
     0:09 door crash after-saving until 0:10  # It writes nothing, so it never crashes.
@@ -166,9 +167,13 @@ const recorded_twice: Str = """
   """
 
 test "an exit that a crash had recorded twice is one event, wherever it's counted" {
-  // It's in the log and on the slip, and then it's final while the slip is still to be keyed in.
+  // It's in the log and on the slip, and it's final once the slip has been keyed in.
   expect played(recorded_twice, "0:03", summary).contains("1        0          1\n")
-  expect played(recorded_twice, "0:05", summary).contains("0        0          0\n")
+  expect played(recorded_twice, "0:05", summary).contains("1        0          1\n")
+  expect played(recorded_twice, "0:10", summary).contains("0        0          0\n")
+
+  another_slip = "{recorded_twice}\n0:10 north crash\n0:11 north exit A written 0:03"
+  expect played(another_slip, "0:12", summary).contains("0        0          0\n")
 
   held_up = "{recorded_twice}\n0:02 ramp cut"
   expect played(held_up, "0:10", summary).contains("1 event waits for it")
@@ -178,7 +183,7 @@ test "an exit that a crash had recorded twice is one event, wherever it's counte
       pier  A  in 00:01:00 north
 
     Not final yet
-      pier  A  out 00:03:00 north
+      pier  A  out 00:03:00 north (handwritten)
 
     """
 }

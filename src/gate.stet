@@ -23,6 +23,7 @@ pub fn Gate.record(edit self, passage: Passage) -> Report {
   :event(@log.size - 1, passage)
 }
 
+// The host mustn't send one while there are slips to key in, since the log may lack their events.
 pub fn Gate.watermark(self, now: Time) -> Report {
   // It speaks for this gate alone, and covers all that the gate has recorded.
   claim result is :watermark(gate, mark)

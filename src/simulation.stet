@@ -228,7 +228,8 @@ fn World.handle(edit self, event: Event) {
     :outage_ends(:gate(gate)) => @restart_gate(gate)
     :outage_ends(:reconciler(at)) => @restart_reconciler(at)
     :send_watermark(gate) => {
-      if @booths[gate].machine.node is some(node) {
+      // A gate can't vouch for its outage until the slips are keyed in.
+      if @booths[gate].machine.node is some(node) and @booths[gate].slips.is_empty() {
         @send(gate, :report_arrives(node.watermark(@now)))
       }
 
@@ -270,7 +271,8 @@ fn World.send(edit self, gate: GateId, arrival: Event) {
     }
   }
 
-  // **A watermark leaves nothing out.** All that was recorded at the gate is in the log that it counts.
+  // **A watermark leaves nothing out.** All that was recorded at the gate is in the log that it
+  // counts.
   proved require if arrival is :report_arrives(:watermark(_, _)) {
     @booths.get(gate) is some(booth) and every slip in booth.slips { booth.machine.disk.has(slip) }
   }
@@ -327,6 +329,8 @@ fn World.restart_gate(edit self, gate: GateId) {
   if not machine.end_outage(@now) { return }
   machine.node = Gate.start(gate, machine.disk)
   @note(:restarted(:gate(gate)))
+
+  // This is on the agenda before any watermark that's due in the same second, and so comes first.
   @agenda.add(@now + slip_delay, :key_in_slips(gate))
 }
 

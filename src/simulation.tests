@@ -89,10 +89,43 @@ test "a crashed gate's slip is keyed in five minutes after it restarts" {
 }
 
 test "slips outlast a second crash before they're keyed in" {
-  // A slip that reached the log needn't wait to be keyed in again.
-  (onset, minute) = each(("", 155), ("before-saving", 155), ("after-saving", 150))
+  // Even if the slip reached the log, the gate never confirmed it, and so waits for it again.
+  onset = each("", "before-saving", "after-saving")
   outcome = play("1:50 south crash until 2:10\n2:12 south crash {onset} until 2:30")
-  expect outcome.has_just_the_stay() and outcome.posting_minutes() == [minute]
+  expect outcome.has_just_the_stay() and outcome.posting_minutes() == [155]
+}
+
+// The time of the south gate's first watermark after an outage that leaves it a slip.
+fn watermarks_resume(restart: Str) -> Text? {
+  for report in play("1:50 south crash until {restart}").journals[0] {
+    if report is :watermark(gate, mark) and gate == south and mark.until > 7200 {
+      return clock.show(mark.until)
+    }
+  }
+
+  none
+}
+
+test watermarks_resume {
+  "2:09:59" => "02:15:00"
+  "2:10:00" => "02:15:00"
+  "2:10:01" => "02:15:30"
+}
+
+test "a gate that's waiting for its slips still sends events, and sends them again" {
+  // The exit is lost, and the request for it arrives at 2:00:32, just as the gate is back.
+  outcome = play(
+    """
+      1:59:59 south cut until 2:00:01
+      2:00:31 south crash until 2:00:32
+      2:00:31 south entry SLIP
+      2:01 south entry NEW
+      """,
+    until: 7200 + 120,
+  )
+  expect outcome.slips.size == 1
+  expect outcome.garages[0].waiting.unordered() is [sent] and sent.plate == "NEW"
+  expect outcome.has_just_the_stay() and outcome.posting_minutes() == [120]
 }
 
 test "a cut link loses a reconciler's request too" {
