@@ -314,3 +314,83 @@ test "a restarted gate waits for a slip of any kind, and doesn't wait if it has 
       == CommandResult { stdout }
   })
 }
+
+test "a silent gate is reported though its reconciler keeps restarting" with scenarios {
+  with_tool(() => {
+    input = """
+      garage h on r has a b
+      1:00 b cut until 3:00
+      1:01 a entry A
+      1:02 a exit A
+      1:05 r crash until 1:06
+      1:14 r crash until 1:15
+      1:23 r crash until 1:24
+      1:32 r crash until 1:33
+      """
+    stdout = """
+      01:00:00  gate b loses its link until 03:00:00
+      01:05:00  reconciler r crashes
+      01:06:00  reconciler r restarts
+      01:11:00  HELD UP at h by gate b: no watermark since 00:59:30, 2 events wait for it
+      01:14:00  reconciler r crashes
+      01:15:00  reconciler r restarts
+      01:23:00  reconciler r crashes
+      01:24:00  reconciler r restarts
+      01:32:00  reconciler r crashes
+      01:33:00  reconciler r restarts
+
+      Not final yet
+        h  A  in 01:01:00 a
+        h  A  out 01:02:00 a
+
+      At 01:40:00
+        garage  final before  stays  no exit  no entry  corrections  parked  waiting  to arrive
+        h           00:59:30      0        0         0            0       0        2          0
+
+      Held up
+        h by gate b: no watermark since 00:59:30, 2 events wait for it
+
+      Messages: 404 sent, 81 lost, 0 repeated
+      The audit passed.
+
+      """
+    expect run_command("play - {perfect_network} --until 1:40", input: input)
+      == CommandResult { stdout }
+  })
+}
+
+test "neither time spent down nor a spell of under a minute counts against a gate" with scenarios {
+  with_tool(() => {
+    input = """
+      garage h on r has a b
+      1:00 b cut until 4:00
+      1:04 r crash until 2:00
+      2:00:59 r crash until 2:10
+      2:10:59 r crash until 2:20
+      2:21 r crash until 3:00
+      """
+    stdout = """
+      01:00:00  gate b loses its link until 04:00:00
+      01:04:00  reconciler r crashes
+      02:00:00  reconciler r restarts
+      02:00:59  reconciler r crashes
+      02:10:00  reconciler r restarts
+      02:10:59  reconciler r crashes
+      02:20:00  reconciler r restarts
+      02:21:00  reconciler r crashes
+      03:00:00  reconciler r restarts
+      03:05:00  HELD UP at h by gate b: no watermark since 00:59:30, 0 events wait for it
+      04:01:00  gate b has caught up
+
+      At 04:05:00
+        garage  final before  stays  no exit  no entry  corrections  parked  waiting  to arrive
+        h           04:04:30      0        0         0            0       0        0          0
+
+      Messages: 982 sent, 360 lost, 0 repeated
+      The audit passed.
+
+      """
+    expect run_command("play - {perfect_network} --until 4:05", input: input)
+      == CommandResult { stdout }
+  })
+}
