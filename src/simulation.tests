@@ -1,3 +1,4 @@
+import random
 import ./script
 
 const visit: Str = """
@@ -155,4 +156,67 @@ test "an event that has overtaken a lost one isn't still to arrive" {
 
 test "a run goes on until a long outage is over" {
   expect play("1:30 {each("r1 crash", "south crash", "south cut")} until 9:00").has_just_the_stay()
+}
+
+// A second garage, whose reconciler keeps crashing for an hour, and whose chute goes silent for
+// good. Many spells of running are within a second of a minute.
+fn restless_mill(seed: Int) -> Scenario {
+  var rng = random.new(seed), time = 0
+  var story = "{visit}\ngarage mill on r2 has door chute\n{clock.show(rng.below(1800))} chute cut\n"
+  while time < 3600 {
+    time += [1, 59, 60, 61, 30 * rng.between(1, 18), rng.between(1, 600)][rng.below(6)]
+    story.add("{clock.show(time)} r2 crash {["", "before-saving", "after-saving"][rng.below(3)]}")
+    time += [1, 60 - time % 60, rng.between(1, 120), rng.between(1, 900)][rng.below(4)]
+    story.add(" until {clock.show(time)}\n")
+  }
+
+  script.parse(story) catch _ { panic("bad script") }
+}
+
+// A plain model, which counts one second at a time. It returns the first check at which a
+// reconciler has had ten minutes of running since the given time.
+fn alert_due(scenario: Scenario, outcome: Outcome, node: Node, since: Time) -> Time? {
+  var is_up = true, spell = 0, counted = 0, counted_before_spell = 0
+  for now in 0..=outcome.end {
+    if outcome.notices.has((now, :restarted(node))) {
+      is_up = true
+      spell = 0
+      counted_before_spell = counted
+    }
+
+    if outcome.notices.has((now, :crashed(node))) {
+      is_up = false
+      if spell < 60 { counted = counted_before_spell }
+    }
+
+    if not is_up { continue }
+    if counted >= 600 and now % 60 == 0 {
+      // An outage of under a minute ends just after a check that's in the same second.
+      is_missed = scenario.incidents.any(
+        ((start, incident)) => incident is :crash(_, _, until) and until == now and now - start < 60
+      )
+      if not is_missed { return now }
+    }
+
+    spell += 1
+    if now >= since { counted += 1 }
+  }
+
+  none
+}
+
+test "however a reconciler crashes, its silent gate is reported on time, and no other" (seed: Int) {
+  set_time_limit(120s)
+  scenario = restless_mill(seed)
+  outcome = run(scenario, Faults {}, seed)
+  chute = GateId { garage: 1, lane: 1 }
+  var vouched: Time = 0
+  for report in outcome.journals[1] {
+    if report is :watermark(gate, mark) and gate == chute { vouched = mark.until }
+  }
+
+  alerts = outcome.notices.filter(((_, notice)) => notice is :overdue(_, _) | :caught_up(_))
+  expect alerts is [(time, :overdue(gate, _))]
+    and gate == chute
+    and time == alert_due(scenario, outcome, :reconciler(1), vouched)
 }
