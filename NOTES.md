@@ -1,9 +1,12 @@
 # Notes
 
 ## Open questions about the spec
-- **Should each restart of a reconciler give its gates ten more minutes?** Here it does, so one that
-  restarts every nine minutes never alerts anyone to a silent gate. It could add up the time that it
-  has been running instead.
+- **Does a reconciler's current spell count before it's a minute old?** Here it does, since no crash
+  has ended it. An alert that it brings on stands, even if a crash then ends the spell in under a
+  minute. The spell could count only from its first full minute instead.
+- **Should a reconciler check its gates as it restarts?** Here it's only asked on the minute, and
+  misses a check in the very second that an outage of under a minute ends. So one that's down at
+  every check alerts nobody until it's running at one, however long it has run in between.
 - **How long may a run be?** Here there's no limit, and each simulated hour costs memory even with no
   cars. So a mistyped time, such as `20270106:00`, runs until memory is gone. It could be refused.
 
@@ -15,7 +18,9 @@
 4. **No stay is lost,** whatever the network drops and whichever node crashes.
 5. **No stay is counted twice,** however often it's reported, and no entry or exit is in two stays.
    The totals count each event once too, whether it's final, waiting or still to arrive.
-6. **The operator is told which gates are holding things up,** and no other gate is blamed.
+6. **The operator is told which gates are holding things up,** and no other gate is blamed. A gate
+   that stays silent is reported once its reconciler has run for ten minutes, and no gate is blamed
+   for its reconciler's outages.
 7. **Crashes and network faults alone never cause a correction.** If no event is `written` or made
    late by `--late`, no final line contradicts what the gates and their slips recorded, whenever the
    run stops.
@@ -49,10 +54,13 @@
   down. Meanwhile it records, sends and resends events, and is reported like any other silent gate.
   Its watermarks resume on their usual beat once the last slip is in its log, in that very second if
   one is due. A gate that restarts with no slips doesn't wait.
-- The operator is alerted once when a gate is ten minutes behind, even if nothing waits for it yet,
-  and once when it has caught up. A reconciler that has just restarted first gives its gates ten
-  minutes. The summary names each such gate that's still behind, and any gate that something is
-  waiting for, however briefly. The one that's furthest behind comes first.
+- A gate is overdue once its reconciler has been running for ten minutes in all, across restarts,
+  since the time up to which the gate has vouched. Time spent down doesn't count, and nor does a spell
+  of running that a crash ended in under a minute.
+- The operator is alerted once when a gate is overdue, even if nothing waits for it yet, and once
+  when it has caught up, to less than ten minutes behind the clock. The summary names each such gate
+  that's still behind, and any gate that something is waiting for, however briefly. The one that's
+  furthest behind comes first.
 - Gates are checked once a minute, so an alert can come that much later.
 - Lines that a reconciler had saved are shown when the run ends, even if it's down.
 - If a reconciler is down when a run ends, the summary blames it alone at its garages, even where a

@@ -51,6 +51,9 @@ may have seconds, and hours go on past 24. An outage with no `until` never ends.
 - **After a crash,** a gate reads its log back. Cars that passed meanwhile are on handwritten slips,
   and it sends no watermark until those are keyed in. A reconciler replays its journal of reports,
   which gives the same lines again, since it shows no line before the report behind it is saved.
+- **A silent gate** is reported once its reconciler has run for ten minutes in all since the time
+  that the gate vouched for. That count (src/uptime.stet) is kept on the operator's side, so it
+  outlasts the reconciler's crashes.
 - src/simulation.stet hosts the nodes, and src/audit.stet checks each run.
 
 Logs and journals are never trimmed, and a restart replays the whole journal. A million visits over
@@ -72,8 +75,9 @@ For each garage at a reconciler, whatever reports it's given and in whatever ord
   in one, except the entry of a car that's still parked.
 - A watermark is answered with a request for exactly the events that are missing under it.
 - A gate's holdup counts exactly the waiting events that it doesn't vouch for, and gives its newest
-  watermark and how many events that lacks. It counts as overdue exactly when it doesn't vouch for
-  ten minutes ago, and its reconciler has been running that long.
+  watermark and how many events that lacks.
+- Given its reconciler's spells of running, a gate counts as overdue exactly when they come to ten
+  minutes since the time up to which it has vouched.
 
 For a reconciler:
 - Each report goes to its own garage, and leaves the others as they were.
@@ -91,6 +95,8 @@ For the simulation, on any scenario, network and crashes:
 - A report that reaches a running reconciler is taken in, unless that crashes on it. A journal gets
   nothing but reports, just as they arrived.
 - A reconciler waits for as many gates as its garage has in the scenario.
+- A reconciler's spells of running go from a start to the next crash. Just those that lasted a
+  minute are kept, and none is forgotten.
 - The operator is shown a line only once a restart would give it back. By the end they've been shown
   every line of every ledger, once, in order and under its own number, and no other.
 - A passage whose turn comes ends up in its gate's log or on a slip, and a slip is kept until it's in

@@ -6,20 +6,19 @@ import ./clock { Time }
 import ./garage { Garage }
 import ./passage { GateId }
 import ./protocol { Report, Request }
+import ./uptime { Spell, Uptime, seconds_in }
 
 // How far a gate may fall behind before it's worth the operator's attention.
 const patience = 10 * 60
 
 pub type Reconciler {
   pub readonly garages: Map<Size, Garage>,
-  pub readonly started_at: Time,
 
   // What it was started from, and then each report that it said to save.
   pub readonly journal: ProofOnly<List<Report>>,
 }
   // All that it knows of a garage comes from the journal.
   claim every id, garage in @garages { is_replay(garage, id, @journal) }
-  claim every method { @started_at == old @started_at }
 
 // The garage is exactly what a new one becomes, when it's given its reports from the journal.
 spec fn is_replay(garage: Garage, id: Size, journal: [Report]) -> Bool {
@@ -60,8 +59,8 @@ pub data Response {
 }
 
 // Starts or restarts a node. `gate_counts` says how many gates each of its garages has.
-pub fn Reconciler.start(gate_counts: Map<Size, Size>, journal: [Report], now: Time) -> Reconciler {
-  claim result.journal == journal and result.started_at == now
+pub fn Reconciler.start(gate_counts: Map<Size, Size>, journal: [Report]) -> Reconciler {
+  claim result.journal == journal
   claim result.has_gates(gate_counts)
 
   var garages = Map<Size, Garage>()
@@ -72,7 +71,7 @@ pub fn Reconciler.start(gate_counts: Map<Size, Size>, journal: [Report], now: Ti
     _ = garages[report.sender().garage].receive(report)
   }
 
-  Reconciler { garages, started_at: now, journal: proof_only(journal) }
+  Reconciler { garages, journal: proof_only(journal) }
 }
 
 pub fn Reconciler.receive(edit self, report: Report) -> Response {
@@ -133,13 +132,19 @@ pub fn Reconciler.is_up_to_date(self, gate: GateId, now: Time) -> Bool {
   now - @garages[gate.garage].feeds[gate.lane].complete_until < patience
 }
 
-// After a restart, every gate looks behind through no fault of its own, so each gets time to
-// catch up.
-pub fn Reconciler.is_overdue(self, gate: GateId, now: Time) -> Bool {
-  // It's overdue if it can't vouch for ten minutes ago, and this node was running by then.
-  claim result
-    == (now - 600 >= @started_at
-      and not @garages[gate.garage].feeds[gate.lane].vouches_for(now - 600))
+// A gate looks behind after this node's outage through no fault of its own, so only running time
+// counts against it.
+pub fn Reconciler.is_overdue(self, gate: GateId, uptime: Uptime, now: Time) -> Bool {
+  require now >= uptime.changed_at
 
-  now - @started_at >= patience and not @is_up_to_date(gate, now)
+  // It's overdue once this node has run for ten minutes in all, since the time that it vouched for.
+  claim result
+    == (seconds_in(
+      uptime.spells + [Spell { start: uptime.changed_at, end: now }],
+      @garages[gate.garage].feeds[gate.lane].complete_until,
+    ) >= 600)
+
+  // This is the usual case, and saves adding up every spell.
+  if @is_up_to_date(gate, now) { return false }
+  uptime.seconds_since(@garages[gate.garage].feeds[gate.lane].complete_until, now) >= patience
 }

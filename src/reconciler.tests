@@ -1,9 +1,7 @@
 import ./passage { Direction, GateId, Passage }
 import ./samples { seen, watermark }
 
-fn node_from(journal: [Report]) -> Reconciler {
-  Reconciler.start(Map.of_pairs([(0, 2)]), journal, now: 0)
-}
+fn node_from(journal: [Report]) -> Reconciler { Reconciler.start(Map.of_pairs([(0, 2)]), journal) }
 
 test "a watermark is answered with a request for what's missing" {
   var node = node_from([])
@@ -15,7 +13,7 @@ test "a watermark is answered with a request for what's missing" {
 }
 
 test "a report changes its own garage, and no other" {
-  var node = Reconciler.start(Map.of_pairs([(0, 1), (4, 2)]), [], now: 0)
+  var node = Reconciler.start(Map.of_pairs([(0, 1), (4, 2)]), [])
   exit = Passage { ..seen(:exit, 5), gate: GateId { garage: 4, lane: 1 } }
   expect node.receive(:event(0, exit)).must_save
   expect node.garages[4].waiting.unordered() == [exit] and node.garages[4].feeds.size == 2
@@ -51,9 +49,11 @@ test "a node that crashes keeps the same ledger as one that never does" (steps: 
 
 test "a gate is overdue after ten minutes, but not for the time that its reconciler was down" {
   gate = GateId { garage: 0, lane: 0 }
-  journal = [watermark(0, 100, 0)]
-  expect not node_from(journal).is_overdue(gate, 699) and node_from(journal).is_overdue(gate, 700)
+  node = node_from([watermark(0, 100, 0)])
+  var uptime = Uptime()
+  expect not node.is_overdue(gate, uptime, 699) and node.is_overdue(gate, uptime, 700)
 
-  restarted = Reconciler.start(Map.of_pairs([(0, 2)]), journal, now: 5000)
-  expect not restarted.is_overdue(gate, 5599) and restarted.is_overdue(gate, 5600)
+  uptime.crash(300)
+  uptime.restart(5000)
+  expect not node.is_overdue(gate, uptime, 5399) and node.is_overdue(gate, uptime, 5400)
 }

@@ -10,6 +10,7 @@ import ./passage { GateId, Passage }
 import ./protocol { Report, Request }
 import ./reconciler { Reconciler, replay }
 import ./scenario { Incident, Layout, Node, Scenario }
+import ./uptime { Spell, Uptime }
 
 const watermark_interval = 30
 const check_interval = 60
@@ -61,6 +62,7 @@ type World {
   // The operator's side, which no crash touches.
   notices: List<(Time, Notice)> = [],
   lines_shown: List<Size>,  // by garage
+  uptimes: List<Uptime>,    // by reconciler
   overdue: Set<GateId> = Set(),
 }
   // **A crash takes nothing back.** All that a running node knows is on its disk.
@@ -172,6 +174,7 @@ fn World.new(scenario: Scenario, network: Network) -> World {
     network,
     agenda: Agenda.new(),
     lines_shown: List.filled(layout.sites.size, 0),
+    uptimes: List.filled(layout.reconcilers.size, Uptime()),
   }
 
   for (time, incident) in scenario.incidents { world.agenda.add(time, :incident(incident)) }
@@ -207,6 +210,19 @@ fn World.handle(edit self, event: Event) {
     }
   }
 
+  // **No gate is blamed for its reconciler's outage, or let off by it.** A restart begins a spell
+  // of running, and a crash ends it. It's kept if it lasted a minute.
+  claim every at, before in old @uptimes {
+    (was_up, is_up) =
+      ((old @reconcilers).get(at)?.node is not none, @reconcilers.get(at)?.node is not none)
+    is_kept = was_up and not is_up and @now - before.changed_at >= 60
+    @uptimes.get(at) is some(uptime)
+      and uptime.changed_at == (if was_up == is_up { before.changed_at } else { @now })
+      and uptime.spells
+        == before.spells
+          + if is_kept { [Spell { start: before.changed_at, end: @now }] } else { [] }
+  }
+
   match event {
     :incident(:passage(passage)) => @record(passage)
     :incident(:cut(gate, until)) => {
@@ -222,7 +238,7 @@ fn World.handle(edit self, event: Event) {
         :reconciler(at) => @reconcilers[at].begin_outage(onset, until else end_of_time)
       }
 
-      if was_up and not @is_up(node) { @note(:crashed(node)) }
+      if was_up and not @is_up(node) { @note_crash(node) }
       if until is some(time) { @agenda.add(time, :outage_ends(node)) }
     }
     :outage_ends(:gate(gate)) => @restart_gate(gate)
@@ -251,6 +267,11 @@ fn World.note(edit self, take notice: Notice) {
   proved require notice is not :posted(_)
 
   @notices.push((@now, notice))
+}
+
+fn World.note_crash(edit self, node: Node) {
+  if node is :reconciler(at) { @uptimes[at].crash(@now) }
+  @note(:crashed(node))
 }
 
 fn World.is_up(self, node: Node) -> Bool {
@@ -294,11 +315,13 @@ fn World.record(edit self, passage: Passage) {
   report = node.record(passage)
   if booth.machine.save(passage) { return @send(passage.gate, :report_arrives(report)) }
   booth.slips.push(slip)
-  @note(:crashed(:gate(passage.gate)))
+  @note_crash(:gate(passage.gate))
 }
 
 // If the gate is down again, or crashes at one of them, the rest go back on slips.
 fn World.key_in_slips(edit self, gate: GateId) {
+  claim identical(@uptimes, old @uptimes)
+
   slips = replace(edit @booths[gate].slips, [])
   for at, slip in slips {
     invariant every passage: Passage {
@@ -317,7 +340,7 @@ fn World.deliver(edit self, report: Report) {
   edit node = @reconcilers[at].node else return
   response = node.receive(report)
   if response.must_save and not @reconcilers[at].save(report) {
-    return @note(:crashed(:reconciler(at)))
+    return @note_crash(:reconciler(at))
   }
 
   if response.request is some(request) { @send(gate, :request_arrives(request)) }
@@ -336,6 +359,7 @@ fn World.restart_gate(edit self, gate: GateId) {
 
 fn World.restart_reconciler(edit self, at: Size) {
   if not @reconcilers[at].end_outage(@now) { return }
+  @uptimes[at].restart(@now)
   @note(:restarted(:reconciler(at)))
   @reload(at)
 }
@@ -362,10 +386,7 @@ fn World.reload(edit self, at: Size) {
 }
 
 fn World.recover(self, at: Size, journal: [Report]) -> Reconciler {
-  // Its gates aren't blamed for the time that it was down.
-  claim result.started_at == @now
-
-  Reconciler.start(@layout.gate_counts(at), journal, @now)
+  Reconciler.start(@layout.gate_counts(at), journal)
 }
 
 spec fn World.has_shown_all(self, garage: Size) -> Bool {
@@ -400,12 +421,13 @@ fn World.show_new_lines(edit self, garage: Size) {
 // Tells the operator once when a gate is overdue, and once when it has caught up. That doesn't
 // depend on anything waiting here, since the stays may all be stuck behind the gate itself.
 fn World.check(edit self, gate: GateId) {
-  node = @reconcilers[@layout.sites[gate.garage].reconciler].node else return
+  at = @layout.sites[gate.garage].reconciler
+  node = @reconcilers[at].node else return
   if @overdue.has(gate) {
     if not node.is_up_to_date(gate, @now) { return }
     @overdue.swap_remove(gate)
     @note(:caught_up(gate))
-  } else if node.is_overdue(gate, @now) {
+  } else if node.is_overdue(gate, @uptimes[at], @now) {
     holdup = node.garages[gate.garage].holdup(gate.lane)
     @overdue.add(gate)
     @note(:overdue(gate, holdup))

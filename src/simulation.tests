@@ -192,9 +192,12 @@ fn alert_due(scenario: Scenario, outcome: Outcome, node: Node, since: Time) -> T
     if not is_up { continue }
     if counted >= 600 and now % 60 == 0 {
       // An outage of under a minute ends just after a check that's in the same second.
-      is_missed = scenario.incidents.any(
-        ((start, incident)) => incident is :crash(_, _, until) and until == now and now - start < 60
-      )
+      is_missed = spell == 0
+        and scenario.incidents.any(
+          ((start, incident)) => incident is :crash(_, _, until)
+            and until == now
+            and now - start < 60
+        )
       if not is_missed { return now }
     }
 
