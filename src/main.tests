@@ -394,3 +394,16 @@ test "neither time spent down nor a spell of under a minute counts against a gat
       == CommandResult { stdout }
   })
 }
+
+fn refusal(end: Str) -> CommandResult {
+  CommandResult {
+    exit_code: 2,
+    stderr: "lategate: the run would end at {end}, and the limit is 10000:00:00\n",
+  }
+}
+
+test "a run that would end a second past the limit is refused" with scenarios {
+  with_tool(() => {
+    expect run_command("run --garages 1 --gates 1 --until 10000:00:01") == refusal("10000:00:01")
+  })
+}
