@@ -156,6 +156,9 @@ pub fn run(scenario: Scenario, faults: Faults, seed: Int, until: Time? = none) -
   // the end are exactly the lines that the operator was shown along the way.
   claim result.matches_what_was_shown(scenario.layout)
 
+  // Whatever it's given, the simulation never heads for a time past 10000:00:00.
+  claim before Agenda.next(_, last) { last <= 10_000 * 3600 }
+
   end = until else (scenario.last_time() + 3600 + 4 * faults.max_delay)
   var world = World(scenario, Network(faults, seed))
   while world.agenda.next(end) is some((time, event)) {
