@@ -7,8 +7,6 @@
 - **Should a reconciler check its gates as it restarts?** Here it's only asked on the minute, and
   misses a check in the very second that an outage of under a minute ends. So one that's down at
   every check alerts nobody until it's running at one, however long it has run in between.
-- **How long may a run be?** Here there's no limit, and each simulated hour costs memory even with no
-  cars. So a mistyped time, such as `20270106:00`, runs until memory is gone. It could be refused.
 
 ## Rules that must always hold
 1. **No stay is final too soon.** It waits until every gate at its garage has a watermark past its
@@ -69,6 +67,8 @@
   never came.
 - Without `--until`, a run ends an hour, plus four times `--max-delay`, after the last thing in its
   scenario. What a very bad network hasn't delivered by then is shown as waiting or to arrive.
+- A time of more than 4294967295 hours isn't read as a time, so it's refused even if `--until` would
+  stop short of it.
 - A script's plates are put in capitals, in any alphabet, and it doesn't matter how an accent was
   typed. Letters that only look alike, such as a Latin and a Cyrillic A, make different plates.
 - Any kind of space separates a script's words. Its lines end with LF or CR LF, and any other line

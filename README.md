@@ -32,6 +32,10 @@ a gate.
 
 It exits with 0, or with 1 if its audit of the run fails, 2 for bad input and 3 if output was lost.
 
+A run may end no later than 10000:00:00. Without `--until`, it ends an hour, plus four times
+`--max-delay`, after the last thing that happens. One that would end past the limit is refused as bad
+input before it starts. A script may have later times, if `--until` stops short of them.
+
 A script has these lines, and `#` starts a comment. Declare a garage before you use its names. Times
 may have seconds, and hours go on past 24. An outage with no `until` never ends.
 
@@ -57,7 +61,7 @@ may have seconds, and hours go on past 24. An outage with no `until` never ends.
 - src/simulation.stet hosts the nodes, and src/audit.stet checks each run.
 
 Logs and journals are never trimmed, and a restart replays the whole journal. A million visits over
-a week take about 30 seconds and 3.3 GB.
+a week take about 30 seconds and 3.3 GB, and `run --until 10000:00` about 5 seconds and 1 GB.
 
 ## What's proved
 For each garage at a reconciler, whatever reports it's given and in whatever order:
@@ -101,6 +105,8 @@ For the simulation, on any scenario, network and crashes:
   every line of every ledger, once, in order and under its own number, and no other.
 - A passage whose turn comes ends up in its gate's log or on a slip, and a slip is kept until it's in
   the log.
+- No run goes past 10000:00:00, and one is refused for its length only if it would. It then exits
+  with 2, and prints nothing to standard output.
 - A run exits with 0 only if the audit of that very run passed, with 1 if that failed, and with 3 if
   a write of its output failed.
 

@@ -82,6 +82,9 @@ fn main() -> u8 {
     }
   }
 
+  // A run that's too long is refused with nothing printed.
+  claim if simulation.run failed _ { result == 2 and io.write_stdout never called }
+
   // Lost output never goes unnoticed.
   claim never uses Stdout except [io.write_stdout, cli.read, cli.report]
   claim if io.write_stdout failed _ { result == 3 }
@@ -104,7 +107,11 @@ fn main() -> u8 {
     max_delay: options.max_delay.seconds(),
   }
 
-  outcome = simulation.run(scenario, faults, options.seed, options.until?.time)
+  outcome = simulation.run(scenario, faults, options.seed, options.until?.time) catch e {
+    message = "the run would end at {clock.show(e.end)}, and the limit is {clock.show(simulation.latest_end)}"
+    return io.report(2, "lategate: {system.unquoted_line(message)}")
+  }
+
   present(scenario.layout, outcome, options.quiet)
 }
 

@@ -99,7 +99,7 @@ test "a gate whose watermark has overtaken its event is named for that" with sce
 // An honest run never fails its audit, so this one has the operator miss every line.
 fn main_with_forged_outcome() -> u8 {
   scenario = script.parse(harbor) catch _ { panic("bad script") }
-  var outcome = simulation.run(scenario, Faults {}, 1)
+  var outcome = simulation.run(scenario, Faults {}, 1) catch _ { panic("too long") }
   outcome.notices.clear()
   present(scenario.layout, outcome, is_quiet: true)
 }
@@ -405,5 +405,31 @@ fn refusal(end: Str) -> CommandResult {
 test "a run that would end a second past the limit is refused" with scenarios {
   with_tool(() => {
     expect run_command("run --garages 1 --gates 1 --until 10000:00:01") == refusal("10000:00:01")
+  })
+}
+
+test "so is one that a script, --hours or --max-delay makes too long" with scenarios {
+  with_tool(() => {
+    start = "garage harbor on r1 has north south\n08:00 north entry A\n"
+    expect run_command("play -", input: "{start}20270106:00 south exit A\n")
+      == refusal("20270107:04:00")
+    for outage in ["south cut", "south crash", "r1 crash after-saving"] {
+      expect run_command("play -", input: "{start}9:00 {outage} until 9998:56:01")
+        == refusal("10000:00:01")
+    }
+
+    expect run_command("play - --max-delay 2500h", input: start) == refusal("10009:00:00")
+    expect run_command("run --hours 20000 --visits 0 --crashes 0 --cuts 0 --silence G1.1")
+      == refusal("10001:04:00")
+  })
+}
+
+test "--until may stop a run short of times that are past the limit" with scenarios {
+  with_tool(() => {
+    input = "garage g on r has a\n20270106:00 a exit A\n"
+    for command in ["play -", "play - --max-delay 2500h", "run --hours 20000"] {
+      result = run_command("{command} --quiet --until 0:05", input: input)
+      expect result.exit_code == 0 and result.stdout.starts_with("At 00:05:00\n")
+    }
   })
 }

@@ -17,6 +17,11 @@ const check_interval = 60
 const slip_delay = 5 * 60  // from a gate's restart until the attendant keys in the slips
 const end_of_time: Time = 1 << 56
 
+// Each simulated hour costs memory, even with no cars, so a mistyped time could use it all up.
+pub const latest_end: Time = 10_000 * 3600
+
+pub data TooLong { end: Time }
+
 // A ledger's line as the operator was shown it, and how long the journal was at that moment.
 pub data Posting { garage: Size, position: Size, line: Line, journal_size: Size }
 
@@ -154,12 +159,17 @@ pub spec fn Outcome.matches_what_was_shown(self, layout: Layout) -> Bool {
 pub fn run(scenario: Scenario, faults: Faults, seed: Int, until: Time? = none) -> Outcome {
   // **Never rewritten, and shown once,** whatever crashed: the ledgers that the disks give back at
   // the end are exactly the lines that the operator was shown along the way.
-  claim result.matches_what_was_shown(scenario.layout)
+  claim if succeeds { result.matches_what_was_shown(scenario.layout) }
 
   // Whatever it's given, the simulation never heads for a time past 10000:00:00.
   claim before Agenda.next(_, last) { last <= 10_000 * 3600 }
 
+  // Only the run's end decides that, and not any later time in the scenario.
+  claim fails == ((until else (scenario.last_time() + 3600 + 4 * faults.max_delay)) > 10_000 * 3600)
+
   end = until else (scenario.last_time() + 3600 + 4 * faults.max_delay)
+  if end > latest_end { fail TooLong { end } }
+
   var world = World(scenario, Network(faults, seed))
   while world.agenda.next(end) is some((time, event)) {
     world.now = time

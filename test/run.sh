@@ -21,6 +21,12 @@ for seed in $(seq 1 40); do
   expect_stays 300 --seed "$seed" --hours 4 --loss 40 --repeat 40 --max-delay 5m --late 20 --crashes 80
 done
 
+# The longest run that's allowed, by --until and then by a script.
+expect_stays 200 --garages 1 --gates 1 --until 10000:00:00
+printf 'garage g on r has a\n1:00 a entry x\n9998:56 a exit x\n' | "$PROGRAM" play - > out
+grep -q 'g #1  stay      X  in 01:00:00 a, out 9998:56:00 a' out
+grep -q '^At 10000:00:00$' out
+
 # A script on standard input, and one that's missing.
 printf 'garage g on r has a\n1:00 a entry x\n2:00 a exit x\n' | "$PROGRAM" play - > out
 grep -q 'g #1  stay      X  in 01:00:00 a, out 02:00:00 a' out
