@@ -161,10 +161,11 @@ pub fn run(scenario: Scenario, faults: Faults, seed: Int, until: Time? = none) -
   // the end are exactly the lines that the operator was shown along the way.
   claim if succeeds { result.matches_what_was_shown(scenario.layout) }
 
-  // Whatever it's given, the simulation never heads for a time past 10000:00:00.
+  // Whatever it's given, the simulation never heads for a time past 10000:00:00, or reaches one.
   claim before Agenda.next(_, last) { last <= 10_000 * 3600 }
+  claim before World.handle(stepped, _) { stepped.now <= 10_000 * 3600 }
 
-  // Only the run's end decides that, and not any later time in the scenario.
+  // A run is refused for its own end, and not for any later time in the scenario.
   claim fails == ((until else (scenario.last_time() + 3600 + 4 * faults.max_delay)) > 10_000 * 3600)
 
   end = until else (scenario.last_time() + 3600 + 4 * faults.max_delay)
