@@ -37,24 +37,25 @@
 - An entry is shown as `no exit` only once the car's next entry is final. Until then it's `parked`,
   however long that is. An exit with no entry just before it is shown as `no entry`. Both are final
   lines, which wait for the gates and can be corrected just as a stay can.
-- "Still parked" gives the entry of just those cars that the totals count as `parked`, even if a later
-  event of theirs is waiting. It's ordered by garage, as the totals are, then oldest first, then by
-  plate in code point order. It's left out when it's empty, and under `--quiet`.
+- "Still parked" gives the entry of just those cars that the totals count as `parked`, even if a
+  later event of theirs is waiting. It's ordered by garage, as the totals are, then oldest first,
+  then by plate in code point order. It's left out when it's empty, and under `--quiet`.
 - Reports with the same garage, plate, direction and second are one event, even from different
-  gates. The line names the gate of the one that reached the reconciler first. A second apart, they're
-  two events. Only a watermark's "missing events" count each report, since nobody has seen them yet.
+  gates. The line names the gate of the one that reached the reconciler first. A second apart,
+  they're two events. Only a watermark's "missing events" count each report, since nobody has seen
+  them yet.
 - If a correction is itself contradicted, the new one points to it, and so back to the first line.
 - Each garage has one reconciler. While that's down, its garages wait, and no other takes over.
 - Cars that pass a crashed gate are written on slips, which are keyed in five minutes after it
   restarts, along with any from a further crash that's over by then.
-- A gate sends no watermark while it has slips to be keyed in. That includes a slip for an event that
-  it crashed while saving, even an earlier slip, and a `written` one that reached it while it was
-  down. Meanwhile it records, sends and resends events, and is reported like any other silent gate.
-  Its watermarks resume on their usual beat once the last slip is in its log, in that very second if
-  one is due. A gate that restarts with no slips doesn't wait.
+- A gate sends no watermark while it has slips to be keyed in. That includes a slip for an event
+  that it crashed while saving, even an earlier slip, and a `written` one that reached it while it
+  was down. Meanwhile it records, sends and resends events, and is reported like any other silent
+  gate. Its watermarks resume on their usual beat once the last slip is in its log, in that very
+  second if one is due. A gate that restarts with no slips doesn't wait.
 - A gate is overdue once its reconciler has been running for ten minutes in all, across restarts,
-  since the time up to which the gate has vouched. Time spent down doesn't count, and nor does a spell
-  of running that a crash ended in under a minute.
+  since the time up to which the gate has vouched. Time spent down doesn't count, and nor does a
+  spell of running that a crash ended in under a minute.
 - The operator is alerted once when a gate is overdue, even if nothing waits for it yet, and once
   when it has caught up, to less than ten minutes behind the clock. The summary names each such gate
   that's still behind, and any gate that something is waiting for, however briefly. The one that's

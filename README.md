@@ -26,15 +26,15 @@ It prints what the operator saw, as in these lines from the first command:
                 now  no entry  AB123  out 08:45:00 south
 
 Then it lists what's unmatched, which cars are still parked, what isn't final yet, each garage's
-totals, and who is holding things up. A car whose exit was missed stays under "Still parked" until it
-comes back. In the totals, `waiting` events are at the reconciler, and those `to arrive` are still at
-a gate.
+totals, and who is holding things up. A car whose exit was missed stays under "Still parked" until
+it comes back. In the totals, `waiting` events are at the reconciler, and those `to arrive` are
+still at a gate.
 
 It exits with 0, or with 1 if its audit of the run fails, 2 for bad input and 3 if output was lost.
 
 A run may end no later than 10000:00:00. Without `--until`, it ends an hour, plus four times
-`--max-delay`, after the last thing that happens. One that would end past the limit is refused as bad
-input before it starts. A script may have later times, if `--until` stops short of them.
+`--max-delay`, after the last thing that happens. One that would end past the limit is refused as
+bad input before it starts. A script may have later times, if `--until` stops short of them.
 
 A script has these lines, and `#` starts a comment. Declare a garage before you use its names. Times
 may have seconds, and hours go on past 24. An outage with no `until` never ends.
@@ -129,8 +129,8 @@ the pairing of the events that had become final.
 - That slips are keyed in, and that every recorded event gets through to its garage in the end. The
   tests crash each node around each step of a stay, and compare whole stormy runs with what the cars
   really did.
-- That crashes and network faults alone cause no correction and no wrong line. Drawn runs are compared
-  with what the cars did, both midway and at the end. So is each watermark.
+- That crashes and network faults alone cause no correction and no wrong line. In drawn runs, some
+  stopped midway, the final lines and the watermarks are compared with what the cars did.
 - That a gate's watermarks resume after its slips, and when.
 - When the operator is alerted, which gates the summary names and in what order, its totals, and all
   else that's printed.

@@ -108,7 +108,8 @@ fn main() -> u8 {
   }
 
   outcome = simulation.run(scenario, faults, options.seed, options.until?.time) catch e {
-    message = "the run would end at {clock.show(e.end)}, and the limit is {clock.show(simulation.latest_end)}"
+    limit = clock.show(simulation.latest_end)
+    message = "the run would end at {clock.show(e.end)}, and the limit is {limit}"
     return io.report(2, "lategate: {system.unquoted_line(message)}")
   }
 
