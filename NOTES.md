@@ -1,17 +1,12 @@
 # Notes
 
 ## Open questions about the spec
-- **Does a reconciler's current spell count before it's a minute old?** Here it does, since no crash
-  has ended it. An alert that it brings on stands, even if a crash then ends the spell in under a
-  minute. The spell could count only from its first full minute instead.
-- **Should a reconciler check its gates as it restarts?** Here it's only asked on the minute, and
-  misses a check in the very second that an outage of under a minute ends. So one that's down at
-  every check alerts nobody until it's running at one, however long it has run in between.
+None.
 
 ## Rules that must always hold
 1. **No stay is final too soon.** It waits until every gate at its garage has a watermark past its
    exit, and the events that those watermarks cover have arrived. Then it waits no longer.
-2. **A final line is never rewritten,** not by late evidence and not by a crash.
+2. **A final line is never rewritten,** not by late evidence, an edit or a crash.
 3. **Late evidence gets a correction of its own,** which points back to the line that it corrects.
 4. **No stay is lost,** whatever the network drops and whichever node crashes.
 5. **No stay is counted twice,** however often it's reported, and no entry or exit is in two stays.
@@ -19,18 +14,24 @@
 6. **The operator is told which gates are holding things up,** and no other gate is blamed. A gate
    that stays silent is reported once its reconciler has run for ten minutes, and no gate is blamed
    for its reconciler's outages.
-7. **Crashes and network faults alone never cause a correction.** If no event is `written` or made
-   late by `--late`, no final line contradicts what the gates and their slips recorded, whenever the
-   run stops.
+7. **Only late evidence or an edit causes a correction,** and never crashes or network faults alone.
+   If no event is edited, `written` or made late by `--late`, no final line contradicts what the
+   gates and their slips recorded, whenever the run stops.
+8. **Each edit takes effect once, and never too soon:** when every gate at its garage has vouched
+   past the edit's own time.
+9. **Read with their corrections, the lines give exactly the pairing of the final events as edited,**
+   and no entry or exit is in two findings.
+10. **Crashes and network faults don't change the stays that a settled run ends with,** if no edit is
+    timed before the script line of its event. Nor does `--misread`.
 
 ## Other rules that a user would notice
 - A watermark vouches for the time before its own second. So one of 10:00:00 settles an exit at
   09:59:59, and not one at 10:00:00.
 - Any complete watermark past the exit will do. A newer one whose events are still on their way
   doesn't hold the stay back.
-- Only late evidence that contradicts a final line makes a correction. If its stay is still waiting,
-  it's simply used. If it contradicts nothing, as with the exit of a car that was thought to be
-  parked, it makes an ordinary line.
+- Late evidence makes a correction only if it contradicts a final line. If its stay is still
+  waiting, it's simply used. If it contradicts nothing, as with the exit of a car that was thought to
+  be parked, it makes an ordinary line.
 - An exit pairs with the entry just before it, for the same plate at the same garage.
 - Within one second, a car's exit comes before its entry. So a stay lasts at least a second, and a
   car that goes in and straight out shows as `no entry` and `parked`.
@@ -56,11 +57,15 @@
 - A gate is overdue once its reconciler has been running for ten minutes in all, across restarts,
   since the time up to which the gate has vouched. Time spent down doesn't count, and nor does a
   spell of running that a crash ended in under a minute.
+- A reconciler's current spell counts before it's a minute old. An alert that it brings on stands,
+  even if a crash then ends the spell in under a minute.
 - The operator is alerted once when a gate is overdue, even if nothing waits for it yet, and once
   when it has caught up, to less than ten minutes behind the clock. The summary names each such gate
   that's still behind, and any gate that something is waiting for, however briefly. The one that's
   furthest behind comes first.
-- Gates are checked once a minute, so an alert can come that much later.
+- Gates are checked only on the minute, so an alert can come that much later. A reconciler misses a
+  check in the very second that an outage of under a minute ends. One that's down at every check
+  alerts nobody until it's running at one, however long it has run in between.
 - Lines that a reconciler had saved are shown when the run ends, even if it's down.
 - If a reconciler is down when a run ends, the summary blames it alone at its garages, even where a
   gate is behind too.
@@ -77,3 +82,26 @@
 - No two gates or reconcilers in a script have the same name, even at different garages.
 - A slip can't be dated later than it's keyed in.
 - All nodes share one clock, and a crash never damages what a disk has already saved.
+
+### Edits
+- An edit names an event by direction, plate and second, whichever gate of its garage saw it. Naming
+  a time after its own, or amending to the same plate, is bad input.
+- An edit travels as an event does, slips included, and keeps its own time. Until it takes effect it
+  counts as an event in `waiting`, `to arrive` and holdups. "Not final yet" lists a garage's waiting
+  edits after its events, in turn.
+- Edits take their turns by time, then by gate as declared, then in script order. Those alike in
+  time, gate and content are one, which has the turn of the first.
+- Edits go before any events that become final with them, even a late one that has only just arrived.
+- An edit that finds no such event, waiting or final, still gets its line. It changes nothing, then
+  or later.
+- A struck event isn't brought back by reporting it again, and such a report isn't counted as
+  `to arrive`. An amendment can bring it back, and an amended event can be edited again.
+- Striking a waiting event makes no correction. Striking a final one gives each finding that no
+  longer follows a correction, straight after the edit's line, in the order of the car's passages.
+  The last gives the new finding, if there is one, and any that gives none says `now  withdrawn`.
+- An amended event keeps its time, direction and gate, and is marked "(amended)" in place of any
+  "(handwritten)". It's paired at once if the struck one was final, and otherwise takes its place
+  among those waiting. If the new plate has that event already, the old one is only struck.
+- `--misread N` gives each recorded event an N percent chance of a wrong plate, which is its own and
+  no real car's. Its gate amends it between ten minutes and six hours after it's keyed in. That's
+  counted from when it reaches the gate, even if a crash then keeps it on a slip.
