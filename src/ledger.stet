@@ -1,13 +1,19 @@
-// A garage's final lines. They can only be added to, so evidence that contradicts one becomes a
-// correction that points back to it.
+// A garage's final lines. They can only be added to, so evidence or an edit that contradicts one
+// becomes a correction that points back to it.
+import ./edits { Edit }
 import ./pairing { Finding, History, follows, mentions }
-import ./passage { Passage }
+import ./passage { EventKey, Passage }
 
 // A finding, and the position in the ledger of the line that stated it.
 pub data Reference { line: Size, finding: Finding }
 
-// A line states some findings. If it's a correction, they replace the one that it `corrects`.
-pub data Line { findings: List<Finding>, corrects: Reference? = none }
+// An edit that has taken effect, and whether the garage then held its event. Edits are rare and
+// large, so a pointer keeps the other lines small.
+pub data Ruling { change: Frozen<Edit>, is_found: Bool }
+
+// A line states some findings. If it's a correction, they replace the one that it `corrects`. An
+// edit's line has only its `ruling`.
+pub data Line { findings: List<Finding>, corrects: Reference? = none, ruling: Ruling? = none }
 
 pub spec fn Line.cites(self, passage: Passage) -> Bool {
   any finding in @findings { mentions(finding, passage) }
@@ -119,6 +125,35 @@ pub fn Ledger.file(edit self, passage: Passage) {
   }
 
   @lines.push(Line { findings: change.added, corrects })
+}
+
+// Gives an edit its line. If its event is filed, this strikes that out and returns it.
+pub fn Ledger.apply(edit self, change: Frozen<Edit>, is_waiting: Bool) -> Passage? {
+  position = @find(change.target())
+  is_found = is_waiting or position is not none
+  @lines.push(Line { findings: [], ruling: Ruling { change, is_found } })
+
+  at = try position
+  edit history = @histories[change.plate]
+  struck = history.passages[at]
+  removal = history.remove(at)
+  for done, finding in removal.withdrawn {
+    line = @standing.swap_remove(finding) else panic("only a standing finding is withdrawn")
+    var findings = List<Finding>()
+    if done == removal.withdrawn.size - 1 and removal.added is some(added) {
+      @standing[added] = @lines.size
+      findings.push(added)
+    }
+
+    @lines.push(Line { findings, corrects: Reference { line, finding } })
+  }
+
+  struck
+}
+
+// Where a filed event is in its car's history.
+pub fn Ledger.find(self, event: EventKey) -> Size? {
+  (try @histories.get(event.plate)).find(event.rank)
 }
 
 pub spec fn Ledger.has(self, passage: Passage) -> Bool {

@@ -1,5 +1,5 @@
 import ./passage { Direction }
-import ./samples { seen }
+import ./samples { edit_of, seen }
 
 fn ledger_of(passages: [Passage]) -> Ledger {
   var ledger = Ledger()
@@ -46,4 +46,39 @@ test "evidence in order needs no correction, and any order ends with the same fi
   in_order = ledger_of(passages_of(events).sorted_by(passage => passage.rank()))
   expect in_order.lines.all(line => line.corrects is none)
   expect Set.of(ledger_of(passages_of(events)).standing.keys()) == Set.of(in_order.standing.keys())
+}
+
+test "voiding a double read corrects two lines, and the last gives the new finding" {
+  (first, second, exit) = (seen(:entry, 10), seen(:entry, 12), seen(:exit, 30))
+  var ledger = ledger_of([first, second, exit])
+  expect ledger.apply(edit_of(second, 40), is_waiting: false) == second
+  expect ledger.lines[2..] == [
+    Line { findings: [], ruling: Ruling { change: edit_of(second, 40), is_found: true } },
+    Line { findings: [], corrects: Reference { line: 0, finding: :no_exit(first) } },
+    Line {
+      findings: [:stay(first, exit)],
+      corrects: Reference { line: 1, finding: :stay(second, exit) },
+    },
+  ]
+}
+
+test "an edit of an event that isn't filed gets its own line, and no more" (is_waiting: Bool) {
+  change = edit_of(seen(:entry, 10), 40)
+  var ledger = ledger_of([seen(:exit, 10)])
+  expect ledger.apply(change, is_waiting) is none
+  expect ledger.lines[1..]
+    == [Line { findings: [], ruling: Ruling { change, is_found: is_waiting } }]
+}
+
+test "a void leaves the findings that there would be without its event" (
+  events: List<(Direction, Second, Bool)>,
+) {
+  passages = passages_of(events)
+  for wrong in passages {
+    var ledger = ledger_of(passages)
+    expect ledger.apply(edit_of(wrong, 9), is_waiting: false) == wrong
+    without = ledger_of(passages.filter(passage => passage != wrong))
+    expect Set.of(ledger.standing.keys()) == Set.of(without.standing.keys())
+    expect Set.of(ledger.parked()) == Set.of(without.parked())
+  }
 }

@@ -145,6 +145,26 @@ pub fn History.add(edit self, passage: Passage) -> Change {
   change
 }
 
+// Where the passage of this rank is, if there is one.
+pub fn History.find(self, rank: Int) -> Size? {
+  at = @passages.partition_point(known => known.rank() < rank)
+  if (try @passages.get(at)).rank() == rank { at } else { none }
+}
+
+// What taking a passage out does to the findings. Those withdrawn are in the order of their
+// passages.
+pub data Removal { withdrawn: List<Finding>, added: Finding? }
+
+pub fn History.remove(edit self, at: Size) -> Removal {
+  require at < @passages.size
+
+  passage = @passages.remove(at)
+
+  // This undoes whatever adding it back would do.
+  change = change_between(@passages.get(at - 1), passage, @passages.get(at))
+  Removal { withdrawn: change.added, added: change.withdrawn }
+}
+
 // The entry of a car that's still inside, as far as this history knows.
 pub fn History.open_entry(self) -> Passage? {
   last = try @passages.last()

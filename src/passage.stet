@@ -15,7 +15,11 @@ pub fn Passage.rank(self) -> Int {
   claim result / 2 == @time
   claim (result % 2 == 1) == (@direction == :entry)
 
-  2 * @time + if @direction == :entry { 1 } else { 0 }
+  rank_of(@direction, @time)
+}
+
+pub fn rank_of(direction: Direction, time: Time) -> Int {
+  2 * time + if direction == :entry { 1 } else { 0 }
 }
 
 // What all the reports of one event at a garage have in common.

@@ -1,0 +1,22 @@
+// An attendant's word that a recorded event was wrong. A void strikes it out, and an amendment also
+// adds it under another plate.
+import ./clock { Time }
+import ./passage { Direction, EventKey, GateId, rank_of }
+
+pub data Edit {
+  // The event that it names, at whichever gate of the garage.
+  plate: Text,
+  direction: Direction,
+  event_time: Time,
+
+  new_plate: Text?,  // none for a void
+
+  // When and where it was made.
+  time: Time,
+  gate: GateId,
+  order: Size,  // in the script. Edits that are otherwise alike share it, and so are equal.
+} where event_time <= time and new_plate != plate
+
+pub fn Edit.target(self) -> EventKey {
+  EventKey { plate: @plate, rank: rank_of(@direction, @event_time) }
+}
