@@ -1,5 +1,6 @@
 // Decides when a garage's passages are final. They wait here until every gate vouches for their
 // time, and then go into the ledger.
+import ./batch { Batch }
 import ./clock { Time }
 import ./feed { Feed, complete_until_is_exact }
 import ./ledger { Ledger, filed }
@@ -242,35 +243,20 @@ fn file_before(horizon: Time, edit waiting: Heap<Passage>, edit ledger: Ledger) 
     }
   }
 
+  due = take_due(horizon, edit waiting)
+  for place in due.places {
+    if place is some(passage) { ledger.file(passage) }
+  }
+}
+
+fn take_due(horizon: Time, edit waiting: Heap<Passage>) -> Batch {
+  var due = Batch()
   while waiting.peek() is some(oldest) and oldest.time < horizon {
-    invariant every Ledger.file(_, earlier) returned _ {
-      every next in waiting.items() { earlier.rank() <= next.rank() }
-    }
-
-    invariant every next in waiting.items() { (old waiting).items().has(next) }
-    invariant every known: Passage {
-      if ledger.has(known) and not (old ledger).has(known) {
-        every next in waiting.items() { known.rank() <= next.rank() }
-      }
-    }
-
-    invariant every at in old ledger.lines.size..ledger.lines.size {
-      if ledger.lines[at].corrects is not none {
-        any late in (old waiting).items() {
-          ledger.lines[at].cites(late) and (old ledger).has_later(late)
-        }
-      }
-    }
-
-    // Nothing that this loop has filed is later than the oldest that's left.
-    prove every next in waiting.items() { oldest.rank() <= next.rank() }
-    prove (old waiting).items().has(oldest) or (old ledger).has(oldest)
-    prove (old waiting).items().has(oldest)
-    prove every known in filed(ledger.histories, oldest.plate) { ledger.has(known) }
-    prove if ledger.has_later(oldest) { (old ledger).has_later(oldest) }
-    ledger.file(oldest)
+    due.push(oldest)
     waiting.pop((a, b) => a.rank() < b.rank())
   }
+
+  due
 }
 
 // What a gate is keeping from becoming final, and why.

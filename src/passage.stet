@@ -5,9 +5,13 @@ import ./clock { Time }
 pub data GateId { garage: Size, lane: Size }
 
 pub type Direction = entry | exit
-pub type Source = camera | handwritten
+pub type Source = camera | handwritten | amended
 
 pub data Passage { plate: Text, direction: Direction, time: Time, gate: GateId, source: Source }
+
+pub fn Passage.amended_to(self, plate: Str) -> Passage {
+  Passage { ..self, plate, source: :amended }
+}
 
 // A passage's place in its car's history. In the same second, an exit comes before an entry. Two
 // passages of one car with the same rank are the same event, reported twice.
