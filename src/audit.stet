@@ -90,9 +90,9 @@ fn check_garage(
   final_horizon = horizon_at(vouched, journal.size)
   var due = List<Passage>()
   for at in layout.gates_of(garage).flat_map(gate => positions[gate]) {
-    :event(number, passage) = journal[at] else continue
-    if outcome.gate_logs[passage.gate].get(number) != passage { fail Violation.wrong_event }
-    if passage.time < final_horizon { due.push(passage) }
+    :event(number, record) = journal[at] else continue
+    if outcome.gate_logs[record.gate()].get(number) != record { fail Violation.wrong_event }
+    if record is :passage(passage) and passage.time < final_horizon { due.push(passage) }
   }
 
   if read_ledger(postings) != pair_all(due) { fail Violation.wrong_findings }

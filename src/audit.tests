@@ -55,8 +55,8 @@ test "a line with no exit that came too soon, at the last garage" {
 }
 
 test "a watermark vouches only once the last of its events is in, whichever that is" {
-  event = Report.event(1, seen(:exit, 2))
-  overtaken = Report.event(0, seen(:entry, 1))
+  event = Report.event(1, :passage(seen(:exit, 2)))
+  overtaken = Report.event(0, :passage(seen(:entry, 1)))
   expect vouched_times([watermark(0, 60, 2), event, overtaken], [0, 1, 2])
     == [Vouched { journal_size: 0, until: 0 }, Vouched { journal_size: 3, until: 60 }]
 }
@@ -70,14 +70,14 @@ test "a line that changed" {
 test "an event that the ledger left out" {
   lost = seen(:exit, 1, "LOST")
   expect audit_after(outcome => {
-    outcome.gate_logs[lost.gate].push(lost)
-    outcome.journals[0].push(:event(2, lost))
+    outcome.gate_logs[lost.gate].push(:passage(lost))
+    outcome.journals[0].push(:event(2, :passage(lost)))
   }) == :wrong_findings
 }
 
 test "a number that was given to two events" {
   other = seen(:exit, 1, "OTHER")
-  expect audit_after(outcome => outcome.gate_logs[other.gate][0] = other) == :wrong_event
+  expect audit_after(outcome => outcome.gate_logs[other.gate][0] = :passage(other)) == :wrong_event
 }
 
 fn posted(lines: [Line]) -> List<Posting> {

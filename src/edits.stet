@@ -20,3 +20,11 @@ pub data Edit {
 pub fn Edit.target(self) -> EventKey {
   EventKey { plate: @plate, rank: rank_of(@direction, @event_time) }
 }
+
+// The event that an amendment adds.
+pub fn Edit.replacement(self) -> EventKey? { EventKey { ..@target(), plate: try @new_plate } }
+
+// The order in which a garage's edits take their turns.
+pub fn goes_before(a: Frozen<Edit>, b: Frozen<Edit>) -> Bool {
+  (a.time, a.gate.lane, a.order) < (b.time, b.gate.lane, b.order)
+}

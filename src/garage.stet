@@ -1,7 +1,8 @@
-// Decides when a garage's passages are final. They wait here until every gate vouches for their
-// time, and then go into the ledger.
+// Decides when a garage's passages and edits are final. They wait here until every gate vouches for
+// their time, and then go into the ledger.
 import ./batch { Batch }
 import ./clock { Time }
+import ./edits { Edit, goes_before }
 import ./feed { Feed, complete_until_is_exact }
 import ./ledger { Ledger, filed }
 import ./pairing { mentions }
@@ -12,7 +13,9 @@ pub type Garage {
   pub readonly feeds: List<Feed>,  // by lane
   pub readonly waiting: Heap<Passage>,
   pub readonly ledger: Ledger,
-  pub readonly arrived: Set<EventKey> = Set(),  // each event that's waiting or filed
+  pub readonly arrived: Set<EventKey> = Set(),  // each event that's waiting, filed or struck out
+  pub readonly waiting_edits: Heap<Frozen<Edit>> = Heap(),
+  pub readonly arrived_edits: Set<Frozen<Edit>> = Set(),  // each that's waiting or has its line
 }
   claim @feeds.size > 0
   claim is_heap(@waiting.items(), (a, b) => a.rank() < b.rank())
@@ -97,7 +100,7 @@ spec fn is_held(waiting: [Passage], ledger: Ledger, passage: Passage) -> Bool {
 // The report has been taken in already, or would add nothing to those that have.
 pub spec fn Garage.has_report(self, report: Report) -> Bool {
   match report {
-    :event(number, passage) => @feeds.get(passage.gate.lane) is some(feed) and feed.has(number)
+    :event(number, record) => @feeds.get(record.gate().lane) is some(feed) and feed.has(number)
     :watermark(gate, mark) => @feeds.get(gate.lane) is some(feed) and feed.has_watermark(mark)
   }
 }
@@ -133,14 +136,15 @@ pub fn Garage.receive(edit self, report: Report) -> Bool {
   // every gate had already vouched for.
   claim every at in old @ledger.lines.size..@ledger.lines.size {
     if @ledger.lines[at].corrects is not none {
-      report is :event(_, passage)
+      report is :event(_, :passage(passage))
         and @ledger.lines[at].cites(passage)
         and every feed in old @feeds { feed.vouches_for(passage.time) }
     }
   }
 
   // **Never lost.** An event is held from the moment that it counts as arrived.
-  claim if report is :event(number, passage) and not (old @feeds)[passage.gate.lane].has(number) {
+  claim if report is :event(number, :passage(passage))
+      and not (old @feeds)[passage.gate.lane].has(number) {
     result and @holds(passage)
   }
 
@@ -153,7 +157,7 @@ pub fn Garage.receive(edit self, report: Report) -> Bool {
     if @waiting.items().has(passage) or @ledger.has(passage) {
       (old @waiting).items().has(passage)
         or (old @ledger).has(passage)
-        or (report is :event(_, sent) and sent == passage)
+        or (report is :event(_, :passage(sent)) and sent == passage)
     }
   }
 
@@ -163,7 +167,7 @@ pub fn Garage.receive(edit self, report: Report) -> Bool {
     every other: Size {
       feed.has(other)
         == ((old @feeds)[lane].has(other)
-          or (report is :event(number, passage) and passage.gate.lane == lane and number == other))
+          or (report is :event(number, record) and record.gate().lane == lane and number == other))
     }
   }
 
@@ -178,9 +182,14 @@ pub fn Garage.receive(edit self, report: Report) -> Bool {
   }
 
   match report {
-    :event(number, passage) => {
-      if not @feeds[passage.gate.lane].add_event(number) { return false }
-      if @arrived.add(passage.key()) { @waiting.push(passage, (a, b) => a.rank() < b.rank()) }
+    :event(number, record) => {
+      if not @feeds[record.gate().lane].add_event(number) { return false }
+      match record {
+        :passage(passage) => if @arrived.add(passage.key()) {
+          @waiting.push(passage, (a, b) => a.rank() < b.rank())
+        }
+        :edit(change) => if @arrived_edits.add(change) { @waiting_edits.push(change, goes_before) }
+      }
     }
     :watermark(gate, mark) => if not @feeds[gate.lane].add_watermark(mark) { return false }
   }
@@ -188,7 +197,7 @@ pub fn Garage.receive(edit self, report: Report) -> Bool {
   // Only the event that has just arrived can be older than something that's filed.
   prove every late in @waiting.items() {
     if @ledger.has_later(late) {
-      report is :event(_, passage)
+      report is :event(_, :passage(passage))
         and passage == late
         and every feed in old @feeds { feed.vouches_for(late.time) }
     }
@@ -196,7 +205,10 @@ pub fn Garage.receive(edit self, report: Report) -> Bool {
     later_means_vouched(old self, late)
   }
 
-  file_before(horizon_of(@feeds), edit @waiting, edit @ledger)
+  horizon = horizon_of(@feeds)
+  var due = take_due(horizon, edit @waiting)
+  apply_edits(horizon, edit @waiting_edits, edit due, edit @ledger, edit @arrived)
+  file_all(due, edit @ledger)
   true
 }
 
@@ -208,48 +220,19 @@ pub fn Garage.after(self, report: Report) -> Garage? {
   garage
 }
 
-// Files the oldest first, so that only late evidence can contradict a line.
-fn file_before(horizon: Time, edit waiting: Heap<Passage>, edit ledger: Ledger) {
+fn take_due(horizon: Time, edit waiting: Heap<Passage>) -> Batch {
   proved require is_heap(waiting.items(), (a, b) => a.rank() < b.rank())
   proved require each_once(waiting.items())
   claim is_heap(waiting.items(), (a, b) => a.rank() < b.rank())
   claim each_once(waiting.items())
-  claim every passage in waiting.items() { passage.time >= horizon }
-  claim (old ledger.lines).is_prefix_of(ledger.lines)
   claim every passage: Passage {
-    if ledger.has(passage) { (old ledger).has(passage) or passage.time < horizon }
+    waiting.items().has(passage) == ((old waiting).items().has(passage) and passage.time >= horizon)
   }
 
   claim every passage: Passage {
-    is_held(waiting.items(), ledger, passage) == is_held((old waiting).items(), old ledger, passage)
+    result.has(passage) == ((old waiting).items().has(passage) and passage.time < horizon)
   }
 
-  claim every passage: Passage {
-    if waiting.items().has(passage) or ledger.has(passage) {
-      (old waiting).items().has(passage) or (old ledger).has(passage)
-    }
-  }
-
-  // **Oldest first,** so a correction needs a passage that was out of order before this call.
-  claim before Ledger.file(_, next) {
-    every Ledger.file(_, earlier) returned _ { earlier.rank() <= next.rank() }
-  }
-
-  claim every at in old ledger.lines.size..ledger.lines.size {
-    if ledger.lines[at].corrects is not none {
-      any late in (old waiting).items() {
-        ledger.lines[at].cites(late) and (old ledger).has_later(late)
-      }
-    }
-  }
-
-  due = take_due(horizon, edit waiting)
-  for place in due.places {
-    if place is some(passage) { ledger.file(passage) }
-  }
-}
-
-fn take_due(horizon: Time, edit waiting: Heap<Passage>) -> Batch {
   var due = Batch()
   while waiting.peek() is some(oldest) and oldest.time < horizon {
     due.push(oldest)
@@ -259,9 +242,67 @@ fn take_due(horizon: Time, edit waiting: Heap<Passage>) -> Batch {
   due
 }
 
+fn apply_edits(
+  horizon: Time,
+  edit waiting: Heap<Frozen<Edit>>,
+  edit due: Batch,
+  edit ledger: Ledger,
+  edit arrived: Set<EventKey>,
+) {
+  while waiting.peek() is some(next) and next.time < horizon {
+    apply(next, edit due, edit ledger, edit arrived)
+    waiting.pop(goes_before)
+  }
+}
+
+// An edit's event is no later than the edit, so if it's still waiting, it's among those that are
+// due. A struck event stays in `arrived`, so that reporting it again doesn't bring it back.
+fn apply(change: Frozen<Edit>, edit due: Batch, edit ledger: Ledger, edit arrived: Set<EventKey>) {
+  var added = change.replacement()
+  if added is some(event) and (due.knows(event) or ledger.find(event) is not none) { added = none }
+
+  is_waiting = due.knows(change.target())
+  match ledger.apply(change, is_waiting) {
+    some(struck) => if added is some(event) { ledger.file(struck.amended_to(event.plate)) }
+    none if is_waiting => due.strike(change.target(), added?.plate)
+    none => return
+  }
+
+  if added is some(event) { arrived.add(event) }
+}
+
+// Files the oldest first, so that only late evidence can contradict a line.
+fn file_all(due: Batch, edit ledger: Ledger) {
+  claim (old ledger.lines).is_prefix_of(ledger.lines)
+  claim every passage: Passage {
+    if ledger.has(passage) { (old ledger).has(passage) or due.has(passage) }
+  }
+
+  claim every passage: Passage {
+    ledger.knows(passage) == ((old ledger).knows(passage) or due.knows(passage.key()))
+  }
+
+  // **Oldest first,** so a correction needs a passage that was out of order before this call.
+  claim before Ledger.file(_, next) {
+    every Ledger.file(_, earlier) returned _ { earlier.rank() <= next.rank() }
+  }
+
+  claim every at in old ledger.lines.size..ledger.lines.size {
+    if ledger.lines[at].corrects is not none {
+      any late: Passage {
+        due.has(late) and ledger.lines[at].cites(late) and (old ledger).has_later(late)
+      }
+    }
+  }
+
+  for place in due.places {
+    if place is some(passage) { ledger.file(passage) }
+  }
+}
+
 // What a gate is keeping from becoming final, and why.
 pub data Holdup {
-  held: Int,  // how many passages are waiting for it
+  held: Int,  // how many passages and edits are waiting for it
   last_watermark: Time,
   missing: Int,  // how many events that watermark covers that haven't arrived
 }
@@ -289,6 +330,7 @@ pub fn Garage.holdup(self, lane: Size) -> Holdup {
   }
 
   held = @waiting.unordered().count(passage => passage.time >= feed.complete_until)
+    + @waiting_edits.unordered().count(change => change.time >= feed.complete_until)
   match feed.pending.max_by(mark => mark.until) {
     some(mark) if mark.until > feed.complete_until => Holdup {
       held,

@@ -1,5 +1,6 @@
 import ./pairing { Finding }
-import ./samples { seen, watermark }
+import ./protocol { Record }
+import ./samples { edit_of, seen, watermark }
 
 const entry = seen(:entry, 10, lane: 0)
 const exit = seen(:exit, 50, lane: 1)
@@ -7,7 +8,10 @@ const exit = seen(:exit, 50, lane: 1)
 // Three gates. A car has come in by the first and left by the second.
 fn garage_after(reports: [Report]) -> Garage {
   var garage = Garage(3)
-  for report in [Report.event(0, entry), :event(0, exit)] { _ = garage.receive(report) }
+  for report in [Report.event(0, :passage(entry)), :event(0, :passage(exit))] {
+    _ = garage.receive(report)
+  }
+
   for report in reports { _ = garage.receive(report) }
   garage
 }
@@ -33,14 +37,14 @@ test "a stay waits for an event that a watermark has overtaken" {
   expect garage.findings().is_empty()
 
   earlier = seen(:exit, 30, lane: 2)
-  expect garage.receive(:event(0, earlier))
+  expect garage.receive(:event(0, :passage(earlier)))
   expect garage.findings() == [:stay(entry, earlier), :no_entry(exit)]
   expect garage.ledger.lines.all(line => line.corrects is none)
 }
 
 test "an event from behind the watermarks corrects a final stay, once" {
   var garage = garage_after([watermark(0, 99, 1), watermark(1, 99, 1), watermark(2, 99, 0)])
-  slip = Report.event(0, seen(:exit, 30, lane: 2))
+  slip = Report.event(0, :passage(seen(:exit, 30, lane: 2)))
   expect garage.receive(slip) and not garage.receive(slip)
   expect garage.ledger.lines.map(line => line.corrects?.line) == [none, 0]
   expect garage.ledger.lines[0].findings == [:stay(entry, exit)]
@@ -67,4 +71,45 @@ test "a gate holds up an event from the very second of its watermark" {
 test "a watermark that lacks events is no excuse once a newer one is complete" {
   garage = garage_after([watermark(2, 20, 2), watermark(2, 30, 0)])
   expect garage.holdup(2) == Holdup { held: 1, last_watermark: 30, missing: 0 }
+}
+
+test "an edit waits until every gate is past its own time, and takes effect once" {
+  void = Record.edit(edit_of(exit, 70))
+  var garage = garage_after([
+    :event(1, void),
+    :event(2, void),
+    watermark(0, 99, 1),
+    watermark(1, 99, 3),
+    watermark(2, 70, 0),
+  ])
+  expect garage.ledger.lines.size == 1 and garage.holdup(2).held == 1 and garage.holdup(1).held == 0
+
+  expect garage.receive(watermark(2, 71, 0)) and garage.receive(:event(3, void))
+  expect garage.ledger.lines.map(line => line.ruling?.is_found) == [none, true, none]
+  expect garage.ledger.parked() == [entry] and garage.waiting_edits.is_empty()
+}
+
+test "an edit goes before a late event that arrives as it becomes final" {
+  slip = seen(:exit, 30, lane: 2)
+  var garage = garage_after([
+    watermark(0, 99, 1),
+    watermark(1, 99, 1),
+    watermark(2, 60, 0),
+    watermark(2, 99, 2),
+    :event(1, :edit(edit_of(slip, 70))),
+  ])
+  expect garage.receive(:event(0, :passage(slip)))
+  expect garage.ledger.lines.map(line => line.ruling?.is_found) == [none, true]
+}
+
+test "an amendment adds nothing if the new plate's event is waiting" {
+  misread = Passage { ..exit, plate: "CAB" }
+  garage = garage_after([
+    :event(1, :passage(misread)),
+    :event(2, :edit(edit_of(misread, 70, to: "CAR"))),
+    watermark(0, 99, 1),
+    watermark(1, 99, 3),
+    watermark(2, 99, 0),
+  ])
+  expect garage.findings() == [:stay(entry, exit)]
 }

@@ -1,26 +1,26 @@
 // The rules of a gate node. All that it knows is its log, so a restart only has to read that back.
 import ./clock { Time }
-import ./passage { GateId, Passage }
-import ./protocol { Report, Watermark }
+import ./passage { GateId }
+import ./protocol { Record, Report, Watermark }
 
-pub type Gate { pub readonly id: GateId, pub readonly log: List<Passage> }
+pub type Gate { pub readonly id: GateId, pub readonly log: List<Record> }
 
-pub fn Gate.start(id: GateId, take saved_log: List<Passage>) -> Gate {
+pub fn Gate.start(id: GateId, take saved_log: List<Record>) -> Gate {
   // A restart forgets no event, and so gives no number out again.
   claim result.id == id and result.log == saved_log
 
   Gate { id, log: saved_log }
 }
 
-// Numbers an event, which may be older than the last watermark. The host has to save the passage
+// Numbers an event, which may be older than the last watermark. The host has to save the record
 // before it sends the report, or else a crash could give the same number to another event.
-pub fn Gate.record(edit self, passage: Passage) -> Report {
-  require passage.gate == @id
-  claim @id == old @id and @log == old @log + [passage]
-  claim result is :event(number, sent) and number == old @log.size and sent == passage
+pub fn Gate.record(edit self, record: Record) -> Report {
+  require record.gate() == @id
+  claim @id == old @id and @log == old @log + [record]
+  claim result is :event(number, sent) and number == old @log.size and sent == record
 
-  @log.push(passage)
-  :event(@log.size - 1, passage)
+  @log.push(record)
+  :event(@log.size - 1, record)
 }
 
 // The host mustn't send one while there are slips to key in, since the log may lack their events.

@@ -8,10 +8,10 @@ test "a watermark names its own gate" (own: GateId) {
 
 test "a restarted gate goes on numbering, and can send its old events again" {
   var gate = Gate.start(id, [])
-  expect gate.record(seen(:entry, 10)) == :event(0, seen(:entry, 10))
+  expect gate.record(:passage(seen(:entry, 10))) == :event(0, :passage(seen(:entry, 10)))
 
   gate = Gate.start(id, gate.log)
-  expect gate.record(seen(:exit, 20)) == :event(1, seen(:exit, 20))
+  expect gate.record(:passage(seen(:exit, 20))) == :event(1, :passage(seen(:exit, 20)))
   expect gate.watermark(30) == :watermark(id, Watermark { until: 30, count: 2 })
-  expect gate.resend([0]) == [:event(0, seen(:entry, 10))]
+  expect gate.resend([0]) == [:event(0, :passage(seen(:entry, 10)))]
 }

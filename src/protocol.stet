@@ -4,20 +4,39 @@
 // asking for whatever that covers and it doesn't have. That one exchange repairs both a lost
 // message and a crash at either end.
 import ./clock { Time }
+import ./edits { Edit }
 import ./passage { GateId, Passage }
+
+// What a gate logs. Both kinds are numbered, sent and vouched for alike, as events.
+pub type Record = passage(Passage) | edit(Frozen<Edit>)
+
+pub fn Record.gate(self) -> GateId {
+  match self {
+    :passage(passage) => passage.gate
+    :edit(change) => change.gate
+  }
+}
+
+// The record as an attendant writes it down, while its gate can't take it.
+pub fn Record.as_slip(self) -> Record {
+  match self {
+    :passage(passage) => :passage(Passage { ..passage, source: :handwritten })
+    :edit(_) => self
+  }
+}
 
 // A gate's claim that everything before `until` is among the first `count` events in its log.
 pub data Watermark { until: Time, count: Size }
 
 // From a gate to its reconciler. An event's number is its position in the gate's log.
-pub type Report = event(number: Size, passage: Passage) | watermark(gate: GateId, mark: Watermark)
+pub type Report = event(number: Size, record: Record) | watermark(gate: GateId, mark: Watermark)
 
 // From a reconciler to a gate: send these events again.
 pub data Request { gate: GateId, numbers: List<Size> }
 
 pub fn Report.sender(self) -> GateId {
   match self {
-    :event(_, passage) => passage.gate
+    :event(_, record) => record.gate()
     :watermark(gate, _) => gate
   }
 }

@@ -89,7 +89,7 @@ pub fn Reconciler.receive(edit self, report: Report) -> Response {
   }
 
   // **Never lost.** A new event is held at its garage, and has to be saved.
-  claim if report is :event(_, passage) and result.must_save {
+  claim if report is :event(_, :passage(passage)) and result.must_save {
     @garages[passage.gate.garage].holds(passage)
   }
 

@@ -1,13 +1,14 @@
 // Runs a scenario. This hosts the nodes: it saves and sends for them, and crashes them on cue.
 import ./agenda { Agenda }
 import ./clock { Time }
+import ./edits { Edit }
 import ./garage { Garage, Holdup }
 import ./gate { Gate }
 import ./ledger { Line }
 import ./machine { Machine }
 import ./network { Faults, Network, Tally }
-import ./passage { GateId, Passage }
-import ./protocol { Report, Request }
+import ./passage { EventKey, GateId }
+import ./protocol { Record, Report, Request }
 import ./reconciler { Reconciler, replay }
 import ./scenario { Incident, Layout, Node, Scenario }
 import ./uptime { Spell, Uptime }
@@ -37,9 +38,9 @@ pub data Outcome {
   end: Time,
   notices: List<(Time, Notice)>,
   garages: List<Garage>,  // as a restart would recover them
-  gate_logs: Map<GateId, List<Passage>>,
+  gate_logs: Map<GateId, List<Record>>,
   journals: List<List<Report>>,  // by reconciler
-  slips: List<Passage>,          // written while a gate was down, and not keyed in yet
+  slips: List<Record>,           // written while a gate was down, and not keyed in yet
   down: List<Node>,
   overdue: Set<GateId>,  // those that the operator was alerted to, and that are still behind
   messages: Tally,
@@ -54,7 +55,7 @@ type Event =
   | key_in_slips(GateId)
   | check_gates
 
-data Booth { machine: Machine<Gate, Passage>, cut_until: Time = 0, slips: List<Passage> = [] }
+data Booth { machine: Machine<Gate, Record>, cut_until: Time = 0, slips: List<Record> = [] }
 
 type World {
   layout: Layout,
@@ -116,22 +117,22 @@ type World {
     }
   }
 
-  // **A crash loses no passage.** A slip is only thrown away once it's in the log.
+  // **A crash loses no passage or edit.** A slip is only thrown away once it's in the log.
   claim every gate, booth in @booths {
-    every slip in booth.slips { slip.gate == gate and slip.source == :handwritten }
+    every slip in booth.slips { slip.gate() == gate and slip == slip.as_slip() }
   }
 
   claim every method {
-    every passage: Passage {
-      if (old self).has_record_of(passage) { @has_record_of(passage) }
+    every record: Record {
+      if (old self).has_record_of(record) { @has_record_of(record) }
     }
   }
 
-// The passage is in its gate's log, or there's a slip for it, keyed in or not.
-spec fn World.has_record_of(self, passage: Passage) -> Bool {
-  slip = Passage { ..passage, source: :handwritten }
-  @booths.get(passage.gate) is some(booth)
-    and (booth.machine.disk.has(passage) or booth.machine.disk.has(slip) or booth.slips.has(slip))
+// The record is in its gate's log, or there's a slip for it, keyed in or not.
+spec fn World.has_record_of(self, record: Record) -> Bool {
+  slip = record.as_slip()
+  @booths.get(record.gate()) is some(booth)
+    and (booth.machine.disk.has(record) or booth.machine.disk.has(slip) or booth.slips.has(slip))
 }
 
 // The lines that the operator has been shown for a garage, in order.
@@ -207,7 +208,7 @@ fn World.new(scenario: Scenario, network: Network) -> World {
 
 fn World.handle(edit self, event: Event) {
   // A car that goes by is recorded, whatever state its gate and its link are in.
-  claim if event is :incident(:passage(passage)) { @has_record_of(passage) }
+  claim if event is :incident(:passage(passage)) { @has_record_of(:passage(passage)) }
 
   // A reconciler saves a report just as it arrived, and nothing else.
   claim @reconcilers.size == old @reconcilers.size
@@ -238,7 +239,7 @@ fn World.handle(edit self, event: Event) {
   }
 
   match event {
-    :incident(:passage(passage)) => @record(passage)
+    :incident(:passage(passage)) => @record(:passage(passage))
     :incident(:cut(gate, until)) => {
       end = until else end_of_time
       if end <= @booths[gate].cut_until { return }  // An earlier cut outlasts this one.
@@ -315,21 +316,20 @@ fn World.send(edit self, gate: GateId, arrival: Event) {
   for time in @network.arrivals(@now, @now < @booths[gate].cut_until) { @agenda.add(time, arrival) }
 }
 
-// If the gate can't confirm a passage, the attendant writes a slip. A gate that crashed just after
-// saving therefore gets the same passage twice.
-fn World.record(edit self, passage: Passage) {
-  // **Never lost.** The passage ends up in the gate's log or on a slip.
-  claim @booths[passage.gate].machine.disk == (old @booths)[passage.gate].machine.disk + [passage]
-    or @booths[passage.gate].slips
-      == (old @booths)[passage.gate].slips + [Passage { ..passage, source: :handwritten }]
+// If the gate can't confirm a record, the attendant writes a slip. A gate that crashed just after
+// saving therefore gets the same record twice.
+fn World.record(edit self, record: Record) {
+  // **Never lost.** The record ends up in the gate's log or on a slip.
+  claim @booths[record.gate()].machine.disk == (old @booths)[record.gate()].machine.disk + [record]
+    or @booths[record.gate()].slips == (old @booths)[record.gate()].slips + [record.as_slip()]
 
-  edit booth = @booths[passage.gate]
-  slip = Passage { ..passage, source: :handwritten }
+  edit booth = @booths[record.gate()]
+  slip = record.as_slip()
   edit node = booth.machine.node else return booth.slips.push(slip)
-  report = node.record(passage)
-  if booth.machine.save(passage) { return @send(passage.gate, :report_arrives(report)) }
+  report = node.record(record)
+  if booth.machine.save(record) { return @send(record.gate(), :report_arrives(report)) }
   booth.slips.push(slip)
-  @note_crash(:gate(passage.gate))
+  @note_crash(:gate(record.gate()))
 }
 
 // If the gate is down again, or crashes at one of them, the rest go back on slips.
@@ -338,9 +338,9 @@ fn World.key_in_slips(edit self, gate: GateId) {
 
   slips = replace(edit @booths[gate].slips, [])
   for at, slip in slips {
-    invariant every passage: Passage {
-      if (old self).has_record_of(passage) {
-        @has_record_of(passage) or slips[at..].has(Passage { ..passage, source: :handwritten })
+    invariant every record: Record {
+      if (old self).has_record_of(record) {
+        @has_record_of(record) or slips[at..].has(record.as_slip())
       }
     }
 
@@ -490,14 +490,21 @@ fn World.finish(take self) -> Outcome {
   }
 }
 
-// How many of a garage's events are only in a gate's log or on a slip.
+// How many of a garage's events and edits are only in a gate's log or on a slip.
 pub fn Outcome.undelivered(self, garage: Size) -> Int {
-  var events = Set.of(@slips.filter(slip => slip.gate.garage == garage).map(slip => slip.key()))
+  var records = @slips.filter(slip => slip.gate().garage == garage)
   for lane, feed in @garages[garage].feeds {
-    for passage in @gate_logs[GateId { garage, lane }][feed.first_missing..] {
-      events.add(passage.key())
+    records.extend(@gate_logs[GateId { garage, lane }][feed.first_missing..])
+  }
+
+  var events = Set<EventKey>(), changes = Set<Frozen<Edit>>()
+  for record in records {
+    match record {
+      :passage(passage) => events.add(passage.key())
+      :edit(change) => changes.add(change)
     }
   }
 
   events.count(event => not @garages[garage].arrived.has(event))
+    + changes.count(change => not @garages[garage].arrived_edits.has(change))
 }

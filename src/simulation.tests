@@ -81,7 +81,7 @@ test "a crashed gate's slip is keyed in five minutes after it restarts" {
   outage = "1:50 south crash until 2:10"
   keyed_in = 2 * 3600 + 15 * 60
   before = play(outage, until: keyed_in - 1)
-  expect before.slips is [slip] and slip.source == :handwritten and slip.time == 7200
+  expect before.slips is [:passage(slip)] and slip.source == :handwritten and slip.time == 7200
   expect before.gate_logs[south].is_empty() and before.undelivered(0) == 1
 
   after = play(outage, until: keyed_in)

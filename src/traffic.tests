@@ -116,7 +116,8 @@ test "a watermark covers every passage that had reached its gate, on a slip or n
     for (time, incident) in scenario.incidents {
       :passage(passage) = incident else continue
       log = outcome.gate_logs[passage.gate]
-      number = log.find_where(logged => logged.key() == passage.key())
+      number =
+        log.find_where(record => record is :passage(logged) and logged.key() == passage.key())
       for report in outcome.journals[scenario.layout.sites[passage.gate.garage].reconciler] {
         if report is :watermark(gate, mark) and gate == passage.gate and mark.until >= time {
           expect number is some(logged_at) and logged_at < mark.count
@@ -168,8 +169,7 @@ test "a stormy run really has corrections, both kinds of crash, and passages rec
   expect notices.any(notice => notice is :crashed(:gate(_)))
   expect notices.any(notice => notice is :crashed(:reconciler(_)))
 
-  logged =
-    outcome.gate_logs.values().flat_map(log => log.map(passage => (passage.plate, passage.time)))
+  logged = outcome.gate_logs.values().flat_map(log => log.map(record => record.as_slip()))
   expect Set.of(logged).size < logged.size
 }
 
