@@ -1,8 +1,10 @@
 // Checks a finished run against the rules, from the nodes' disks and what the operator was shown.
 // It calls none of the nodes' code, so that a mistake there can't hide here too.
 import ./clock { Time }
+import ./edits { Edit }
+import ./ledger { Ruling }
 import ./pairing { Finding }
-import ./passage { GateId, Passage }
+import ./passage { Direction, GateId, Passage }
 import ./protocol { Report }
 import ./scenario { Layout }
 import ./simulation { Outcome, Posting }
@@ -12,8 +14,9 @@ pub table Violation | message: Str {
   rewritten         | "the ledger differs from the lines that the operator was shown"
   bad_correction    | "a correction doesn't point to a standing finding"
   counted_twice     | "a finding was stated twice"
-  wrong_findings    | "the ledger isn't the pairing of the events that arrived"
+  wrong_findings    | "the ledger isn't the pairing of the events that arrived, as edited"
   wrong_event       | "an event that arrived isn't the one in its gate's log"
+  wrong_edits       | "the edits didn't each take effect once, in turn and with the right result"
 }
 
 // A finding without its gates, which depend on which report of a passage came first.
@@ -80,6 +83,10 @@ fn check_garage(
   vouched = layout.gates_of(garage).map(gate => vouched_times(journal, positions[gate]))
   for posting in postings {
     horizon = horizon_at(vouched, posting.journal_size)
+    if posting.line.ruling is some(ruling) and ruling.change.time >= horizon {
+      fail Violation.too_soon
+    }
+
     for visit in posting.line.findings.map(visit_of) {
       if [visit.entry, visit.exit].any(time => time is some(t) and t >= horizon) {
         fail Violation.too_soon
@@ -88,14 +95,65 @@ fn check_garage(
   }
 
   final_horizon = horizon_at(vouched, journal.size)
-  var due = List<Passage>()
+  var due = List<(Int, Passage)>(), turns = Map<Frozen<Edit>, Int>()
   for at in layout.gates_of(garage).flat_map(gate => positions[gate]) {
     :event(number, record) = journal[at] else continue
     if outcome.gate_logs[record.gate()].get(number) != record { fail Violation.wrong_event }
-    if record is :passage(passage) and passage.time < final_horizon { due.push(passage) }
+    match record {
+      :passage(passage) => if passage.time < final_horizon { due.push((at + 1, passage)) }
+      :edit(change) => if change.time < final_horizon {
+        _ = turns.get_or_insert(change, max(at + 1, first_vouched(vouched, change.time)))
+      }
+    }
   }
 
-  if read_ledger(postings) != pair_all(due) { fail Violation.wrong_findings }
+  (rulings, edited) = apply_edits(due, turns)
+  if postings.filter_map(posting => posting.line.ruling) != rulings { fail Violation.wrong_edits }
+  if read_ledger(postings) != pair_all(edited) { fail Violation.wrong_findings }
+}
+
+// An event, as an edit names it.
+data Sighting { plate: Text, direction: Direction, time: Time }
+
+fn sighting_of(passage: Passage) -> Sighting {
+  Sighting { plate: passage.plate, direction: passage.direction, time: passage.time }
+}
+
+fn named_by(change: Edit) -> Sighting {
+  Sighting { plate: change.plate, direction: change.direction, time: change.event_time }
+}
+
+// Works out each edit's result, and the passages that are left. Each passage comes with the
+// journal's size when it arrived, and each edit with the size at which it was due.
+fn apply_edits(
+  take arrivals: List<(Int, Passage)>,
+  turns: Map<Frozen<Edit>, Int>,
+) -> (List<Ruling>, List<Passage>) {
+  named = Set.of(turns.map((change, _) => named_by(change)))
+  var left = List<Passage>(), held = Map<Sighting, (Int, Passage)>()
+  for (since, passage) in take arrivals {
+    sighting = sighting_of(passage)
+    if not named.has(sighting) {
+      left.push(passage)
+    } else if since <= (held.get(sighting)?.0 else since) {
+      held[sighting] = (since, passage)
+    }
+  }
+
+  var rulings = List<Ruling>()
+  for change in turns.keys().sorted_by(change => (change.time, change.gate.lane, change.order)) {
+    is_found = held.get(named_by(change)) is some((since, _)) and since <= turns[change]
+    rulings.push(Ruling { change, is_found })
+    if not is_found { continue }
+
+    (_, struck) = held.swap_remove(named_by(change)) else panic("it was just found")
+    plate = change.new_plate else continue
+    amended = Passage { ..struck, plate }
+    held[sighting_of(amended)] = (turns[change], amended)
+  }
+
+  for _, (_, passage) in held { left.push(passage) }
+  (rulings, left)
 }
 
 // What the lines come to, once their corrections are applied.
@@ -148,4 +206,10 @@ fn horizon_at(gates: [List<Vouched>], journal_size: Int) -> Time {
     steps => steps[steps.partition_point(step => step.journal_size <= journal_size) - 1].until
   )
   times.min() else panic("a garage has a gate")
+}
+
+// How long the journal was when the last of the gates vouched for this time. They all must have.
+fn first_vouched(gates: [List<Vouched>], time: Time) -> Int {
+  sizes = gates.map(steps => steps[steps.partition_point(step => step.until <= time)].journal_size)
+  sizes.max() else panic("a garage has a gate")
 }

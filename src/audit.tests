@@ -1,7 +1,8 @@
 // An audit that passed everything would be worthless, so these forge each kind of violation.
 import ./ledger { Line, Reference }
 import ./network { Faults }
-import ./samples { seen, watermark }
+import ./protocol { Record }
+import ./samples { edit_of, seen, watermark }
 import ./script
 import ./simulation
 
@@ -97,4 +98,47 @@ test "a finding that's stated twice, or corrected at the wrong line" {
     line,
     Line { findings: [], corrects: Reference { line: 1, finding } },
   ])) fails :bad_correction
+}
+
+// Its only line is the void's.
+const voided: Str = """
+  garage harbor on r1 has north south
+  0:01 north entry CAR
+  0:05 south void entry CAR at 0:01
+  """
+
+test "an edit that came one record too soon" {
+  expect audit_after(_ => {}, voided) is none
+  expect audit_after(
+    outcome => edit_first_posting(edit outcome, posting => posting.journal_size -= 1),
+    voided,
+  ) == :too_soon
+}
+
+test "an edit that the ledger left out, even one that would find nothing" {
+  lost = edit_of(seen(:exit, 300, each("CAR", "OTHER")), 400)
+  expect audit_after(outcome => {
+    outcome.gate_logs[lost.gate].push(:edit(lost))
+    outcome.journals[0].push(:event(2, :edit(lost)))
+  }) == :wrong_edits
+}
+
+// Puts another record in place of the first that its gate logged.
+fn replace_first_record(edit outcome: Outcome, record: Record) {
+  outcome.gate_logs[record.gate()][0] = record
+  for edit report in outcome.journals[0] {
+    if report is :event(0, _) and report.sender() == record.gate() { report = :event(0, record) }
+  }
+}
+
+test "an edit that struck an event that wasn't there, or that nobody made" {
+  other = seen(:entry, 60, "OTHER", lane: each(0, 1))
+  expect audit_after(outcome => replace_first_record(edit outcome, :passage(other)), voided)
+    == :wrong_edits
+}
+
+test "an edit that isn't the one in its gate's log" {
+  other = edit_of(seen(:entry, 60, lane: 1), 301)
+  expect audit_after(outcome => outcome.gate_logs[other.gate][0] = :edit(other), voided)
+    == :wrong_event
 }

@@ -1,5 +1,6 @@
 // What a simulation is given: the garages, and what happens to them.
 import ./clock { Time }
+import ./edits { Edit }
 import ./machine { Onset }
 import ./passage { GateId, Passage }
 
@@ -13,6 +14,7 @@ pub type Node = gate(GateId) | reconciler(Size)
 // An outage with no `until` never ends.
 pub type Incident =
   | passage(Passage)           // A car goes by, or an attendant keys in an earlier one.
+  | edit(Frozen<Edit>)         // An attendant voids or amends one.
   | cut(GateId, until: Time?)  // The gate goes on recording, but its link is down.
   | crash(Node, Onset, until: Time?)
 

@@ -1,6 +1,7 @@
 // Reads a scenario that someone wrote by hand. README.md describes the lines.
 import unicode
 import ./clock { Time }
+import ./edits { Edit }
 import ./passage { Direction, GateId, Passage }
 import ./scenario { Incident, Layout, Node, Scenario, Site }
 
@@ -12,23 +13,28 @@ pub table Problem  | message: Str {
   bad_time         | "expected a time, such as 08:30 or 08:30:15"
   unknown_node     | "no garage line above declares that gate or reconciler"
   not_a_gate       | "that can only happen to a gate"
-  bad_incident     | "expected entry, exit, cut or crash, as in \"08:30 north exit AB123\" or \"09:00 north cut until 10:00\""
+  bad_incident     | "expected entry, exit, void, amend, cut or crash, as in \"08:30 north exit AB123\" or \"09:00 north cut until 10:00\""
   slip_from_future | "a slip can't be keyed in before the time that's written on it"
   outage_backward  | "an outage has to end after it begins"
+  bad_edit         | "expected an edit, as in \"void exit AB123 at 08:20\" or \"amend entry AB1O8 at 08:00 to AB108\""
+  edit_of_future   | "an edit can't name a time after its own"
+  same_plate       | "an amendment has to give a different plate"
 }
 
 pub data Error { line_number: Int, problem: Problem }
 
 pub fn parse(text: Str) -> Scenario {
-  var scenario = Scenario {}
+  var scenario = Scenario {}, orders = Map<Edit, Size>()
   for at, line in text.lines() {
-    add_line(edit scenario, line) catch problem { fail Error { line_number: at + 1, problem } }
+    add_line(edit scenario, edit orders, line) catch problem {
+      fail Error { line_number: at + 1, problem }
+    }
   }
 
   scenario
 }
 
-fn add_line(edit scenario: Scenario, line: Str) {
+fn add_line(edit scenario: Scenario, edit orders: Map<Edit, Size>, line: Str) {
   // What an editor shows as the next line mustn't pass for more of a comment, or for more gates.
   if line.trim().chars.any(is_line_break) { fail Problem.stray_line_break }
 
@@ -46,7 +52,7 @@ fn add_line(edit scenario: Scenario, line: Str) {
     [time, name, ..] => {
       now = read_time(time)
       node = scenario.layout.find(name) else fail Problem.unknown_node
-      scenario.incidents.push((now, read_incident(now, node, words[2..])))
+      scenario.incidents.push((now, read_incident(now, node, words[2..], edit orders)))
     }
     else => fail Problem.bad_incident
   }
@@ -65,12 +71,13 @@ fn add_site(edit layout: Layout, name: Str, reconciler_name: Str, gates: [Str]) 
   layout.sites.push(Site { name, reconciler, gates: gates.map(gate => copy gate) })
 }
 
-fn read_incident(now: Time, node: Node, words: [Str]) -> Incident {
+fn read_incident(now: Time, node: Node, words: [Str], edit orders: Map<Edit, Size>) -> Incident {
   match words {
     ["cut", ..] => :cut(as_gate(node), read_until(now, words[1..]))
     ["crash", "before-saving", ..] => :crash(node, :before_saving, read_until(now, words[2..]))
     ["crash", "after-saving", ..] => :crash(node, :after_saving, read_until(now, words[2..]))
     ["crash", ..] => :crash(node, :at_once, read_until(now, words[1..]))
+    ["void" | "amend", ..] => :edit(Frozen.of(in_order(read_edit(now, node, words), edit orders)))
     else => :passage(read_passage(now, node, words))
   }
 }
@@ -79,7 +86,7 @@ fn read_passage(now: Time, node: Node, words: [Str]) -> Passage {
   [verb, plate, ..] = words else fail Problem.bad_incident
   direction = Direction.from_name(verb) else fail Problem.bad_incident
   seen = Passage {
-    plate: unicode.nfc(unicode.upper(plate)),
+    plate: read_plate(plate),
     direction,
     time: now,
     gate: as_gate(node),
@@ -93,6 +100,28 @@ fn read_passage(now: Time, node: Node, words: [Str]) -> Passage {
   if time > now { fail Problem.slip_from_future }
   Passage { ..seen, time, source: :handwritten }
 }
+
+fn read_edit(now: Time, node: Node, words: [Str]) -> Edit {
+  [verb, way, old_plate, "at", at, ..] = words else fail Problem.bad_edit
+  direction = Direction.from_name(way) else fail Problem.bad_edit
+  new_plate: Text? = match (verb, words[5..]) {
+    ("void", []) => none
+    ("amend", ["to", word]) => read_plate(word)
+    else => fail Problem.bad_edit
+  }
+
+  (plate, event_time) = (read_plate(old_plate), read_time(at))
+  if event_time > now { fail Problem.edit_of_future }
+  if new_plate == plate { fail Problem.same_plate }
+  Edit { plate, direction, event_time, new_plate, time: now, gate: as_gate(node), order: 0 }
+}
+
+// Gives an edit the next order in the script, unless one just like it has an order already.
+fn in_order(change: Edit, edit orders: Map<Edit, Size>) -> Edit {
+  Edit { ..change, order: orders.get_or_insert(change, orders.size) }
+}
+
+fn read_plate(word: Str) -> Text { unicode.nfc(unicode.upper(word)) }
 
 fn read_until(now: Time, words: [Str]) -> Time? {
   if words.is_empty() { return none }

@@ -34,23 +34,33 @@ fn problem_in(line: Str) -> Problem? {
 }
 
 test problem_in {
-  "garage mill on r1 has"           => :bad_garage
-  "garage harbor on r2 has ramp"    => :name_taken
-  "garage mill on north has ramp"   => :name_taken
-  "garage mill on r2 has r2"        => :name_taken
-  "garage mill on r2 has ramp ramp" => :name_taken
-  "noon north entry A"              => :bad_time
-  "1:00 west entry A"               => :unknown_node
-  "1:00 r1 entry A"                 => :not_a_gate
-  "1:00 r1 cut"                     => :not_a_gate
-  "1:00"                            => :bad_incident
-  "1:00 north entry"                => :bad_incident
-  "1:00 north leave A"              => :bad_incident
-  "1:00 north exit A at 0:30"       => :bad_incident
-  "1:00 north crash soon"           => :bad_incident
-  "1:00 north exit A written 1:01"  => :slip_from_future
-  "1:00 north cut until 1:00"       => :outage_backward
-  "1:00 north entry \u{1b}[2J"      => :unprintable
+  "garage mill on r1 has"                       => :bad_garage
+  "garage harbor on r2 has ramp"                => :name_taken
+  "garage mill on north has ramp"               => :name_taken
+  "garage mill on r2 has r2"                    => :name_taken
+  "garage mill on r2 has ramp ramp"             => :name_taken
+  "noon north entry A"                          => :bad_time
+  "1:00 west entry A"                           => :unknown_node
+  "1:00 r1 entry A"                             => :not_a_gate
+  "1:00 r1 cut"                                 => :not_a_gate
+  "1:00"                                        => :bad_incident
+  "1:00 north entry"                            => :bad_incident
+  "1:00 north leave A"                          => :bad_incident
+  "1:00 north exit A at 0:30"                   => :bad_incident
+  "1:00 north crash soon"                       => :bad_incident
+  "1:00 north exit A written 1:01"              => :slip_from_future
+  "1:00 north cut until 1:00"                   => :outage_backward
+  "1:00 north entry \u{1b}[2J"                  => :unprintable
+  "1:00 r1 void exit A at 0:30"                 => :not_a_gate
+  "1:00 north void exit A"                      => :bad_edit
+  "1:00 north void stay A at 0:30"              => :bad_edit
+  "1:00 north void exit A at 0:30 to B"         => :bad_edit
+  "1:00 north amend exit A at 0:30"             => :bad_edit
+  "1:00 north amend exit A at 0:30 to B C"      => :bad_edit
+  "1:00 north void exit A at noon"              => :bad_time
+  "1:00 north void exit A at 1:00:01"           => :edit_of_future
+  "1:00 north void exit A at 1:00"              => none
+  "1:00 north amend exit Ö at 0:30 to o\u{308}" => :same_plate
 }
 
 test "a garage can have a reconciler of its own, and a slip can be keyed in at once" {
@@ -90,4 +100,25 @@ test "what an editor shows as a line is either read or refused, and never skippe
   } else {
     expect parse(text) fails Error { line_number: 2, problem: :stray_line_break }
   }
+}
+
+test "edits are given their order, and those that are alike come out equal" {
+  scenario = parse("""
+    {harbor}
+    1:00 south amend entry ab1o8 at 0:01 to ab108
+    1:00 south void exit CD at 0:02
+    1:00:00 south amend entry AB1O8 at 00:01 to AB108
+    """)
+  expect scenario.incidents is [(3600, :edit(amend)), (3600, :edit(void)), (3600, :edit(again))]
+    and amend.value == Edit {
+      plate: "AB1O8",
+      direction: :entry,
+      event_time: 60,
+      new_plate: "AB108",
+      time: 3600,
+      gate: GateId { garage: 0, lane: 1 },
+      order: 0,
+    }
+    and (void.direction, void.new_plate, void.order) == (:exit, none, 1)
+    and again == amend
 }

@@ -207,8 +207,9 @@ fn World.new(scenario: Scenario, network: Network) -> World {
 }
 
 fn World.handle(edit self, event: Event) {
-  // A car that goes by is recorded, whatever state its gate and its link are in.
+  // A car that goes by is recorded, whatever state its gate and its link are in. So is an edit.
   claim if event is :incident(:passage(passage)) { @has_record_of(:passage(passage)) }
+  claim if event is :incident(:edit(change)) { @has_record_of(:edit(change)) }
 
   // A reconciler saves a report just as it arrived, and nothing else.
   claim @reconcilers.size == old @reconcilers.size
@@ -240,6 +241,7 @@ fn World.handle(edit self, event: Event) {
 
   match event {
     :incident(:passage(passage)) => @record(:passage(passage))
+    :incident(:edit(change)) => @record(:edit(change))
     :incident(:cut(gate, until)) => {
       end = until else end_of_time
       if end <= @booths[gate].cut_until { return }  // An earlier cut outlasts this one.

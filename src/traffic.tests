@@ -185,6 +185,7 @@ test "the traffic has every kind of trouble that its plan asks for, at every nod
         expect (time > passage.time) == (passage.source == :handwritten)
         passages.push(passage)
       }
+      :edit(_) => panic("nothing was misread")
       :crash(node, onset, _) => crashes.add((node, onset))
       :cut(_, some(_)) => cuts += 1
       :cut(gate, none) => expect gate == GateId { garage: 1, lane: 0 } and time == 90 * minute
