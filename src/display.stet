@@ -1,9 +1,10 @@
 // Words an outcome for the operator.
 import unicode
 import ./clock { show }
+import ./edits { Edit, goes_before }
 import ./garage { Garage, Holdup }
 import ./pairing { Finding }
-import ./passage { GateId, Passage }
+import ./passage { Direction, GateId, Passage }
 import ./scenario { Layout, Node }
 import ./simulation { Notice, Outcome, Posting }
 
@@ -36,11 +37,17 @@ fn line_name(layout: Layout, garage: Size, position: Size) -> Text {
 
 fn describe_posting(layout: Layout, posting: Posting) -> Text {
   name = line_name(layout, posting.garage, posting.position)
+  if posting.line.ruling is some(ruling) {
+    ending = if ruling.is_found { "" } else { ": no such event" }
+    return "{name}  {describe_edit(layout, ruling.change)}{ending}"
+  }
+
   findings = posting.line.findings.map(finding => describe_finding(layout, finding))
   earlier = posting.line.corrects else return "{name}  {findings.join("; ")}"
 
   var text = "{name}  CORRECTS #{earlier.line + 1}\n            was  {describe_finding(layout, earlier.finding)}"
   for finding in findings { text.add("\n            now  {finding}") }
+  if findings.is_empty() { text.add("\n            now  withdrawn") }
   text
 }
 
@@ -54,9 +61,26 @@ fn describe_finding(layout: Layout, finding: Finding) -> Text {
 }
 
 fn describe_passage(layout: Layout, passage: Passage) -> Text {
-  way = if passage.direction == :entry { "in" } else { "out" }
-  note = if passage.source == :handwritten { " (handwritten)" } else { "" }
-  "{way} {show(passage.time)} {layout.name_of(:gate(passage.gate))}{note}"
+  note = match passage.source {
+    :camera => ""
+    :handwritten => " (handwritten)"
+    :amended => " (amended)"
+  }
+
+  "{way(passage.direction)} {show(passage.time)} {layout.name_of(:gate(passage.gate))}{note}"
+}
+
+fn way(direction: Direction) -> Str {
+  if direction == :entry { "in" } else { "out" }
+}
+
+fn describe_edit(layout: Layout, change: Edit) -> Text {
+  event = "{change.plate}  {way(change.direction)} {show(change.event_time)}"
+  made = "made {show(change.time)} {layout.name_of(:gate(change.gate))}"
+  match change.new_plate {
+    some(plate) => "amend     {event} to {plate}, {made}"
+    none => "void      {event}, {made}"
+  }
 }
 
 fn describe_holdup(layout: Layout, gate: GateId, holdup: Holdup) -> Text {
@@ -77,8 +101,8 @@ fn node_name(layout: Layout, node: Node) -> Text {
   "{if node is :gate(_) { "gate" } else { "reconciler" }} {layout.name_of(node)}"
 }
 
-// The findings that still lack a partner, the entries of parked cars, and the passages that aren't
-// final, one to a line.
+// The findings that still lack a partner, the entries of parked cars, and the passages and edits
+// that aren't final, one to a line.
 pub fn loose_ends(layout: Layout, outcome: Outcome) -> Text {
   var unmatched = List<Text>(), parked = List<Text>(), waiting = List<Text>()
   for at, garage in outcome.garages {
@@ -93,6 +117,11 @@ pub fn loose_ends(layout: Layout, outcome: Outcome) -> Text {
 
     for passage in garage.waiting.unordered().sorted_by(passage => passage.rank()) {
       waiting.push(describe_unpaired(layout, passage))
+    }
+
+    var changes = copy garage.waiting_edits
+    while changes.pop(goes_before) is some(change) {
+      waiting.push("{layout.sites[at].name}  {describe_edit(layout, change)}")
     }
   }
 
@@ -141,7 +170,7 @@ fn totals(garage: Garage, undelivered: Int) -> List<Text> {
     ledger.standing.count((finding, _) => finding is :no_entry(_)),
     ledger.lines.count(line => line.corrects is not none),
     ledger.parked().size,
-    garage.waiting.size,
+    garage.waiting.size + garage.waiting_edits.size,
     undelivered,
   ]
   counts.map(count => "{count}")
