@@ -737,3 +737,14 @@ test "an edit can't name a later time, or amend to the same plate" with scenario
     }
   })
 }
+
+test "--misread is a percentage, and 0 by default" with scenarios {
+  with_tool(() => {
+    command = "run --visits 5 --hours 1 --missed 0"
+    expect run_command("{command} --misread 0") == run_command(command)
+    result = run_command("{command} --misread 100")
+    expect result.exit_code == 0 and result.stdout.count("  amend     BAD") == 10
+    expect run_command("{command} --misread 101").exit_code == 2
+    expect run_command("{command} --misread -1").exit_code == 2
+  })
+}

@@ -2,10 +2,11 @@
 import cli
 import random
 import ./clock { Time }
+import ./edits { Edit }
 import ./machine { Onset }
 import ./network { Percent }
 import ./passage { Direction, GateId, Passage }
-import ./scenario { Layout, Node, Scenario, Site }
+import ./scenario { Incident, Layout, Node, Scenario, Site }
 
 type Positive = u32 where it >= 1
 
@@ -17,6 +18,7 @@ pub data Plan {
   hours: Positive = 12,  // each car first arrives within this many hours
   late: Percent = 5,  // percent of entries and exits that are handwritten, and keyed in later
   missed: Percent = 2,  // percent that nobody records
+  misread: Percent = 0,  // percent that are recorded under a wrong plate, and amended later
   crashes: Size = 6,  // of gates and reconcilers
   cuts: Size = 3,  // of a gate's link, for a while
   silence: List<Text> = [],  // cut this gate off for good, halfway through the hours
@@ -46,7 +48,32 @@ pub fn generate(plan: Plan, seed: Int) -> Scenario {
     generator.scenario.incidents.push((Int(plan.hours) * hour / 2, :cut(gate, none)))
   }
 
+  add_misreads(edit generator.scenario, plan.misread, seed)
   generator.scenario
+}
+
+// These draw from a stream of their own, and so leave the rest as it would have been.
+fn add_misreads(edit scenario: Scenario, chance: Percent, seed: Int) {
+  var rng = random.stream(seed, 2), amendments = List<(Time, Incident)>()
+  for edit timed in scenario.incidents {
+    keyed_in = timed.0
+    if edit timed.1 is :passage(passage) and rng.below(100) < chance {
+      amendment = Edit {
+        plate: "BAD{(amendments.size + 1).zero_pad(3)}",
+        direction: passage.direction,
+        event_time: passage.time,
+        new_plate: passage.plate,
+        time: keyed_in + rng.between(10 * minute, 6 * hour),
+        gate: passage.gate,
+        order: amendments.size,
+      }
+
+      passage.plate = amendment.plate
+      amendments.push((amendment.time, :edit(Frozen.of(amendment))))
+    }
+  }
+
+  scenario.incidents.append(amendments)
 }
 
 fn layout_of(plan: Plan) -> Layout {

@@ -197,3 +197,41 @@ test "the traffic has every kind of trouble that its plan asks for, at every nod
   expect Set.of(passages.map(passage => passage.gate)) == Set.of(scenario.layout.gates())
   expect crashes.size == 6 * 3 and cuts == 7
 }
+
+test "a misread has a plate of its own and one amendment, and the traffic is otherwise the same" {
+  (misread, fewest, most) = each((Percent(30), 260, 340), (Percent(100), 1000, 1000))
+  plan = Plan { ..stormy, visits: 500, missed: 0, silence: ["G2.1"] }
+  (right, wrong) = (generate(plan, 1).incidents, generate(Plan { ..plan, misread }, 1).incidents)
+
+  var amendments = Map<Text, Frozen<Edit>>()
+  for (time, incident) in wrong[right.size..] {
+    :edit(change) = incident else panic("only amendments are added")
+    expect change.time == time and amendments.put(change.plate, change) is none
+  }
+
+  expect fewest <= amendments.size <= most
+  for at, (keyed_in, incident) in wrong[..right.size] {
+    if incident is :passage(passage) and amendments.swap_remove(passage.plate) is some(change) {
+      expect change.target() == passage.key() and change.gate == passage.gate
+      expect 10 * minute <= change.time - keyed_in <= 6 * hour
+      expect not passage.plate.starts_with("CAR")
+      expect change.new_plate is some(plate)
+        and right[at] == (keyed_in, :passage(Passage { ..passage, plate }))
+    } else {
+      expect right[at] == (keyed_in, incident)
+    }
+  }
+
+  expect amendments.is_empty()
+}
+
+test "misreads don't change what a settled run ends with" (seed: Int, misread: Percent) {
+  set_time_limit(120s)
+  outcome = audited_run(Plan { ..stormy, misread }, bad_network, seed)
+  for at, garage in outcome.garages {
+    recorded = recorded_at(generate(stormy, seed), at)
+    expect Set.of(garage.ledger.standing.keys().map(visit_of)) == pair_all(recorded)
+    expect garage.ledger.parked().all(entry => entry.plate.starts_with("CAR"))
+    expect garage.waiting_edits.is_empty() and outcome.undelivered(at) == 0
+  }
+}

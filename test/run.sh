@@ -21,6 +21,20 @@ for seed in $(seq 1 40); do
   expect_stays 300 --seed "$seed" --hours 4 --loss 40 --repeat 40 --max-delay 5m --late 20 --crashes 80
 done
 
+# Every plate is misread, and then some are, in a storm.
+expect_stays 50000 --hours 48 --misread 100 --crashes 20 --cuts 50
+for seed in $(seq 1 20); do
+  expect_stays 300 --seed "$seed" --hours 4 --loss 40 --repeat 40 --max-delay 5m --late 20 --crashes 80 \
+    --misread 30
+done
+
+# Many events of one second, which become final together with an amendment of each.
+awk 'BEGIN {
+  print "garage g on r has a"
+  for (i = 0; i < 100000; i++) print "1:00 a entry x" i "\n1:00 a amend entry x" i " at 1:00 to y" i
+}' | "$PROGRAM" play - > out
+[ "$(grep -c '^  g  Y[0-9]*  in 01:00:00 a (amended)$' out)" = 100000 ]
+
 # The longest run that's allowed, by --until and then by a script.
 expect_stays 200 --garages 1 --gates 1 --until 10000:00:00
 printf 'garage g on r has a\n1:00 a entry x\n9998:56 a exit x\n' | "$PROGRAM" play - > out
