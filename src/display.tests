@@ -216,3 +216,40 @@ test "parked cars are listed by the time of their entry, and then by code point"
 
     """
 }
+
+test "waiting edits are listed after their garage's events: by time, gate and then script order" {
+  story = """
+    garage pier on r1 has north south ramp
+    garage mill on r1 has door chute
+    0:00 ramp cut
+    0:00 chute cut
+    0:03 north void exit LAST at 0:01
+    0:02 south void exit Z at 0:01
+    0:02 south amend exit A at 0:01 to B
+    0:02 south void exit Z at 0:01
+    0:02 north void exit Z at 0:01
+    0:04 north entry C
+    0:01 door entry D
+    """
+  expect played(story, "0:05", loose_ends) == """
+
+    Not final yet
+      pier  C  in 00:04:00 north
+      pier  void      Z  out 00:01:00, made 00:02:00 north
+      pier  void      Z  out 00:01:00, made 00:02:00 south
+      pier  amend     A  out 00:01:00 to B, made 00:02:00 south
+      pier  void      LAST  out 00:01:00, made 00:03:00 north
+      mill  D  in 00:01:00 door
+
+    """
+}
+
+test "an amended slip is marked as amended alone, whether it was waiting or final" {
+  story = """
+    garage pier on r1 has north south
+    0:01 north entry A written 0:01
+    {each("0:01", "0:03")} south amend entry A at 0:01 to B
+    """
+  expect played(story, "0:05", loose_ends)
+    == "\nStill parked\n  pier  B  in 00:01:00 north (amended)\n"
+}

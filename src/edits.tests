@@ -1,0 +1,139 @@
+// Whole runs of drawn scripts with edits, compared with a plain reading of the script.
+import random
+import ./audit { pair_all, visit_of }
+import ./clock { show }
+import ./network { Faults }
+import ./passage { Passage }
+import ./scenario { Scenario }
+import ./script
+import ./simulation { Outcome }
+
+const bad_network = Faults { loss: 40, repeat: 40, max_delay: 300 }
+
+fn pick(edit rng: random.Rng, words: Str) -> Text {
+  choices = words.words().list()
+  choices[rng.below(choices.size)]
+}
+
+// There are so few plates and times that ties, repeats and edits of amended events are common. If
+// `is_timely`, no edit comes before the line that records its event.
+fn tangle(seed: Int, is_timely: Bool) -> Scenario {
+  var rng = random.new(seed), story = "garage g on r has a b\n"
+  var recorded = List<(Text, Text, Text)>()
+  for beat in 1..=8 {
+    now = show(90 * beat)
+    for _ in 0..8 {
+      gate = pick(edit rng, "a b")
+      var event =
+        (pick(edit rng, "entry exit"), pick(edit rng, "A B C"), show(90 * rng.between(1, beat)))
+      if rng.below(2) == 0 {
+        story.add("{now} {gate} {event.0} {event.1} written {event.2}\n")
+        recorded.push(event)
+      } else if rng.below(8) == 0 {
+        crash =
+          "{pick(edit rng, "a b r")} crash {["", "before-saving", "after-saving"][rng.below(3)]}"
+        story.add("{now} {crash} until {show(90 * beat + rng.between(1, 200))}\n")
+      } else {
+        if is_timely { event = rng.choice(recorded) else continue }
+        named = "{event.0} {event.1} at {event.2}"
+        plate = pick(edit rng, "A B C")
+        words = if plate == event.1 { "void {named}" } else { "amend {named} to {plate}" }
+        story.add("{now} {gate} {words}\n")
+      }
+    }
+  }
+
+  script.parse(story) catch _ { panic("bad script") }
+}
+
+fn audited_run(scenario: Scenario, faults: Faults, seed: Int, until: Time? = none) -> Outcome {
+  outcome = simulation.run(scenario, faults, seed, until)
+  audit.check(scenario.layout, outcome)
+  outcome
+}
+
+// A plain model, with no nodes and no network. It returns each edit in its turn, with whether it
+// found its event, and the passages that are left. It doesn't trust the edits' `order`.
+fn read_plainly(scenario: Scenario) -> (List<(Edit, Bool)>, List<Passage>) {
+  var passages = List<Passage>(), changes = List<Edit>(), results = List<(Edit, Bool)>()
+  for (_, incident) in scenario.incidents {
+    if incident is :passage(passage) { passages.push(passage) }
+    if incident is :edit(change) { changes.push_unique(Edit { ..change.value, order: 0 }) }
+  }
+
+  for change in changes.sorted_by(change => (change.time, change.gate.lane)) {
+    named = (change.direction, change.plate, change.event_time)
+    struck = passages.filter(passage => (passage.direction, passage.plate, passage.time) == named)
+    results.push((change, not struck.is_empty()))
+    passages.retain(passage => not struck.has(passage))
+    if change.new_plate is some(plate) and struck.first() is some(passage) {
+      passages.push(Passage { ..passage, plate })
+    }
+  }
+
+  (results, passages)
+}
+
+test "timely edits end as the script says, whatever crashes and on any network" (seed: Int) {
+  set_time_limit(120s)
+  scenario = tangle(seed, is_timely: true)
+  (results, passages) = read_plainly(scenario)
+  for faults in [Faults {}, bad_network] {
+    ledger = audited_run(scenario, faults, seed).garages[0].ledger
+    rulings = ledger.lines.filter_map(line => line.ruling)
+    expect rulings.map(ruling => (Edit { ..ruling.change.value, order: 0 }, ruling.is_found))
+      == results
+    expect Set.of(ledger.standing.keys().map(visit_of)) == pair_all(passages)
+
+    filed = ledger.histories.values().flat_map(history => history.passages)
+    expect Set.of(filed.map(passage => passage.key()))
+      == Set.of(passages.map(passage => passage.key()))
+  }
+}
+
+test "at any moment the audit passes, and each edit is applied, waiting or to arrive" (
+  seed: Int,
+  tens_of_seconds: u8,
+) {
+  set_time_limit(120s)
+  until = 10 * Int(tens_of_seconds)
+  scenario = tangle(seed, is_timely: false)
+  var made = Set<Edit>(), recorded = Set<EventKey>()
+  for (time, incident) in scenario.incidents {
+    if time > until { continue }
+    if incident is :edit(change) { made.add(Edit { ..change.value, order: 0 }) }
+    if incident is :passage(passage) { recorded.add(passage.key()) }
+  }
+
+  for faults in [Faults {}, bad_network] {
+    outcome = audited_run(scenario, faults, seed, until)
+    rulings = outcome.garages[0].ledger.lines.filter_map(line => line.ruling)
+
+    // Passages are to arrive too, until a report or an amendment has brought them.
+    var on_their_way = copy recorded
+    for report in outcome.journals[0] {
+      if report is :event(_, :passage(passage)) { on_their_way.swap_remove(passage.key()) }
+    }
+
+    for ruling in rulings {
+      if ruling.is_found and ruling.change.replacement() is some(event) {
+        on_their_way.swap_remove(event)
+      }
+    }
+
+    expect rulings.size + outcome.garages[0].waiting_edits.size + outcome.undelivered(0)
+      == made.size + on_their_way.size
+  }
+}
+
+test "the drawn scripts really have edits that find nothing, correct lines and are logged twice" {
+  outcomes = [1, 2, 3].map(seed => audited_run(tangle(seed, is_timely: true), Faults {}, seed))
+  lines = outcomes.flat_map(outcome => outcome.garages[0].ledger.lines)
+  expect lines.any(line => line.ruling?.is_found == false)
+  expect lines.any(line => line.corrects is not none and line.findings.is_empty())
+
+  logs = outcomes.flat_map(outcome => outcome.gate_logs.values())
+  expect logs.any(
+    log => log.any(record => record is :edit(_) and log.count(other => other == record) > 1)
+  )
+}
