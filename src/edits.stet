@@ -1,7 +1,7 @@
 // An attendant's word that a recorded event was wrong. A void strikes it out, and an amendment also
 // adds it under another plate.
 import ./clock { Time }
-import ./passage { Direction, EventKey, GateId, rank_of }
+import ./passage { Direction, EventKey, GateId, Passage, rank_of }
 
 pub data Edit {
   // The event that it names, at whichever gate of the garage.
@@ -18,6 +18,13 @@ pub data Edit {
 } where event_time <= time and new_plate != plate
 
 pub fn Edit.target(self) -> EventKey {
+  claim every passage: Passage {
+    (passage.key() == result)
+      == (passage.plate == @plate
+        and passage.direction == @direction
+        and passage.time == @event_time)
+  }
+
   EventKey { plate: @plate, rank: rank_of(@direction, @event_time) }
 }
 

@@ -3,7 +3,6 @@ import random
 import ./audit { pair_all, visit_of }
 import ./clock { show }
 import ./network { Faults }
-import ./passage { Passage }
 import ./scenario { Scenario }
 import ./script
 import ./simulation { Outcome }

@@ -11,6 +11,14 @@ pub data Reference { line: Size, finding: Finding }
 // large, so a pointer keeps the other lines small.
 pub data Ruling { change: Frozen<Edit>, is_found: Bool }
 
+pub spec fn Ruling.strikes(self, event: EventKey) -> Bool {
+  @is_found and @change.target() == event
+}
+
+pub spec fn Ruling.adds(self, event: EventKey) -> Bool {
+  @is_found and @change.replacement() == event
+}
+
 // A line states some findings. If it's a correction, they replace the one that it `corrects`. An
 // edit's line has only its `ruling`.
 pub data Line { findings: List<Finding>, corrects: Reference? = none, ruling: Ruling? = none }
@@ -22,8 +30,11 @@ pub spec fn Line.cites(self, passage: Passage) -> Bool {
 pub type Ledger {
   pub readonly lines: List<Line> = [],
   pub readonly histories: Map<Text, History> = Map(),  // by plate
-  pub readonly standing: Map<Finding, Size> = Map(),   // each uncorrected finding, and its line
+  pub readonly standing: Map<Finding, Size> = Map(),  // each uncorrected finding, and its line
+  pub readonly rulings: ProofOnly<List<Ruling>> = proof_only([]),  // those in the lines
 }
+  claim @rulings == rulings_in(@lines)
+
   // **Once each.** Read with their corrections, the lines count a finding once if it follows from
   // the filed passages, and otherwise not at all.
   claim every finding: Finding {
@@ -44,7 +55,9 @@ pub type Ledger {
   claim every line in @lines {
     every finding in line.findings {
       every passage: Passage {
-        if mentions(finding, passage) { filed(@histories, passage.plate).has(passage) }
+        if mentions(finding, passage) {
+          filed(@histories, passage.plate).has(passage) or was_struck(@rulings, passage.key())
+        }
       }
     }
   }
@@ -61,6 +74,15 @@ pub spec fn filed(histories: Map<Text, History>, plate: Str) -> [Passage] {
   if histories.get(plate) is some(history) { history.passages } else { [] }
 }
 
+spec fn rulings_in(lines: [Line]) -> [Ruling] {
+  lines.flat_map(line => if line.ruling is some(ruling) { [ruling] } else { [] })
+}
+
+// An edit has struck the event out, though an amendment may have brought it back since.
+pub spec fn was_struck(rulings: [Ruling], event: EventKey) -> Bool {
+  any ruling in rulings { ruling.strikes(event) }
+}
+
 // How often the lines state a finding, less how often they withdraw it.
 pub spec fn times_counted(lines: [Line], finding: Finding) -> Int {
   lines.sum(
@@ -75,12 +97,15 @@ pub fn Ledger.file(edit self, passage: Passage) {
 
   // The passage is filed unless it's a repeat, and no other is lost or made up.
   claim every other: Passage {
-    @has(other) == ((old self).has(other) or (other == passage and not (old self).knows(passage)))
+    @has(other)
+      == ((old self).has(other) or (other == passage and not (old self).knows(passage.key())))
   }
 
-  claim every other: Passage {
-    if other == passage or (old self).knows(other) { @knows(other) }
+  claim every event: EventKey {
+    @knows(event) == (event == passage.key() or (old self).knows(event))
   }
+
+  claim @rulings == old @rulings
 
   // **Late evidence gets a correction of its own,** which points to the line that last stated what
   // it contradicts. Nothing else makes one.
@@ -129,30 +154,110 @@ pub fn Ledger.file(edit self, passage: Passage) {
 
 // Gives an edit its line. If its event is filed, this strikes that out and returns it.
 pub fn Ledger.apply(edit self, change: Frozen<Edit>, is_waiting: Bool) -> Passage? {
+  // **Never rewritten.**
+  claim (old @lines).is_prefix_of(@lines)
+  claim @rulings
+    == old @rulings + [Ruling { change, is_found: is_waiting or (old self).knows(change.target()) }]
+
+  // The event that it names is struck out, and no other.
+  claim every other: Passage {
+    @has(other) == ((old self).has(other) and other.key() != change.target())
+  }
+
+  claim every event: EventKey {
+    @knows(event) == ((old self).knows(event) and event != change.target())
+  }
+
+  claim (result is not none) == (old self).knows(change.target())
+  claim if result is some(struck) { (old self).has(struck) and struck.key() == change.target() }
+
+  // Its own line comes first. Any more are corrections of that car's findings.
+  claim @lines.get(old @lines.size) is some(own)
+    and own.ruling?.change == change
+    and own.corrects is none
+  claim result is not none or @lines.size == old @lines.size + 1
+  claim every at in old @lines.size + 1..@lines.size {
+    @lines[at].corrects is some(earlier) and earlier.finding.first().plate == change.plate
+  }
+
   position = @find(change.target())
   is_found = is_waiting or position is not none
   @lines.push(Line { findings: [], ruling: Ruling { change, is_found } })
+  @rulings = proof_only(@rulings + [Ruling { change, is_found }])
+
+  prove every finding: Finding {
+    times_counted(@lines, finding) == times_counted(old @lines, finding)
+  }
 
   at = try position
   edit history = @histories[change.plate]
   struck = history.passages[at]
   removal = history.remove(at)
-  for done, finding in removal.withdrawn {
-    line = @standing.swap_remove(finding) else panic("only a standing finding is withdrawn")
-    var findings = List<Finding>()
-    if done == removal.withdrawn.size - 1 and removal.added is some(added) {
-      @standing[added] = @lines.size
-      findings.push(added)
-    }
-
-    @lines.push(Line { findings, corrects: Reference { line, finding } })
+  prove every finding in removal.withdrawn { finding.first().plate == change.plate }
+  prove if removal.added is some(finding) { finding.first().plate == change.plate }
+  prove every finding: Finding {
+    follows(filed(@histories, finding.first().plate), finding)
+      == (((old @standing).has(finding) and not removal.withdrawn.has(finding))
+        or removal.added == finding)
+  } by {
+    cases finding.first().plate == change.plate
   }
 
+  if removal.withdrawn is [first, _] { correct(edit @lines, edit @standing, first, none) }
+  if removal.withdrawn.last() is some(last) {
+    correct(edit @lines, edit @standing, last, removal.added)
+  }
+
+  prove every finding: Finding {
+    @standing.has(finding)
+      == (((old @standing).has(finding) and not removal.withdrawn.has(finding))
+        or removal.added == finding)
+  }
+
+  prove if removal.added is some(finding) { not (old @standing).has(finding) }
   struck
+}
+
+fn correct(edit lines: List<Line>, edit standing: Map<Finding, Size>, was: Finding, now: Finding?) {
+  claim lines.size == old lines.size + 1 and (old lines).is_prefix_of(lines)
+  claim lines.last() is some(last)
+    and last.corrects is some(earlier)
+    and earlier.finding == was
+    and (old standing).get(was) == earlier.line
+    and every finding: Finding { last.findings.has(finding) == (now == finding) }
+
+  claim rulings_in(lines) == rulings_in(old lines)
+  claim every finding: Finding {
+    times_counted(lines, finding)
+      == times_counted(old lines, finding)
+        + (if now == finding { 1 } else { 0 })
+        - if was == finding { 1 } else { 0 }
+  }
+
+  claim every finding: Finding {
+    if now == finding {
+      standing.get(finding) == old lines.size
+    } else if was == finding {
+      not standing.has(finding)
+    } else {
+      standing.get(finding) == (old standing).get(finding)
+    }
+  }
+
+  line = standing.swap_remove(was) else panic("only a standing finding is withdrawn")
+  var findings = List<Finding>()
+  if now is some(finding) {
+    standing[finding] = lines.size
+    findings.push(finding)
+  }
+
+  lines.push(Line { findings, corrects: Reference { line, finding: was } })
 }
 
 // Where a filed event is in its car's history.
 pub fn Ledger.find(self, event: EventKey) -> Size? {
+  claim (result is not none) == @knows(event)
+
   (try @histories.get(event.plate)).find(event.rank)
 }
 
@@ -160,14 +265,19 @@ pub spec fn Ledger.has(self, passage: Passage) -> Bool {
   filed(@histories, passage.plate).has(passage)
 }
 
-// This passage is filed, or another report of the same event is.
-pub spec fn Ledger.knows(self, passage: Passage) -> Bool {
-  any known in filed(@histories, passage.plate) { known.rank() == passage.rank() }
+// Some report of this event is filed.
+pub spec fn Ledger.knows(self, event: EventKey) -> Bool {
+  any known in filed(@histories, event.plate) { known.rank() == event.rank }
 }
 
 // A later passage of the same car is filed already.
 pub spec fn Ledger.has_later(self, passage: Passage) -> Bool {
   any known in filed(@histories, passage.plate) { passage.rank() < known.rank() }
+}
+
+// A later passage of any car is. An amendment may give that one to this car.
+pub spec fn Ledger.has_any_later(self, passage: Passage) -> Bool {
+  any known: Passage { @has(known) and passage.rank() < known.rank() }
 }
 
 // The entries of the cars that are still inside.

@@ -147,6 +147,9 @@ pub fn History.add(edit self, passage: Passage) -> Change {
 
 // Where the passage of this rank is, if there is one.
 pub fn History.find(self, rank: Int) -> Size? {
+  claim (result is none) == every known in @passages { known.rank() != rank }
+  claim if result is some(at) { at < @passages.size and @passages[at].rank() == rank }
+
   at = @passages.partition_point(known => known.rank() < rank)
   if (try @passages.get(at)).rank() == rank { at } else { none }
 }
@@ -157,6 +160,24 @@ pub data Removal { withdrawn: List<Finding>, added: Finding? }
 
 pub fn History.remove(edit self, at: Size) -> Removal {
   require at < @passages.size
+  claim every other: Passage {
+    @passages.has(other)
+      == ((old @passages).has(other) and other.rank() != (old @passages)[at].rank())
+  }
+
+  // The removal is exactly the difference that this makes under the pairing rule.
+  claim every finding: Finding {
+    result.withdrawn.has(finding)
+      == (follows(old @passages, finding) and not follows(@passages, finding))
+  }
+
+  claim every finding: Finding {
+    (result.added == finding)
+      == (follows(@passages, finding) and not follows(old @passages, finding))
+  }
+
+  claim result.withdrawn.size <= 2 and (result.added is none or result.withdrawn.size > 0)
+  claim if result.withdrawn is [one, two] { one.first().rank() < two.first().rank() }
 
   passage = @passages.remove(at)
 

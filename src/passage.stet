@@ -13,6 +13,15 @@ pub fn Passage.amended_to(self, plate: Str) -> Passage {
   Passage { ..self, plate, source: :amended }
 }
 
+// This is the given passage, or what amendments have made of it.
+pub spec fn Passage.comes_from(self, given: Passage) -> Bool {
+  self == given
+    or (@source == :amended
+      and @time == given.time
+      and @direction == given.direction
+      and @gate == given.gate)
+}
+
 // A passage's place in its car's history. In the same second, an exit comes before an entry. Two
 // passages of one car with the same rank are the same event, reported twice.
 pub fn Passage.rank(self) -> Int {

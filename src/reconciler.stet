@@ -88,9 +88,9 @@ pub fn Reconciler.receive(edit self, report: Report) -> Response {
     }
   }
 
-  // **Never lost.** A new event is held at its garage, and has to be saved.
+  // **Never lost.** A new event is held at its garage unless it's struck, and has to be saved.
   claim if report is :event(_, :passage(passage)) and result.must_save {
-    @garages[passage.gate.garage].holds(passage)
+    @garages[passage.gate.garage].accounts_for(passage.key())
   }
 
   // A watermark counts for the gate that it names.
