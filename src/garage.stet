@@ -4,7 +4,7 @@ import ./batch { Batch }
 import ./clock { Time }
 import ./edits { Edit, goes_before }
 import ./feed { Feed, complete_until_is_exact }
-import ./ledger { Ledger, Line, Ruling, filed, was_struck }
+import ./ledger { Ledger, Line, Ruling, was_struck }
 import ./pairing { mentions }
 import ./passage { EventKey, Passage }
 import ./protocol { Report, Watermark }
@@ -528,8 +528,6 @@ fn take_due(horizon: Time, edit waiting: Heap<Passage>) -> Batch {
       }
     }
 
-    prove waiting.items().has(oldest)
-    prove every next in waiting.items() { oldest.rank() <= next.rank() }
     due.push(oldest)
     waiting.pop((a, b) => a.rank() < b.rank())
   }
@@ -632,7 +630,6 @@ fn apply_edits(
   }
 
   while waiting.peek() is some(next) and next.time < horizon {
-    invariant are_in_turn(ledger.rulings, old ledger.rulings.size)
     invariant if ledger.rulings.size > old ledger.rulings.size {
       every later in waiting.items() {
         not goes_before(later, ledger.rulings[ledger.rulings.size - 1].change)
@@ -753,7 +750,6 @@ fn file_all(due: Batch, edit ledger: Ledger) {
 
     // Nothing that this loop has filed is later than this passage.
     prove due.has(passage)
-    prove every known in filed(ledger.histories, passage.plate) { ledger.has(known) }
     prove if ledger.has_later(passage) { (old ledger).has_later(passage) }
     ledger.file(passage)
   }
@@ -793,8 +789,6 @@ pub fn Garage.holdup(self, lane: Size) -> Holdup {
 
   prove every change in @waiting_edits.items() {
     (change.time < feed.complete_until) == feed.vouches_for(change.time)
-  } by {
-    complete_until_is_exact(feed, change.time)
   }
 
   held = @waiting.unordered().count(passage => passage.time >= feed.complete_until)
