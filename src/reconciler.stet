@@ -3,6 +3,7 @@
 // It saves only a journal of the reports that told it something new. A ledger depends on nothing
 // but those reports and their order, so replaying the journal gives back the very same lines.
 import ./clock { Time }
+import ./feed { complete_until_is_exact }
 import ./garage { Garage }
 import ./passage { GateId }
 import ./protocol { Report, Request }
@@ -129,7 +130,11 @@ pub fn Reconciler.is_up_to_date(self, gate: GateId, now: Time) -> Bool {
     result == @garages[gate.garage].feeds[gate.lane].vouches_for(now - 600)
   }
 
-  now - @garages[gate.garage].feeds[gate.lane].complete_until < patience
+  feed = @garages[gate.garage].feeds[gate.lane]
+
+  // Without this step, the proof needs a long search.
+  proof complete_until_is_exact(feed, max(now - patience, 0))
+  now - feed.complete_until < patience
 }
 
 // A gate looks behind after this node's outage through no fault of its own, so only running time

@@ -155,6 +155,7 @@ pub fn settle(
     unstruck_stays_held(ledger.rulings, first, event)
   }
 
+  // What's out of order after the edits was so before them, or is an amendment.
   prove every late: Passage {
     if ledger.has_later(late) { ledger.has_any_later(late) }
   }
