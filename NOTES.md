@@ -1,7 +1,9 @@
 # Notes
 
 ## Open questions about the spec
-None.
+- **When is a misread event "keyed in", if its gate is down?** Here its amendment's ten minutes to
+  six hours count from when it reaches the gate, though a crash may keep it on a slip for longer. So
+  the amendment can be made before that slip is keyed in. It still finds its event.
 
 ## Rules that must always hold
 1. **No stay is final too soon.** It waits until every gate at its garage has a watermark past its
@@ -19,10 +21,10 @@ None.
    gates and their slips recorded, whenever the run stops.
 8. **Each edit takes effect once, and never too soon:** when every gate at its garage has vouched
    past the edit's own time.
-9. **Read with their corrections, the lines give exactly the pairing of the final events as edited,**
-   and no entry or exit is in two findings.
-10. **Crashes and network faults don't change the stays that a settled run ends with,** if no edit is
-    timed before the script line of its event. Nor does `--misread`.
+9. **Read with their corrections, the lines give exactly the pairing of the final events as
+   edited,** and no entry or exit is in two findings.
+10. **Crashes and network faults don't change the stays that a settled run ends with,** if no edit
+    is timed before the script line of its event. Nor does `--misread`.
 
 ## Other rules that a user would notice
 - A watermark vouches for the time before its own second. So one of 10:00:00 settles an exit at
@@ -30,8 +32,8 @@ None.
 - Any complete watermark past the exit will do. A newer one whose events are still on their way
   doesn't hold the stay back.
 - Late evidence makes a correction only if it contradicts a final line. If its stay is still
-  waiting, it's simply used. If it contradicts nothing, as with the exit of a car that was thought to
-  be parked, it makes an ordinary line.
+  waiting, it's simply used. If it contradicts nothing, as with the exit of a car that was thought
+  to be parked, it makes an ordinary line.
 - An exit pairs with the entry just before it, for the same plate at the same garage.
 - Within one second, a car's exit comes before its entry. So a stay lasts at least a second, and a
   car that goes in and straight out shows as `no entry` and `parked`.
@@ -91,7 +93,8 @@ None.
   edits after its events, in turn.
 - Edits take their turns by time, then by gate as declared, then in script order. Those alike in
   time, gate and content are one, which has the turn of the first.
-- Edits go before any events that become final with them, even a late one that has only just arrived.
+- Edits go before any events that become final with them, even a late one that has only just
+  arrived.
 - An edit that finds no such event, waiting or final, still gets its line. It changes nothing, then
   or later.
 - A struck event isn't brought back by reporting it again, and such a report isn't counted as
@@ -99,9 +102,9 @@ None.
 - Striking a waiting event makes no correction. Striking a final one gives each finding that no
   longer follows a correction, straight after the edit's line, in the order of the car's passages.
   The last gives the new finding, if there is one, and any that gives none says `now  withdrawn`.
+- A report isn't `to arrive` if an amendment has already added its event.
 - An amended event keeps its time, direction and gate, and is marked "(amended)" in place of any
   "(handwritten)". It's paired at once if the struck one was final, and otherwise takes its place
   among those waiting. If the new plate has that event already, the old one is only struck.
 - `--misread N` gives each recorded event an N percent chance of a wrong plate, which is its own and
-  no real car's. Its gate amends it between ten minutes and six hours after it's keyed in. That's
-  counted from when it reaches the gate, even if a crash then keeps it on a slip.
+  no real car's. Its gate amends it between ten minutes and six hours after it's keyed in.

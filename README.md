@@ -2,8 +2,8 @@
 
 Simulated garage gates report cars going in and out, and simulated reconcilers pair those events
 into stays. The network loses, delays and repeats messages, and nodes crash and restart. A stay is
-final only once every gate at its garage vouches for that time, and later evidence becomes a
-correction that points back to it.
+final only once every gate at its garage vouches for that time, and later evidence or an edit
+becomes a correction that points back to it.
 
 ## Running it
 `stet build` writes the program to tmp/main.
@@ -12,6 +12,7 @@ correction that points back to it.
     tmp/main play examples/harbor.txt --until 10:00   # stop while a gate is silent
     tmp/main run                                      # made-up traffic and faults
     tmp/main run --quiet --silence G2.1               # one gate goes silent for good
+    tmp/main run --misread 10                         # some plates are misread, and amended later
     tmp/main run --quiet --seed 7 --visits 5000 --loss 40 --crashes 100
     tmp/main run --help
 
@@ -45,6 +46,29 @@ may have seconds, and hours go on past 24. An outage with no `until` never ends.
     09:00 south cut until 10:00             # the gate runs, but its link is down
     09:30 north crash until 09:45           # a gate or a reconciler
     07:55 r1 crash before-saving until 08:05    # at its next write; or after-saving
+    12:00 north void exit AB123 at 08:20
+    12:05 north amend entry AB1O8 at 08:00 to AB108
+
+### Edits
+The last two lines are edits. Each names an event by direction, plate and second, whichever gate of
+the garage saw it. A void strikes the event out, and an amendment also adds it under the new plate.
+An edit travels and is counted as an event is, and takes effect once every gate has vouched past the
+edit's own time. It then gets a line, and so does each finding that it corrects:
+
+    12:00:31  harbor #3  amend     AB1O8  out 09:00:00 to AB108, made 12:00:00 north
+    12:00:31  harbor #4  CORRECTS #1
+                was  no entry  AB1O8  out 09:00:00 south
+                now  withdrawn
+    12:00:31  harbor #5  stay      AB108  in 08:00:00 north, out 09:00:00 south (amended)
+
+If the garage doesn't hold the event by then, the line ends ": no such event", and nothing changes.
+
+Reporting a struck event again doesn't bring it back. So **a mistaken void is made good by a slip
+for a neighbouring second,** such as `12:30 north exit AB123 written 08:20:01`. A mistaken amendment can
+be amended back.
+
+`run --misread N` records N percent of events under a wrong plate, such as BAD001, and amends each
+between ten minutes and six hours later. The traffic is otherwise the same.
 
 ## How it works
 - **A gate** (src/gate.stet) numbers each event, saves it and sends it. Every 30 seconds it sends a
@@ -52,6 +76,9 @@ may have seconds, and hours go on past 24. An outage with no `until` never ends.
 - **A reconciler** (src/reconciler.stet) answers a watermark by asking for the events that it lacks.
   Events wait (src/garage.stet) until every gate's feed (src/feed.stet) is complete past their time,
   and are then paired (src/pairing.stet) into a ledger that only grows (src/ledger.stet).
+- **An edit** (src/edits.stet) is logged, sent and kept waiting like any event. When the gates vouch
+  for more time (src/settling.stet), the events that are due are gathered (src/batch.stet), the
+  edits that are due act on those and on the ledger, and then what's left is paired.
 - **After a crash,** a gate reads its log back. Cars that passed meanwhile are on handwritten slips,
   and it sends no watermark until those are keyed in. A reconciler replays its journal of reports,
   which gives the same lines again, since it shows no line before the report behind it is saved.
@@ -70,24 +97,30 @@ For each garage at a reconciler, whatever reports it's given and in whatever ord
   waiting events are filed oldest first.
 - No report changes or removes a line. A correction points to an earlier line that stated what it
   withdraws, and every finding that's contradicted gets one.
-- Only late evidence causes a correction: an event that's in the correction, and whose time every
-  gate had vouched for before it arrived.
-- An event that arrives under a new number stays held, and none is made up. It's either waiting or
-  filed, and only once, even if it was recorded twice.
+- Only late evidence or an edit causes a correction. Late evidence is an event that's in the
+  correction, and whose time every gate had vouched for before it arrived. An edit has just struck
+  an event of that car, or added one that's in the correction.
+- An event that arrives under a new number stays held until an edit strikes it, and then only an
+  amendment brings it back. It's either waiting or filed, and only once, even if it was recorded
+  twice. None is made up, and an amended one keeps its time, direction and gate.
+- An edit that has arrived has a line exactly when every gate vouches for its own time, and never
+  has two. Those that become final together go by time, gate and the order that they carry.
+- An edit finds its event exactly if that's held at its turn. It then strikes just that event, and
+  adds just the amended one. One that finds nothing leaves the same events held.
 - Read with its corrections, a ledger counts each stay or unmatched event exactly once if it follows
   from the filed events, and otherwise not at all. No entry or exit is in two of them, and each is
   in one, except the entry of a car that's still parked.
 - A watermark is answered with a request for exactly the events that are missing under it.
-- A gate's holdup counts exactly the waiting events that it doesn't vouch for, and gives its newest
-  watermark and how many events that lacks.
+- A gate's holdup counts exactly the waiting events and edits that it doesn't vouch for, and gives
+  its newest watermark and how many events that lacks.
 - Given its reconciler's spells of running, a gate counts as overdue exactly when they come to ten
   minutes since the time up to which it has vouched.
 
 For a reconciler:
 - Each report goes to its own garage, and leaves the others as they were.
 - A report has to be saved exactly when it's new, and one that isn't new changes nothing.
-- Restarted from its journal, it has the very same garages: the lines, the waiting events, and what
-  each gate has sent.
+- Restarted from its journal, it has the very same garages: the lines, the waiting events and edits,
+  and what each gate has sent.
 
 For a gate: it restarts with its whole log, and recording only adds to that. A watermark names its
 own gate and counts the whole log, and an event is sent and sent again under its own number.
@@ -103,27 +136,29 @@ For the simulation, on any scenario, network and crashes:
   minute are kept, and none is forgotten.
 - The operator is shown a line only once a restart would give it back. By the end they've been shown
   every line of every ledger, once, in order and under its own number, and no other.
-- A passage whose turn comes ends up in its gate's log or on a slip, and a slip is kept until it's in
-  the log.
+- A passage or an edit whose turn comes ends up in its gate's log or on a slip, and a slip is kept
+  until it's in the log.
 - No run goes past 10000:00:00, and one is refused for its length only if it would. It then exits
   with 2, and prints nothing to standard output.
 - A run exits with 0 only if the audit of that very run passed, with 1 if that failed, and with 3 if
   a write of its output failed.
 
 ### Where the proofs stop
-- They say what happens to a report that reaches a running reconciler, and not that any does, or that
-  the network leaves it as it was sent.
-- A line counts as shown once it's in the simulation's list of notices. They don't cover its wording.
+- They say what happens to a report that reaches a running reconciler, and not that any does, or
+  that the network leaves it as it was sent.
+- A line counts as shown once it's in the simulation's list of notices. They don't cover its
+  wording.
 - They cover calls that return, and so don't rule out a panic or running out of memory. `stet prove`
-  lists `Garage.after` and `new_garage` as assumed to return. Those only repeat, for the proofs, calls
-  of `Garage.receive` and `Garage.new` that the reconciler makes.
+  lists `Garage.after` and `new_garage` as assumed to return. Those only repeat, for the proofs,
+  calls of `Garage.receive` and `Garage.new` that the reconciler makes.
 - A crash is the simulated kind, which saves a record whole or not at all.
 
 ## What's checked on every run
 The audit has its own pairing and its own reading of the watermarks. From the disks and from what
 the operator was shown, it checks that no line came too soon, that a restart gives back the same
-lines, that each event in a journal is the one in its gate's log, and that the ledgers are exactly
-the pairing of the events that had become final.
+lines, that each event in a journal is the one in its gate's log, that each edit that was due took
+effect once, in turn and with the right result, and that the ledgers are exactly the pairing of the
+events that had become final, as edited.
 
 ## What's only tested
 - That slips are keyed in, and that every recorded event gets through to its garage in the end. The
@@ -131,6 +166,12 @@ the pairing of the events that had become final.
   really did.
 - That crashes and network faults alone cause no correction and no wrong line. In drawn runs, some
   stopped midway, the final lines and the watermarks are compared with what the cars did.
+- That crashes, network faults and `--misread` don't change the stays that a settled run ends with.
+  Drawn scripts full of edits are compared with a plain reading of the script, and misread traffic
+  with what the cars did.
+- That edits go before the events that become final with them, that an amended event takes the
+  struck one's place among those, and the order of an edit's corrections.
+- That a script's edits carry their script order, and that those that are alike are one.
 - That a gate's watermarks resume after its slips, and when.
 - When the operator is alerted, which gates the summary names and in what order, its totals, and all
   else that's printed.

@@ -223,3 +223,9 @@ test "however a reconciler crashes, its silent gate is reported on time, and no 
     and gate == chute
     and time == alert_due(scenario, outcome, :reconciler(1), vouched)
 }
+
+test "a mistaken void is made good by a slip for a neighbouring second" {
+  outcome = play("3:00 north void exit A at 2:00\n4:00 south exit A written 2:00:01")
+  expect outcome.garages[0].ledger.standing.keys() is [:stay(entry, exit)]
+    and (entry.time, exit.time) == (3600, 7201)
+}

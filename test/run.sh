@@ -24,8 +24,8 @@ done
 # Every plate is misread, and then some are, in a storm.
 expect_stays 50000 --hours 48 --misread 100 --crashes 20 --cuts 50
 for seed in $(seq 1 20); do
-  expect_stays 300 --seed "$seed" --hours 4 --loss 40 --repeat 40 --max-delay 5m --late 20 --crashes 80 \
-    --misread 30
+  expect_stays 300 --seed "$seed" --hours 4 --loss 40 --repeat 40 --max-delay 5m --late 20 \
+    --crashes 80 --misread 30
 done
 
 # Many events of one second, which become final together with an amendment of each.
