@@ -29,7 +29,12 @@ pub fn Edit.target(self) -> EventKey {
 }
 
 // The event that an amendment adds.
-pub fn Edit.replacement(self) -> EventKey? { EventKey { ..@target(), plate: try @new_plate } }
+pub fn Edit.replacement(self) -> EventKey? {
+  claim result?.plate == @new_plate
+  claim if result is some(event) { event.rank == @target().rank }
+
+  EventKey { ..@target(), plate: try @new_plate }
+}
 
 // The order in which a garage's edits take their turns.
 pub fn goes_before(a: Frozen<Edit>, b: Frozen<Edit>) -> Bool {

@@ -19,6 +19,16 @@ pub fn Record.gate(self) -> GateId {
 
 // The record as an attendant writes it down, while its gate can't take it.
 pub fn Record.as_slip(self) -> Record {
+  // It's the same event at the same gate, and an edit keeps even its own time.
+  claim if self is :passage(seen) {
+    result is :passage(slip)
+      and slip.key() == seen.key()
+      and slip.gate == seen.gate
+      and slip.source == :handwritten
+  } else {
+    result == self
+  }
+
   match self {
     :passage(passage) => :passage(Passage { ..passage, source: :handwritten })
     :edit(_) => self
