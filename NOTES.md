@@ -1,9 +1,12 @@
 # Notes
 
 ## Open questions about the spec
-- **When is a misread event "keyed in", if its gate is down?** Here its amendment's ten minutes to
-  six hours count from when it reaches the gate, though a crash may keep it on a slip for longer. So
-  the amendment can be made before that slip is keyed in. It still finds its event.
+- **May a crash change which reads are doubles?** The ticket for `--double-reads` says that a slip
+  is never ignored and isn't a kept read, and cars that pass a crashed gate go on slips. But take an
+  entry that's read at 08:00:00 and 08:00:02. If a crash made either read such a slip, the stay
+  would begin at 08:00:02 and not 08:00:00, which breaks rule 10. So here a read is judged first,
+  whatever state its gate is in: a double gets no slip, and a kept read counts even if it then goes
+  on one. `written` slips are just as the ticket says. The other answer needs an exception to rule 10.
 
 ## Rules that must always hold
 1. **No stay is final too soon.** It waits until every gate at its garage has a watermark past its
@@ -25,6 +28,8 @@
    edited,** and no entry or exit is in two findings.
 10. **Crashes and network faults don't change the stays that a settled run ends with,** if no edit
     is timed before the script line of its event. Nor does `--misread`.
+11. **Only a double is ignored,** and each one that's ignored is shown once.
+12. **Without `--double-reads`, or with 0, nothing is ignored,** not even a repeat in the same second.
 
 ## Other rules that a user would notice
 - A watermark vouches for the time before its own second. So one of 10:00:00 settles an exit at
@@ -107,4 +112,16 @@
   "(handwritten)". It's paired at once if the struck one was final, and otherwise takes its place
   among those waiting. If the new plate has that event already, the old one is only struck.
 - `--misread N` gives each recorded event an N percent chance of a wrong plate, which is its own and
-  no real car's. Its gate amends it between ten minutes and six hours after it's keyed in.
+  no real car's. Its gate amends it between ten minutes and six hours after it reaches the gate,
+  even if a crash keeps it on a slip for longer. The amendment still finds its event.
+
+### Double reads
+- A gate's reads are judged by time, and then in script order. Each is compared with just the last
+  read of its plate that the gate kept, so in, out and in again has no double, however quick.
+- A crash doesn't make a gate forget the reads that it kept, and a double is shown even while its
+  gate is down.
+- A double isn't a write, so it doesn't set off a crash `before-saving` or `after-saving`.
+- A double is in no total, but it can be the last thing in a scenario, and so set when the run ends.
+- Edits have no bearing on what's ignored. Voiding the kept read doesn't bring its double back, and
+  an edit can't find an ignored read. One that names a double in the kept read's own second finds
+  the kept read.
