@@ -27,6 +27,10 @@ fn describe_notice(layout: Layout, notice: Notice) -> Text {
     :restarted(node) => "{node_name(layout, node)} restarts"
     :overdue(gate, holdup) => "HELD UP at {describe_holdup(layout, gate, holdup)}"
     :caught_up(gate) => "{gate_name(layout, gate)} has caught up"
+    :double_of(kept) => {
+      event = "{kept.plate} {way(kept.direction)} {show(kept.time)}"
+      "{gate_name(layout, kept.gate)} ignores a double of {event}"
+    }
   }
 }
 

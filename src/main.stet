@@ -2,6 +2,7 @@ import cli
 import io
 import system
 import ./audit
+import ./camera { Window }
 import ./clock { Time }
 import ./display
 import ./network { Faults, Percent }
@@ -22,8 +23,14 @@ data Options {
 }
 
 type Command =
-  | run(traffic.Plan)             // run on made-up traffic
-  | play(script: cli.FileOrDash)  // play a script of cars and faults
+  | run(traffic.Plan)                   // run on made-up traffic
+  | play(script: cli.FileOrDash, Play)  // play a script of cars and faults
+
+data Play {
+  double_reads: Window = 0,  // ignore a camera's repeat of a read within this many seconds
+}
+
+Play is cli.Cli
 
 type Span = Duration where it >= 1s, "has to be at least 1s"
 
@@ -63,7 +70,7 @@ fn load(options: Options) -> Scenario {
     :run(plan) => traffic.generate(plan, options.seed) catch e {
       fail BadInput { message: "--silence: there's no gate named {e.name}" }
     }
-    :play(file) => read_script(file)
+    :play(file, play) => Scenario { ..read_script(file), double_reads: play.double_reads }
   }
 }
 

@@ -1,4 +1,5 @@
 // What a simulation is given: the garages, and what happens to them.
+import ./camera { Window }
 import ./clock { Time }
 import ./edits { Edit }
 import ./machine { Onset }
@@ -18,7 +19,11 @@ pub type Incident =
   | cut(GateId, until: Time?)  // The gate goes on recording, but its link is down.
   | crash(Node, Onset, until: Time?)
 
-pub data Scenario { layout: Layout = Layout {}, incidents: List<(Time, Incident)> = [] }
+pub data Scenario {
+  layout: Layout = Layout {},
+  incidents: List<(Time, Incident)> = [],
+  double_reads: Window = 0,  // at every gate
+}
 
 pub fn Layout.gates_of(self, garage: Size) -> List<GateId> {
   List.filled_by(@sites[garage].gates.size, lane => GateId { garage, lane })

@@ -1,5 +1,6 @@
 // Runs a scenario. This hosts the nodes: it saves and sends for them, and crashes them on cue.
 import ./agenda { Agenda }
+import ./camera { Camera }
 import ./clock { Time }
 import ./edits { Edit }
 import ./garage { Garage, Holdup }
@@ -7,7 +8,7 @@ import ./gate { Gate }
 import ./ledger { Line }
 import ./machine { Machine }
 import ./network { Faults, Network, Tally }
-import ./passage { EventKey, GateId }
+import ./passage { EventKey, GateId, Passage }
 import ./protocol { Record, Report, Request }
 import ./reconciler { Reconciler, replay }
 import ./scenario { Incident, Layout, Node, Scenario }
@@ -33,6 +34,7 @@ pub type Notice =
   | restarted(Node)
   | overdue(GateId, Holdup)
   | caught_up(GateId)
+  | double_of(kept: Passage)
 
 pub data Outcome {
   end: Time,
@@ -55,7 +57,12 @@ type Event =
   | key_in_slips(GateId)
   | check_gates
 
-data Booth { machine: Machine<Gate, Record>, cut_until: Time = 0, slips: List<Record> = [] }
+data Booth {
+  machine: Machine<Gate, Record>,
+  camera: Camera,  // apart from the machine, or a crash could let a double in and change a stay
+  cut_until: Time = 0,
+  slips: List<Record> = [],
+}
 
 type World {
   layout: Layout,
@@ -198,7 +205,11 @@ fn World.new(scenario: Scenario, network: Network) -> World {
   }
 
   for gate in layout.gates() {
-    world.booths[gate] = Booth { machine: Machine.new(Gate.start(gate, [])) }
+    world.booths[gate] = Booth {
+      machine: Machine.new(Gate.start(gate, [])),
+      camera: Camera(scenario.double_reads),
+    }
+
     world.agenda.add(0, :send_watermark(gate))
   }
 
@@ -240,7 +251,7 @@ fn World.handle(edit self, event: Event) {
   }
 
   match event {
-    :incident(:passage(passage)) => @record(:passage(passage))
+    :incident(:passage(passage)) => @record_unless_double(passage)
     :incident(:edit(change)) => @record(:edit(change))
     :incident(:cut(gate, until)) => {
       end = until else end_of_time
@@ -316,6 +327,13 @@ fn World.send(edit self, gate: GateId, arrival: Event) {
   }
 
   for time in @network.arrivals(@now, @now < @booths[gate].cut_until) { @agenda.add(time, arrival) }
+}
+
+fn World.record_unless_double(edit self, passage: Passage) {
+  match @booths[passage.gate].camera.screen(passage) {
+    some(kept) => @note(:double_of(kept))
+    none => @record(:passage(passage))
+  }
 }
 
 // If the gate can't confirm a record, the attendant writes a slip. A gate that crashed just after
