@@ -1,6 +1,12 @@
-import ./clock { Time }
+import random
+import ./audit { Visit, visit_of }
+import ./clock { Time, show }
+import ./network { Faults }
 import ./passage { Direction }
 import ./samples { seen }
+import ./scenario { Scenario }
+import ./script
+import ./simulation { Notice, Outcome }
 
 // The time of each double, and of the read that it repeats.
 fn doubles(window: Window, passages: [Passage]) -> List<(Time, Time)> {
@@ -31,4 +37,87 @@ test "a slip isn't ignored, and neither starts a window nor ends one" {
   slip = Passage { ..seen(each(Direction.all), 11), source: :handwritten }
   expect doubles(5, [slip, slip, seen(:entry, 12)]).is_empty()
   expect doubles(5, [seen(:entry, 10), slip, seen(:entry, 12)]) == [(12, 10)]
+}
+
+// Two cars are read again and again within two minutes, among slips, edits and short crashes. The
+// lines aren't in order of time, and no edit is timed before an event's line.
+fn flurry(seed: Int, window: Window) -> Scenario {
+  var rng = random.new(seed), story = "garage g on r has a b\ngarage h on r has c\n"
+  for _ in 0..80 {
+    time = rng.below(120)
+    gate = ["a", "b", "c"][rng.below(3)]
+    event = "{["entry", "exit"][rng.below(2)]} {["A", "B"][rng.below(2)]}"
+    story.add("{show(time)} {gate} {event}\n")
+
+    soon = time + rng.below(4)
+    onset = ["", "before-saving", "after-saving"][rng.below(3)]
+    story.add(match rng.below(10) {
+      0 => "{show(soon)} {gate} {event} written {show(rng.between(time, soon))}\n"
+      1 => "0:03 {gate} void {event} at {show(soon)}\n"
+      2 => "0:03 {gate} amend {event} at {show(soon)} to C\n"
+      3 | 4 => "{show(soon)} {gate} crash {onset} until {show(soon + rng.between(1, 10))}\n"
+      else => "{show(soon)} {gate} {event}\n"
+    })
+  }
+
+  scenario = script.parse(story) catch _ { panic("bad script") }
+  Scenario { ..scenario, double_reads: window }
+}
+
+// A plain model, which searches all the reads that were kept. It returns the scenario with its
+// doubles deleted and the option off, and a notice for each double.
+fn delete_doubles(scenario: Scenario) -> (Scenario, List<(Time, Notice)>) {
+  var rest = Scenario { layout: scenario.layout }
+  var kept = List<Passage>(), notices = List<(Time, Notice)>()
+  for (time, incident) in scenario.incidents.sorted_by(((time, _)) => time) {
+    if incident is :passage(passage) and passage.source == :camera {
+      alike = kept.filter(other => other.gate == passage.gate and other.plate == passage.plate)
+      if scenario.double_reads > 0
+          and alike.last() is some(last)
+          and last.direction == passage.direction
+          and time <= last.time + scenario.double_reads {
+        notices.push((time, :double_of(last)))
+        continue
+      }
+
+      kept.push(passage)
+    }
+
+    rest.incidents.push((time, incident))
+  }
+
+  (rest, notices)
+}
+
+test "a run is the same as if its doubles were deleted, but for a notice of each" (
+  seed: Int,
+  window: Window,
+) {
+  set_time_limit(120s)
+  scenario = flurry(seed, window)
+  (rest, notices) = delete_doubles(scenario)
+  faults = Faults { loss: 30, repeat: 30, max_delay: 60 }
+  var outcome = simulation.run(scenario, faults, seed, until: 900)
+  audit.check(scenario.layout, outcome)
+  expect outcome.notices.filter(((_, notice)) => notice is :double_of(_)) == notices
+
+  outcome.notices.retain(((_, notice)) => notice is not :double_of(_))
+  plain = simulation.run(rest, faults, seed, until: 900)
+  expect outcome.notices == plain.notices and outcome.messages == plain.messages
+  expect outcome.gate_logs == plain.gate_logs and outcome.slips == plain.slips
+}
+
+fn visits(outcome: Outcome) -> List<Set<Visit>> {
+  outcome.garages.map(garage => Set.of(garage.ledger.standing.keys().map(visit_of)))
+}
+
+test "crashes and network faults don't change the stays, though doubles are ignored" (
+  seed: Int,
+  window: Window,
+) {
+  set_time_limit(120s)
+  stormy = flurry(seed, window)
+  incidents = stormy.incidents.filter(((_, incident)) => incident is not :crash(_, _, _))
+  expect visits(simulation.run(stormy, Faults { loss: 30, repeat: 30, max_delay: 60 }, seed))
+    == visits(simulation.run(Scenario { ..stormy, incidents }, Faults {}, seed))
 }

@@ -229,3 +229,25 @@ test "a mistaken void is made good by a slip for a neighbouring second" {
   expect outcome.garages[0].ledger.standing.keys() is [:stay(entry, exit)]
     and (entry.time, exit.time) == (3600, 7201)
 }
+
+// The entry is read again three seconds later.
+fn play_with_double(more: Str) -> Outcome {
+  scenario = script.parse("{visit}\n1:00:03 north entry A\n{more}") catch _ { panic("bad script") }
+  run(Scenario { ..scenario, double_reads: 5 }, Faults {}, 1)
+}
+
+test "a crash at a kept read, at its double or between them doesn't move the stay's entry" {
+  (start, end) =
+    each(("0:59:59", "1:00:02"), ("0:59:59", "1:10"), ("1:00:01", "1:00:02"), ("1:00:01", "1:10"))
+  onset = each("", "before-saving", "after-saving")
+  outcome = play_with_double("{start} north crash {onset} until {end}")
+  expect outcome.has_just_the_stay()
+  doubles = outcome.notices.filter(((_, notice)) => notice is :double_of(_))
+  expect doubles is [(3603, :double_of(kept))] and kept.time == 3600
+}
+
+test "a double isn't a write that a gate can crash at" {
+  onset = each("before-saving", "after-saving")
+  outcome = play_with_double("1:00:01 north crash {onset} until 1:10")
+  expect not outcome.notices.any(((_, notice)) => notice is :crashed(_))
+}

@@ -35,6 +35,16 @@ awk 'BEGIN {
 }' | "$PROGRAM" play - > out
 [ "$(grep -c '^  g  Y[0-9]*  in 01:00:00 a (amended)$' out)" = 100000 ]
 
+# Many cars that are each read twice on the way in, and one that's read every second for a day.
+awk 'BEGIN {
+  print "garage g on r has a"
+  for (i = 0; i < 100000; i++) print "1:00 a entry x" i "\n1:01 a entry x" i "\n2:00 a exit x" i
+  for (t = 0; t < 86400; t++) printf "%d:%02d:%02d a exit stuck\n", t / 3600, t / 60 % 60, t % 60
+}' | "$PROGRAM" play - --double-reads 60 > out
+[ "$(grep -c '^01:01:00  gate a ignores a double of X[0-9]* in 01:00:00$' out)" = 100000 ]
+[ "$(grep -c 'stay      X[0-9]*  in 01:00:00 a, out 02:00:00 a$' out)" = 100000 ]
+[ "$(grep -c 'ignores a double of STUCK' out)" = $((86400 - 1417)) ]  # One in 61 is kept.
+
 # The longest run that's allowed, by --until and then by a script.
 expect_stays 200 --garages 1 --gates 1 --until 10000:00:00
 printf 'garage g on r has a\n1:00 a entry x\n9998:56 a exit x\n' | "$PROGRAM" play - > out
