@@ -135,6 +135,14 @@ type World {
     }
   }
 
+// Each gate goes by its own reads alone, and has a record of all that it kept. This only holds
+// between steps, since a read is kept just before it's recorded.
+spec fn World.has_kept_reads(self) -> Bool {
+  every gate, booth in @booths {
+    every kept in booth.camera.kept { kept.gate == gate and @has_record_of(:passage(kept)) }
+  }
+}
+
 // The record is in its gate's log, or there's a slip for it, keyed in or not.
 spec fn World.has_record_of(self, record: Record) -> Bool {
   slip = record.as_slip()
@@ -149,6 +157,17 @@ pub spec fn shown(notices: [(Time, Notice)], garage: Size) -> [Line] {
   } else {
     []
   })
+}
+
+// Each double that the operator has been shown: when that was, and the read that it repeats.
+spec fn doubles_shown(notices: [(Time, Notice)]) -> [(Time, Passage)] {
+  notices.flat_map(((time, notice)) => if notice is :double_of(kept) { [(time, kept)] } else { [] })
+}
+
+// The kept read that this event would be a double of.
+spec fn World.original_of(self, event: Event) -> Passage? {
+  :incident(:passage(passage)) = event else return none
+  (try @booths.get(passage.gate)).camera.original_of(passage)
 }
 
 spec fn saved_lines(garage: Size, gate_count: Size, journal: [Report]) -> [Line] {
@@ -173,6 +192,11 @@ pub fn run(scenario: Scenario, faults: Faults, seed: Int, until: Time? = none) -
   claim before Agenda.next(_, last) { last <= 10_000 * 3600 }
   claim before World.handle(stepped, _) { stepped.now <= 10_000 * 3600 }
 
+  // Every gate has the window that was asked for, so with 0 none ignores anything.
+  claim before World.handle(stepped, _) {
+    every _, booth in stepped.booths { booth.camera.window == scenario.double_reads }
+  }
+
   // A run is refused for its own end, and not for any later time in the scenario.
   claim fails == ((until else (scenario.last_time() + 3600 + 4 * faults.max_delay)) > 10_000 * 3600)
 
@@ -181,6 +205,9 @@ pub fn run(scenario: Scenario, faults: Faults, seed: Int, until: Time? = none) -
 
   var world = World(scenario, Network(faults, seed))
   while world.agenda.next(end) is some((time, event)) {
+    invariant world.has_kept_reads()
+    invariant every _, booth in world.booths { booth.camera.window == scenario.double_reads }
+
     world.now = time
     world.handle(event)
   }
@@ -218,9 +245,19 @@ fn World.new(scenario: Scenario, network: Network) -> World {
 }
 
 fn World.handle(edit self, event: Event) {
+  proved require @has_kept_reads()
+  claim @has_kept_reads()
+
   // A car that goes by is recorded, whatever state its gate and its link are in. So is an edit.
-  claim if event is :incident(:passage(passage)) { @has_record_of(:passage(passage)) }
+  // **Only a double is ignored,** and then that gate has the same car on record, moments before.
   claim if event is :incident(:edit(change)) { @has_record_of(:edit(change)) }
+  claim if event is :incident(:passage(passage)) {
+    kept = (old self).original_of(event) else passage
+    @has_record_of(:passage(kept))
+      and (kept.plate, kept.direction, kept.gate)
+        == (passage.plate, passage.direction, passage.gate)
+      and 0 <= passage.time - kept.time <= @booths[passage.gate].camera.window
+  }
 
   // A reconciler saves a report just as it arrived, and nothing else.
   claim @reconcilers.size == old @reconcilers.size
@@ -248,6 +285,23 @@ fn World.handle(edit self, event: Event) {
       and uptime.spells
         == before.spells
           + if is_kept { [Spell { start: before.changed_at, end: @now }] } else { [] }
+  }
+
+  // **Each double is shown once,** and isn't saved or sent.
+  claim doubles_shown(@notices)
+    == doubles_shown(old @notices)
+      + if (old self).original_of(event) is some(kept) { [(@now, kept)] } else { [] }
+  claim if (old self).original_of(event) is not none {
+    identical(self, World { ..old self, notices: @notices })
+  }
+
+  // No crash, edit or other gate has any bearing on what a camera ignores.
+  claim every gate, booth in old @booths {
+    if event is :incident(:passage(passage)) and passage.gate == gate {
+      @booths[gate].camera.has_screened(booth.camera, passage)
+    } else {
+      identical(@booths[gate].camera, booth.camera)
+    }
   }
 
   match event {
@@ -285,7 +339,12 @@ fn World.handle(edit self, event: Event) {
     }
     :key_in_slips(gate) => @key_in_slips(gate)
     :check_gates => {
-      for gate in @layout.gates() { @check(gate) }
+      for gate in @layout.gates() {
+        invariant doubles_shown(@notices) == doubles_shown(old @notices)
+
+        @check(gate)
+      }
+
       @agenda.add(@now + check_interval, event)
     }
   }
@@ -330,6 +389,8 @@ fn World.send(edit self, gate: GateId, arrival: Event) {
 }
 
 fn World.record_unless_double(edit self, passage: Passage) {
+  claim identical(@reconcilers, old @reconcilers) and identical(@uptimes, old @uptimes)
+
   match @booths[passage.gate].camera.screen(passage) {
     some(kept) => @note(:double_of(kept))
     none => @record(:passage(passage))
@@ -342,6 +403,8 @@ fn World.record(edit self, record: Record) {
   // **Never lost.** The record ends up in the gate's log or on a slip.
   claim @booths[record.gate()].machine.disk == (old @booths)[record.gate()].machine.disk + [record]
     or @booths[record.gate()].slips == (old @booths)[record.gate()].slips + [record.as_slip()]
+  claim identical(@reconcilers, old @reconcilers) and identical(@uptimes, old @uptimes)
+  claim doubles_shown(@notices) == doubles_shown(old @notices)
 
   edit booth = @booths[record.gate()]
   slip = record.as_slip()
@@ -354,10 +417,13 @@ fn World.record(edit self, record: Record) {
 
 // If the gate is down again, or crashes at one of them, the rest go back on slips.
 fn World.key_in_slips(edit self, gate: GateId) {
-  claim identical(@uptimes, old @uptimes)
+  claim identical(@reconcilers, old @reconcilers) and identical(@uptimes, old @uptimes)
+  claim doubles_shown(@notices) == doubles_shown(old @notices)
 
   slips = replace(edit @booths[gate].slips, [])
   for at, slip in slips {
+    invariant identical(@reconcilers, old @reconcilers) and identical(@uptimes, old @uptimes)
+    invariant doubles_shown(@notices) == doubles_shown(old @notices)
     invariant every record: Record {
       if (old self).has_record_of(record) {
         @has_record_of(record) or slips[at..].has(record.as_slip())
@@ -369,6 +435,13 @@ fn World.key_in_slips(edit self, gate: GateId) {
 }
 
 fn World.deliver(edit self, report: Report) {
+  claim @reconcilers.size == old @reconcilers.size
+  claim every at, machine in old @reconcilers {
+    @reconcilers[at].disk == machine.disk or @reconcilers[at].disk == machine.disk + [report]
+  }
+
+  claim doubles_shown(@notices) == doubles_shown(old @notices)
+
   gate = report.sender()
   at = @layout.sites[gate.garage].reconciler
   edit node = @reconcilers[at].node else return
@@ -392,6 +465,8 @@ fn World.restart_gate(edit self, gate: GateId) {
 }
 
 fn World.restart_reconciler(edit self, at: Size) {
+  claim doubles_shown(@notices) == doubles_shown(old @notices)
+
   if not @reconcilers[at].end_outage(@now) { return }
   @uptimes[at].restart(@now)
   @note(:restarted(:reconciler(at)))
@@ -401,6 +476,7 @@ fn World.restart_reconciler(edit self, at: Size) {
 // Rebuilds a reconciler from its disk, and shows any lines that a crash kept it from showing.
 fn World.reload(edit self, at: Size) {
   claim identical(@layout, old @layout) and @reconcilers.size == old @reconcilers.size
+  claim doubles_shown(@notices) == doubles_shown(old @notices)
   claim every garage, site in @layout.sites {
     if site.reconciler == at or (old self).has_shown_all(garage) { @has_shown_all(garage) }
   }
@@ -408,6 +484,8 @@ fn World.reload(edit self, at: Size) {
   @reconcilers[at].node = @recover(at, @reconcilers[at].disk)
   garages = @layout.gate_counts(at).keys()
   for done, garage in garages {
+    invariant doubles_shown(@notices) == doubles_shown(old @notices)
+
     // The garages at other reconcilers stay as they were, and this one's catch up in turn.
     invariant every other, site in @layout.sites {
       if (site.reconciler != at and (old self).has_shown_all(other)) or garages[..done].has(other) {
@@ -432,6 +510,7 @@ spec fn World.has_shown_all(self, garage: Size) -> Bool {
 // The operator reads each ledger from where they left off, so a restart shows no line twice.
 fn World.show_new_lines(edit self, garage: Size) {
   claim identical(self, World { ..old self, notices: @notices, lines_shown: @lines_shown })
+  claim doubles_shown(@notices) == doubles_shown(old @notices)
   claim every other: Size {
     if other == garage or (old self).has_shown_all(other) { @has_shown_all(other) }
   }
@@ -440,6 +519,7 @@ fn World.show_new_lines(edit self, garage: Size) {
   node = machine.node else panic("only a running reconciler shows lines")
   lines = node.garages[garage].ledger.lines
   for position in @lines_shown[garage]..lines.size {
+    invariant doubles_shown(@notices) == doubles_shown(old @notices)
     invariant @lines_shown == (old @lines_shown).with_item_at(garage, position)
     invariant shown(@notices, garage) == lines[..position]
     invariant every other: Size {
@@ -455,6 +535,8 @@ fn World.show_new_lines(edit self, garage: Size) {
 // Tells the operator once when a gate is overdue, and once when it has caught up. That doesn't
 // depend on anything waiting here, since the stays may all be stuck behind the gate itself.
 fn World.check(edit self, gate: GateId) {
+  claim doubles_shown(@notices) == doubles_shown(old @notices)
+
   at = @layout.sites[gate.garage].reconciler
   node = @reconcilers[at].node else return
   if @overdue.has(gate) {
@@ -472,9 +554,11 @@ fn World.check(edit self, gate: GateId) {
 fn World.finish(take self) -> Outcome {
   claim result.matches_what_was_shown(old @layout)
   claim (old @notices).is_prefix_of(result.notices)
+  claim doubles_shown(result.notices) == doubles_shown(old @notices)
 
   down = @layout.nodes().filter(node => not @is_up(node))
   for at in 0..@reconcilers.size {
+    invariant doubles_shown(@notices) == doubles_shown(old @notices)
     invariant every garage, site in @layout.sites {
       if site.reconciler < at { @has_shown_all(garage) }
     }
