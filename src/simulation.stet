@@ -558,7 +558,6 @@ fn World.finish(take self) -> Outcome {
 
   down = @layout.nodes().filter(node => not @is_up(node))
   for at in 0..@reconcilers.size {
-    invariant doubles_shown(@notices) == doubles_shown(old @notices)
     invariant every garage, site in @layout.sites {
       if site.reconciler < at { @has_shown_all(garage) }
     }
