@@ -10,6 +10,7 @@ becomes a correction that points back to it.
 
     tmp/main play examples/harbor.txt                 # one day, written by hand
     tmp/main play examples/harbor.txt --until 10:00   # stop while a gate is silent
+    tmp/main play day.txt --double-reads 5            # ignore a camera's repeats within 5 seconds
     tmp/main run                                      # made-up traffic and faults
     tmp/main run --quiet --silence G2.1               # one gate goes silent for good
     tmp/main run --misread 10                         # some plates are misread, and amended later
@@ -70,7 +71,24 @@ be amended back.
 `run --misread N` records N percent of events under a wrong plate, such as BAD001, and amends each
 between ten minutes and six hours later. The traffic is otherwise the same.
 
+### Double reads
+A camera sometimes reads one car twice, which leaves a false `no exit` or `no entry`. With
+`play --double-reads N`, a gate ignores a read if the last one that it kept of that plate was in the
+same direction, and from 0 to N seconds before. N is a whole number up to 60, and the default of 0
+ignores nothing. A double isn't saved, sent or counted, and starts no N seconds of its own. The
+timeline shows it at its own time, with the time of the kept read:
+
+    08:00:02  gate north ignores a double of AB123 in 08:00:00
+
+Each gate goes by its own reads alone, so **keep N shorter than a car needs to leave by another gate
+and come back.** Otherwise its second entry is ignored.
+
+A `written` slip is never ignored, and doesn't count as a kept read. Edits have no bearing on what's
+ignored, and nor do crashes: a car that's read twice at a crashed gate goes on one slip.
+
 ## How it works
+- **A camera** (src/camera.stet) picks out the doubles before its gate records anything. What it
+  remembers outlasts the gate's crashes.
 - **A gate** (src/gate.stet) numbers each event, saves it and sends it. Every 30 seconds it sends a
   watermark: "everything before this time is among my first N events".
 - **A reconciler** (src/reconciler.stet) answers a watermark by asking for the events that it lacks.
@@ -136,8 +154,12 @@ For the simulation, on any scenario, network and crashes:
   minute are kept, and none is forgotten.
 - The operator is shown a line only once a restart would give it back. By the end they've been shown
   every line of every ledger, once, in order and under its own number, and no other.
-- A passage or an edit whose turn comes ends up in its gate's log or on a slip, and a slip is kept
-  until it's in the log.
+- A passage or an edit whose turn comes ends up in its gate's log or on a slip, unless it's a double,
+  and a slip is kept until it's in the log.
+- A read is ignored exactly if it's a double, going by the scenario's N and the reads that its own
+  gate has kept so far. The read that it repeats is then in that gate's log or on a slip. No crash,
+  edit or `written` slip has a bearing on that, and with 0 nothing is ignored.
+- A double is shown once, at its turn, and changes nothing else. Nothing else is shown as a double.
 - No run goes past 10000:00:00, and one is refused for its length only if it would. It then exits
   with 2, and prints nothing to standard output.
 - A run exits with 0 only if the audit of that very run passed, with 1 if that failed, and with 3 if
@@ -172,6 +194,9 @@ events that had become final, as edited.
 - That edits go before the events that become final with them, that an amended event takes the
   struck one's place among those, and the order of an edit's corrections.
 - That a script's edits carry their script order, and that those that are alike are one.
+- That reads take their turns by time and then in script order, that `--double-reads` sets the
+  scenario's N, and that crashes and network faults don't change the stays with it on. Drawn runs
+  are compared with the same script with its doubles deleted, and with its crashes deleted.
 - That a gate's watermarks resume after its slips, and when.
 - When the operator is alerted, which gates the summary names and in what order, its totals, and all
   else that's printed.
