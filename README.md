@@ -109,67 +109,76 @@ Logs and journals are never trimmed, and a restart replays the whole journal. A 
 a week take about 30 seconds and 3.3 GB, and `run --until 10000:00` about 5 seconds and 1 GB.
 
 ## What's proved
-For each garage at a reconciler, whatever reports it's given and in whatever order:
-- No entry or exit is in a final line until every gate at its garage has sent a watermark past it,
-  and the events which that watermark covers have arrived. None is kept waiting after that, and
-  waiting events are filed oldest first.
-- No report changes or removes a line. A correction points to an earlier line that stated what it
-  withdraws, and every finding that's contradicted gets one.
-- Only late evidence or an edit causes a correction. Late evidence is an event that's in the
-  correction, and whose time every gate had vouched for before it arrived. An edit has just struck
-  an event of that car, or added one that's in the correction.
-- An event that arrives under a new number stays held until an edit strikes it, and then only an
-  amendment brings it back. It's either waiting or filed, and only once, even if it was recorded
-  twice. None is made up, and an amended one keeps its time, direction and gate.
-- An edit that has arrived has a line exactly when every gate vouches for its own time, and never
-  has two. Those that become final together go by time, gate and the order that they carry.
-- An edit finds its event exactly if that's held at its turn. It then strikes just that event, and
-  adds just the amended one. One that finds nothing leaves the same events held.
-- Read with its corrections, a ledger counts each stay or unmatched event exactly once if it follows
-  from the filed events, and otherwise not at all. No entry or exit is in two of them, and each is
-  in one, except the entry of a car that's still parked.
-- A watermark is answered with a request for exactly the events that are missing under it.
-- A gate's holdup counts exactly the waiting events and edits that it doesn't vouch for, and gives
-  its newest watermark and how many events that lacks.
-- Given its reconciler's spells of running, a gate counts as overdue exactly when they come to ten
-  minutes since the time up to which it has vouched.
+An *event* is an entry or an exit, and a *finding* is a stay, a `no exit` or a `no entry`. A *report*
+is a gate's message: an event, an edit or a watermark. A gate *vouches* for a time once its
+reconciler has a watermark past that time, and all the events which that watermark covers.
+
+For each garage, whatever reports reach its reconciler and in whatever order:
+- No event is in a final line until every gate at its garage vouches for its time. None is kept
+  waiting after that, and waiting events are paired oldest first.
+- No line is changed or removed. Every finding that's contradicted gets a correction, which points
+  to the earlier line that stated it.
+- Only late evidence or an edit causes a correction. Late evidence is an event that arrives after
+  every gate has vouched for its time, and the correction includes it. An edit's correction is about
+  the car whose event it struck, or includes the amended event.
+- An event that has arrived is either waiting or final, and counts once, even if it was recorded
+  twice. It stays until an edit strikes it, and then only an amendment brings it back.
+- No event is made up, and an amended one keeps its time, direction and gate.
+- An edit that has arrived gets one line, exactly when every gate vouches for the edit's own time.
+  Edits that become final together go by time, and then by gate.
+- An edit finds its event exactly if that's waiting or final at its turn. It then strikes just that
+  event, and adds just the amended one, unless the new plate has it already. An edit that finds
+  nothing changes no event.
+- Read with their corrections, the lines give each finding that follows from the final events once,
+  and no other. Each final event is in just one finding, except the entry of a car that's still
+  parked.
+- A watermark is answered with a request for exactly the events that it covers and that are missing.
+- A holdup's numbers are right: how many events and edits wait for the gate, its newest watermark,
+  and how many of that watermark's events are missing.
+- A gate counts as overdue exactly when its reconciler's running time comes to ten minutes, since
+  the time up to which the gate has vouched.
 
 For a reconciler:
 - Each report goes to its own garage, and leaves the others as they were.
-- A report has to be saved exactly when it's new, and one that isn't new changes nothing.
+- It saves a report exactly when that's new, and one that isn't new changes nothing.
 - Restarted from its journal, it has the very same garages: the lines, the waiting events and edits,
   and what each gate has sent.
 
 For a gate: it restarts with its whole log, and recording only adds to that. A watermark names its
-own gate and counts the whole log, and an event is sent and sent again under its own number.
+own gate and counts the whole log, and an event keeps its number when it's sent again.
 
 For the simulation, on any scenario, network and crashes:
 - Between steps, each running node's log or journal is exactly what's on its disk, and disks are
   only added to. A gate sends no event that it hasn't saved.
-- A gate sends a watermark only when every slip that it has is in the log that the watermark counts.
-- A report that reaches a running reconciler is taken in, unless that crashes on it. A journal gets
-  nothing but reports, just as they arrived.
+- A gate sends no watermark while it has a slip that isn't in its log.
+- A report that reaches a running reconciler is taken in, unless the reconciler crashes on it. A
+  journal gets nothing but reports, just as they arrived.
 - A reconciler waits for as many gates as its garage has in the scenario.
-- A reconciler's spells of running go from a start to the next crash. Just those that lasted a
-  minute are kept, and none is forgotten.
+- A reconciler's running time goes from each start to the next crash. A spell that a crash ended
+  counts exactly if it lasted at least a minute.
 - The operator is shown a line only once a restart would give it back. By the end they've been shown
   every line of every ledger, once, in order and under its own number, and no other.
-- A passage or an edit whose turn comes ends up in its gate's log or on a slip, unless it's a double,
-  and a slip is kept until it's in the log.
-- A read is ignored exactly if it's a double, going by the scenario's N and the reads that its own
-  gate has kept so far. The read that it repeats is then in that gate's log or on a slip. No crash,
-  edit or `written` slip has a bearing on that, and with 0 nothing is ignored.
-- A double is shown once, at its turn, and changes nothing else. Nothing else is shown as a double.
-- No run goes past 10000:00:00, and one is refused for its length only if it would. It then exits
-  with 2, and prints nothing to standard output.
+- An event or edit that reaches its gate goes in the log or on a slip, unless it's a double. A slip
+  is kept until it's in the log.
+- A read is ignored exactly if it's a double of the last read of that plate that its own gate kept.
+  The kept read is then in that gate's log or on a slip. No crash, edit or `written` slip has a
+  bearing on what's ignored, and with an N of 0 nothing is.
+- A double is shown once, when it reaches its gate, and changes nothing else. Nothing else is shown
+  as a double.
+- No run goes past 10000:00:00. One is refused for its length exactly if its end is later than that,
+  and then exits with 2 and prints nothing to standard output. Working out that end from the
+  scenario is only tested.
 - A run exits with 0 only if the audit of that very run passed, with 1 if that failed, and with 3 if
   a write of its output failed.
 
 ### Where the proofs stop
-- They say what happens to a report that reaches a running reconciler, and not that any does, or
-  that the network leaves it as it was sent.
-- A line counts as shown once it's in the simulation's list of notices. They don't cover its
-  wording.
+- They don't show that every car is counted. They say what happens once an event reaches its gate,
+  and once a report reaches a running reconciler. That each does get there, on time and unchanged,
+  is only tested.
+- They take plates, times and N as given. Reading those from a script or an option is only tested,
+  and that includes which spellings are the same plate.
+- A line or a double counts as shown once it's in the simulation's list for the operator. Printing
+  that list is only tested, and so are the alerts, the totals and which gates get the blame.
 - They cover calls that return, and so don't rule out a panic or running out of memory. `stet prove`
   lists `Garage.after` and `new_garage` as assumed to return. Those only repeat, for the proofs,
   calls of `Garage.receive` and `Garage.new` that the reconciler makes.
@@ -180,7 +189,8 @@ The audit has its own pairing and its own reading of the watermarks. From the di
 the operator was shown, it checks that no line came too soon, that a restart gives back the same
 lines, that each event in a journal is the one in its gate's log, that each edit that was due took
 effect once, in turn and with the right result, and that the ledgers are exactly the pairing of the
-events that had become final, as edited.
+events that had become final, as edited. It doesn't look at the script or the traffic, so it can
+pass though an event never arrived.
 
 ## What's only tested
 - That slips are keyed in, and that every recorded event gets through to its garage in the end. The
@@ -193,7 +203,7 @@ events that had become final, as edited.
   with what the cars did.
 - That edits go before the events that become final with them, that an amended event takes the
   struck one's place among those, and the order of an edit's corrections.
-- That a script's edits carry their script order, and that those that are alike are one.
+- That edits with the same time and gate go in script order, and that those that are alike are one.
 - That reads take their turns by time and then in script order, that `--double-reads` sets the
   scenario's N, and that crashes and network faults don't change the stays with it on. Drawn runs
   are compared with the same script with its doubles deleted, and with its crashes deleted.
