@@ -82,3 +82,69 @@ These look deliberate, or are documented, but each could hurt a user.
   plates of their own, 200,000 take 4 s. I don't count it a bug, since no garage would have so many.
 - **Many crashes slow a long run,** since each restart replays the whole journal.
   `run --visits 100000 --hours 168 --crashes 1000` takes 32 s.
+
+## 2027-01-07, a second review, at c6a09a9
+Two small bugs. Each breaks a lesser rule in NOTES.md, and neither loses a stay or gives a wrong
+one. The code hasn't changed since the review above, so its three bugs are still open.
+
+### What I tried
+- 20,000 drawn scripts on two garages, with slips, cuts and crashes but no edits, each stopped at a
+  drawn second. The totals counted each event once and matched the lists, "Down" matched the
+  timeline, and `--quiet` gave the same summary.
+- 2,000 drawn `run` commands, each with and without crashes, cuts, loss and `--misread`. They ended
+  with the same findings and parked cars, at the same gates.
+- A restart in the same second as a car or the slips, gates that keep restarting, and the order of
+  the summary with several garages behind.
+- Odd ways to write a number, duration or seed, closed standard streams, a named pipe, UTF-16, and
+  examples/harbor.txt cut short at every byte. Nothing panicked or failed its audit.
+- Size: long delays and 99% loss under heavy traffic, and a year of alerts behind a silent gate.
+  README.md's figures for a million visits hold. The costly case is the last one below.
+
+### Bugs
+**1. Slips miss their turn if a further crash ends just as they're due.** Play this with
+`--loss 0 --repeat 0 --max-delay 1s`:
+
+    garage g on r has a
+    7:00 a entry X
+    8:00 a crash until 8:01
+    8:00:30 a exit X
+    8:05 a crash until 8:06
+
+- Right answer: the stay at 08:06:01, and no alert. NOTES.md has slips keyed in five minutes after
+  the restart, "along with any from a further crash that's over by then". This one is over at
+  08:06:00: the timeline has the restart then, and a gate with no slips sends that second's watermark.
+- What it did: `08:10:00  HELD UP at g by gate a`, and the stay at 08:11:01. With `until 8:05:59`,
+  it gives the right answer.
+- The wait can repeat. With a crash of ten seconds every five minutes from 8:00 to 17:55, a slip for
+  8:00:05 held up the whole garage until 18:00:31.
+- NOTES.md makes an exception for a reconciler's check in such a second, but none for slips.
+
+**2. The summary doesn't put the gate that's furthest behind first, if it's at a later garage.**
+
+    tmp/main run --quiet --silence G3.1 --until 9:00 --visits 5000
+
+- Right answer: "Held up" begins with G3.1, which has been silent for three hours. NOTES.md says of
+  the summary's gates, "The one that's furthest behind comes first."
+- What it did: G3.1 is fifth, after four sound gates whose watermarks are a minute old at most.
+  With `--garages 50 --silence G50.1 --visits 20000`, it's 48th of 49, in the same words as the rest.
+- The order does hold within each garage, so the owner may prefer to reword the rule.
+
+### For the owner to decide
+These follow the rules as written, but each could hurt a user.
+- **A gate that keeps restarting can keep its slips all day,** even without bug 1's tie. Down for ten
+  seconds in every 301, it held up its garage for ten hours, though it ran for 97% of them. Down for
+  ten in every 299, it did so for five minutes. The alert says only "no watermark since".
+- **Two cars that get the same wrong plate can't both be amended.** Take entries read as `NOREAD` at
+  8:00:00 and 8:00:04. With `--double-reads 5`, the second is ignored, its amendment gets "no such
+  event", and that car shows as `no entry`. Without the option, the same happens in one second, even
+  at two gates.
+- **An edit that's made again in the same second vanishes.** Amend A to B, B to A and A to B, all at
+  `9:00` and one gate. The third gets no line, the entry stays with A, and B's stay is lost.
+- **Edits in one second go by gate, and not as written.** With `has a b`, amend A to B at gate b and
+  then B to C at gate a, both at `9:00`. The second gets "no such event", and C's stay is lost.
+- **A car that passes in the second of a restart goes on a slip.** `8:00 a crash until 8:05` and
+  `8:05 a exit X` hold the garage up for five more minutes, and bring on an alert.
+- **A stay over midnight is split, with no warning,** if its exit is typed as `00:10` and not `24:10`.
+  After `23:50 a entry X`, that gives a `no entry` and leaves the car parked.
+- **The limit of 10,000 hours doesn't bound memory,** which grows with gates times hours.
+  `run --garages 30 --gates 4 --hours 8760 --visits 1000` takes 85 s and 12.6 GB.
