@@ -988,3 +988,42 @@ test "--double-reads is a whole number from 0 to 60, and only for play" with sce
     expect run_command("run --double-reads 5").exit_code == 2
   })
 }
+
+test "a # in a plate is refused, and doesn't make two cars one" with scenarios {
+  with_tool(() => {
+    input = """
+      garage harbor on r1 has north south
+      08:00 north entry TEMP#1
+      08:30 north entry TEMP#2
+      09:00 south exit TEMP#1
+      """
+    expect run_command("play - {perfect_network}", input: input) == CommandResult {
+      exit_code: 2,
+      stderr: "lategate: line 2: a comment needs a space before its #\n",
+    }
+  })
+}
+
+test "a comment starts a line or follows a space, and may hold a # or an invisible character"
+    with scenarios {
+  with_tool(() => {
+    input = """
+      \u{feff}garage harbor on r1 has north south
+      #No space is needed here.
+      08:00 north entry AB123 # pasted\u{200b} from ticket#4
+      09:00 south exit AB123\t#paid
+      """
+    stdout = """
+      09:00:31  harbor #1  stay      AB123  in 08:00:00 north, out 09:00:00 south
+
+      At 10:00:04
+        garage  final before  stays  no exit  no entry  corrections  parked  waiting  to arrive
+        harbor      10:00:00      1        0         0            0       0        0          0
+
+      Messages: 2404 sent, 0 lost, 0 repeated
+      The audit passed.
+
+      """
+    expect run_command("play - {perfect_network}", input: input) == CommandResult { stdout }
+  })
+}
