@@ -23,7 +23,27 @@ pub table Problem  | message: Str {
 
 pub data Error { line_number: Int, problem: Problem }
 
+// The plates that an incident names.
+spec fn plates_in(incident: Incident) -> [Text] {
+  match incident {
+    :passage(passage) => [passage.plate]
+    :edit(change) => [change.plate] + if change.new_plate is some(plate) { [plate] } else { [] }
+    else => []
+  }
+}
+
 pub fn parse(text: Str) -> Scenario {
+  // **No plate is cut short.** Each is a whole word of the script, in capitals.
+  claim if succeeds {
+    every (_, incident) in result.incidents {
+      every plate in plates_in(incident) {
+        any line in text.lines() {
+          any word in unicode.words(line) { plate == unicode.nfc(unicode.upper(word)) }
+        }
+      }
+    }
+  }
+
   var scenario = Scenario {}, orders = Map<Edit, Size>()
   for at, line in text.lines() {
     add_line(edit scenario, edit orders, line) catch problem {

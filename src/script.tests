@@ -122,3 +122,35 @@ test "edits are given their order, and those that are alike come out equal" {
     and (void.direction, void.new_plate, void.order) == (:exit, none, 1)
     and again == amend
 }
+
+// These are all of Unicode's spaces that don't end a line.
+const spaces: Str = " \t\u{a0}\u{1680}\u{2000}\u{2001}\u{2002}\u{2003}\u{2004}\u{2005}\u{2006}\u{2007}\u{2008}\u{2009}\u{200a}\u{202f}\u{205f}\u{3000}"
+
+// The scenario that one more line makes, or none if it's refused.
+fn read_line(line: Str) -> Scenario? {
+  parse("{harbor}{line}") catch _ { none }
+}
+
+test "wherever a # is put, it's refused or it drops only whole words" {
+  words = each(
+    "garage mill on r2 has ramp chute",
+    "1:00 north exit AB12 written 0:30:15",
+    "1:00 north void exit AB12 at 0:30:15",
+    "1:00 north amend exit AB12 at 0:30 to CD34",
+    "1:00 north cut until 2:00",
+  )
+  for space in spaces.chars {
+    line = words.replace(" ", "{space}").char_list()
+    for at in 0..=line.size {
+      (before, after) = (text_of(line[..at]), text_of(line[at..]))
+      marked = "{before}#{after}#1"
+      if at == 0 or line[at - 1] == space {
+        expect read_line(marked) == read_line(before)
+      } else {
+        expect read_line(marked) is none
+      }
+    }
+  }
+}
+
+fn text_of(chars: [Char]) -> Text { chars.map(char => "{char}").join("") }
