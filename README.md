@@ -38,8 +38,8 @@ A run may end no later than 10000:00:00. Without `--until`, it ends an hour, plu
 `--max-delay`, after the last thing that happens. One that would end past the limit is refused as
 bad input before it starts. A script may have later times, if `--until` stops short of them.
 
-A script has these lines, and `#` starts a comment. Declare a garage before you use its names. Times
-may have seconds, and hours go on past 24. An outage with no `until` never ends.
+A script has these lines. Declare a garage before you use its names. Times may have seconds, and
+hours go on past 24. An outage with no `until` never ends.
 
     garage harbor on r1 has north south     # a garage, its reconciler and its gates
     08:00 north entry AB123
@@ -50,8 +50,11 @@ may have seconds, and hours go on past 24. An outage with no `until` never ends.
     12:00 north void exit AB123 at 08:20
     12:05 north amend entry AB1O8 at 08:00 to AB108
 
+A `#` starts a comment at the start of a line, or after any kind of space. Straight after other
+text, as in `TEMP#1`, it's bad input. Inside a comment it's ordinary.
+
 ### Edits
-The last two lines are edits. Each names an event by direction, plate and second, whichever gate of
+`void` and `amend` are edits. Each names an event by direction, plate and second, whichever gate of
 the garage saw it. A void strikes the event out, and an amendment also adds it under the new plate.
 An edit travels and is counted as an event is, and takes effect once every gate has vouched past the
 edit's own time. It then gets a line, and so does each finding that it corrects:

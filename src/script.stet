@@ -8,6 +8,7 @@ import ./scenario { Incident, Layout, Node, Scenario, Site }
 pub table Problem  | message: Str {
   unprintable      | "it has a control character"
   stray_line_break | "lines have to end with LF or CR LF"
+  hash_in_word     | "a comment needs a space before its #"
   bad_garage       | "expected: garage NAME on RECONCILER has GATE..."
   name_taken       | "a garage, gate or reconciler already has that name"
   bad_time         | "expected a time, such as 08:30 or 08:30:15"
@@ -58,8 +59,7 @@ fn add_line(edit scenario: Scenario, edit orders: Map<Edit, Size>, line: Str) {
   // What an editor shows as the next line mustn't pass for more of a comment, or for more gates.
   if line.trim().chars.any(is_line_break) { fail Problem.stray_line_break }
 
-  (content, _comment) = line.cut('#')
-  words = unicode.words(content)
+  words = words_before_comment(line)
   if words.any(word => word.chars.any(char => char.is_unsafe_to_print())) {
     fail Problem.unprintable
   }
@@ -76,6 +76,17 @@ fn add_line(edit scenario: Scenario, edit orders: Map<Edit, Size>, line: Str) {
     }
     else => fail Problem.bad_incident
   }
+}
+
+// The line is split before the comment is looked for, so that no word can be cut short.
+fn words_before_comment(line: Str) -> List<Str> {
+  var words = unicode.words(line)
+  if words.find_where(word => word.has('#')) is some(at) {
+    if not words[at].starts_with("#") { fail Problem.hash_in_word }
+    words.truncate(at)
+  }
+
+  words
 }
 
 fn is_line_break(char: Char) -> Bool { char is '\n'..='\r' | '\u{85}' | '\u{2028}' | '\u{2029}' }

@@ -51,6 +51,9 @@ test problem_in {
   "1:00 north exit A written 1:01"              => :slip_from_future
   "1:00 north cut until 1:00"                   => :outage_backward
   "1:00 north entry \u{1b}[2J"                  => :unprintable
+  "1:00 north exit A#1 written 0:30"            => :hash_in_word
+  "1:00 north exit A\u{200b}# a comment"        => :hash_in_word
+  "1:00 north exit #1"                          => :bad_incident
   "1:00 r1 void exit A at 0:30"                 => :not_a_gate
   "1:00 north void exit A"                      => :bad_edit
   "1:00 north void stay A at 0:30"              => :bad_edit
