@@ -1027,3 +1027,21 @@ test "a comment starts a line or follows a space, and may hold a # or an invisib
     expect run_command("play - {perfect_network}", input: input) == CommandResult { stdout }
   })
 }
+
+test "a plate with an invisible character is refused, in an edit too" with scenarios {
+  with_tool(() => {
+    start = "garage harbor on r1 has north south\n"
+    pasted = "{start}08:00 north entry AB123\n09:00 south exit AB123\u{200b}\n"
+    expect run_command("play - {perfect_network}", input: pasted) == CommandResult {
+      exit_code: 2,
+      stderr: "lategate: line 3: a plate has the invisible character U+200B\n",
+    }
+
+    amendment = "09:00 north amend entry AB1O8 at 08:00 to AB\u{ad}108\u{3164}"
+    amended = "{start}08:00 north entry AB1O8\n{amendment}\n"
+    expect run_command("play - {perfect_network}", input: amended) == CommandResult {
+      exit_code: 2,
+      stderr: "lategate: line 3: a plate has the invisible character U+00AD\n",
+    }
+  })
+}
