@@ -45,6 +45,13 @@ pub fn parse(text: Str) -> Scenario {
     }
   }
 
+  // **Nor does any hold an invisible character.**
+  claim if succeeds {
+    every (_, incident) in result.incidents {
+      every plate in plates_in(incident) { not plate.chars.any(unicode.is_default_ignorable) }
+    }
+  }
+
   var scenario = Scenario {}, orders = Map<Edit, Size>()
   for at, line in text.lines() {
     add_line(edit scenario, edit orders, line) catch problem {

@@ -157,3 +157,49 @@ test "wherever a # is put, it's refused or it drops only whole words" {
 }
 
 fn text_of(chars: [Char]) -> Text { chars.map(char => "{char}").join("") }
+
+// Unicode's Default_Ignorable_Code_Point, from DerivedCoreProperties.txt.
+const ignorable: List<(u32, u32)> = [
+  (0xad, 0xad),
+  (0x34f, 0x34f),
+  (0x61c, 0x61c),
+  (0x115f, 0x1160),
+  (0x17b4, 0x17b5),
+  (0x180b, 0x180f),
+  (0x200b, 0x200f),
+  (0x202a, 0x202e),
+  (0x2060, 0x206f),
+  (0x3164, 0x3164),
+  (0xfe00, 0xfe0f),
+  (0xfeff, 0xfeff),
+  (0xffa0, 0xffa0),
+  (0xfff0, 0xfff8),
+  (0x1bca0, 0x1bca3),
+  (0x1d173, 0x1d17a),
+  (0xe0000, 0xe0fff),
+]
+
+test "every default ignorable character is refused in any plate, and its neighbors aren't" {
+  template = each(
+    "1:00 north entry _A",
+    "1:00 north exit A_B written 0:30",
+    "1:00 north void exit A_ at 0:30",
+    "1:00 north amend exit _ at 0:30 to B",
+    "1:00 north amend exit A at 0:30 to A_",
+  )
+  for (first, last) in ignorable {
+    for code in first - 1..=last + 1 {
+      char = Char(code)
+      if char.is_space() { continue }
+      expect (read_line(template.replace("_", "{char}")) is none) == (first <= code <= last)
+    }
+  }
+}
+
+test "a name may hold a default ignorable character" {
+  scenario = parse("garage g\u{ad} on r\u{200b} has a\u{fe0f}\n1:00 a\u{fe0f} entry A")
+  expect scenario.layout == Layout {
+    reconcilers: ["r\u{200b}"],
+    sites: [Site { name: "g\u{ad}", reconciler: 0, gates: ["a\u{fe0f}"] }],
+  }
+}
