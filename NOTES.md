@@ -30,7 +30,7 @@
     is timed before the script line of its event. Nor does `--misread`.
 11. **Only a double is ignored,** and each one that's ignored is shown once.
 12. **Without `--double-reads`, or with 0, nothing is ignored,** not even a repeat in the same second.
-13. **No plate is silently cut short.**
+13. **No plate is silently cut short, or holds a default ignorable character.**
 
 ## Other rules that a user would notice
 - A watermark vouches for the time before its own second. So one of 10:00:00 settles an exit at

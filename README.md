@@ -53,6 +53,9 @@ hours go on past 24. An outage with no `until` never ends.
 A `#` starts a comment at the start of a line, or after any kind of space. Straight after other
 text, as in `TEMP#1`, it's bad input. Inside a comment it's ordinary.
 
+A plate is bad input, in an edit too, if it has a character that Unicode calls default ignorable,
+such as a zero-width space. Those are invisible, so the message gives the first as, say, U+200B.
+
 ### Edits
 `void` and `amend` are edits. Each names an event by direction, plate and second, whichever gate of
 the garage saw it. A void strikes the event out, and an amendment also adds it under the new plate.

@@ -58,7 +58,7 @@ fn read_script(file: cli.FileOrDash) -> Scenario {
   bytes = io.reader_or_stdin(file.path()).read_all() catch e { fail BadInput { message: "{e}" } }
   text = bytes.utf8() else fail BadInput { message: "the script isn't UTF-8" }
   scenario = script.parse(text) catch e {
-    fail BadInput { message: "line {e.line_number}: {e.problem.message}" }
+    fail BadInput { message: "line {e.line_number}: {e.problem.message()}" }
   }
 
   if scenario.layout.sites.is_empty() { fail BadInput { message: "the script has no garage" } }

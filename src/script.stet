@@ -5,21 +5,42 @@ import ./edits { Edit }
 import ./passage { Direction, GateId, Passage }
 import ./scenario { Incident, Layout, Node, Scenario, Site }
 
-pub table Problem  | message: Str {
-  unprintable      | "it has a control character"
-  stray_line_break | "lines have to end with LF or CR LF"
-  hash_in_word     | "a comment needs a space before its #"
-  bad_garage       | "expected: garage NAME on RECONCILER has GATE..."
-  name_taken       | "a garage, gate or reconciler already has that name"
-  bad_time         | "expected a time, such as 08:30 or 08:30:15"
-  unknown_node     | "no garage line above declares that gate or reconciler"
-  not_a_gate       | "that can only happen to a gate"
-  bad_incident     | "expected entry, exit, void, amend, cut or crash, as in \"08:30 north exit AB123\" or \"09:00 north cut until 10:00\""
-  slip_from_future | "a slip can't be keyed in before the time that's written on it"
-  outage_backward  | "an outage has to end after it begins"
-  bad_edit         | "expected an edit, as in \"void exit AB123 at 08:20\" or \"amend entry AB1O8 at 08:00 to AB108\""
-  edit_of_future   | "an edit can't name a time after its own"
-  same_plate       | "an amendment has to give a different plate"
+pub type Problem =
+  | unprintable
+  | stray_line_break
+  | hash_in_word
+  | bad_garage
+  | name_taken
+  | bad_time
+  | unknown_node
+  | not_a_gate
+  | bad_incident
+  | slip_from_future
+  | outage_backward
+  | bad_edit
+  | edit_of_future
+  | same_plate
+  | invisible_in_plate(Char)
+
+pub fn Problem.message(self) -> Text {
+  match self {
+    :unprintable => "it has a control character"
+    :stray_line_break => "lines have to end with LF or CR LF"
+    :hash_in_word => "a comment needs a space before its #"
+    :bad_garage => "expected: garage NAME on RECONCILER has GATE..."
+    :name_taken => "a garage, gate or reconciler already has that name"
+    :bad_time => "expected a time, such as 08:30 or 08:30:15"
+    :unknown_node => "no garage line above declares that gate or reconciler"
+    :not_a_gate => "that can only happen to a gate"
+    :bad_incident => "expected entry, exit, void, amend, cut or crash, as in \"08:30 north exit AB123\" or \"09:00 north cut until 10:00\""
+    :slip_from_future => "a slip can't be keyed in before the time that's written on it"
+    :outage_backward => "an outage has to end after it begins"
+    :bad_edit => "expected an edit, as in \"void exit AB123 at 08:20\" or \"amend entry AB1O8 at 08:00 to AB108\""
+    :edit_of_future => "an edit can't name a time after its own"
+    :same_plate => "an amendment has to give a different plate"
+    :invisible_in_plate(char) =>
+      "a plate has the invisible character U+{Int(char).hex(4).upper_ascii()}"
+  }
 }
 
 pub data Error { line_number: Int, problem: Problem }
@@ -31,6 +52,10 @@ spec fn plates_in(incident: Incident) -> [Text] {
     :edit(change) => [change.plate] + if change.new_plate is some(plate) { [plate] } else { [] }
     else => []
   }
+}
+
+spec fn has_invisible(plate: Str) -> Bool {
+  any char in plate.chars.remaining() { unicode.is_default_ignorable(char) }
 }
 
 pub fn parse(text: Str) -> Scenario {
@@ -48,7 +73,7 @@ pub fn parse(text: Str) -> Scenario {
   // **Nor does any hold an invisible character.**
   claim if succeeds {
     every (_, incident) in result.incidents {
-      every plate in plates_in(incident) { not plate.chars.any(unicode.is_default_ignorable) }
+      every plate in plates_in(incident) { not has_invisible(plate) }
     }
   }
 
@@ -142,13 +167,14 @@ fn read_passage(now: Time, node: Node, words: [Str]) -> Passage {
 fn read_edit(now: Time, node: Node, words: [Str]) -> Edit {
   [verb, way, old_plate, "at", at, ..] = words else fail Problem.bad_edit
   direction = Direction.from_name(way) else fail Problem.bad_edit
+  plate = read_plate(old_plate)
   new_plate: Text? = match (verb, words[5..]) {
     ("void", []) => none
     ("amend", ["to", word]) => read_plate(word)
     else => fail Problem.bad_edit
   }
 
-  (plate, event_time) = (read_plate(old_plate), read_time(at))
+  event_time = read_time(at)
   if event_time > now { fail Problem.edit_of_future }
   if new_plate == plate { fail Problem.same_plate }
   Edit { plate, direction, event_time, new_plate, time: now, gate: as_gate(node), order: 0 }
@@ -159,7 +185,19 @@ fn in_order(change: Edit, edit orders: Map<Edit, Size>) -> Edit {
   Edit { ..change, order: orders.get_or_insert(change, orders.size) }
 }
 
-fn read_plate(word: Str) -> Text { unicode.nfc(unicode.upper(word)) }
+// An invisible character would make another car, whose plate prints alike.
+fn read_plate(word: Str) -> Text {
+  claim if succeeds {
+    result == unicode.nfc(unicode.upper(word)) and not has_invisible(result)
+  }
+
+  plate = unicode.nfc(unicode.upper(word))
+  if plate.char_list().first_where(unicode.is_default_ignorable) is some(char) {
+    fail Problem.invisible_in_plate(char)
+  }
+
+  plate
+}
 
 fn read_until(now: Time, words: [Str]) -> Time? {
   if words.is_empty() { return none }

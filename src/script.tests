@@ -196,6 +196,11 @@ test "every default ignorable character is refused in any plate, and its neighbo
   }
 }
 
+test "the message gives the line's first invisible character, with all of its digits" {
+  expect problem_in("1:00 north amend exit A\u{e0041}\u{200b} at 0:30 to B\u{ad}")?.message()
+    == "a plate has the invisible character U+E0041"
+}
+
 test "a name may hold a default ignorable character" {
   scenario = parse("garage g\u{ad} on r\u{200b} has a\u{fe0f}\n1:00 a\u{fe0f} entry A")
   expect scenario.layout == Layout {
