@@ -621,7 +621,7 @@ test "edits of events that are still waiting make no correction" with scenarios 
   })
 }
 
-test "edits take their turns by gate, and can be undone or add nothing" with scenarios {
+test "edits take their turns by gate, and can be undone or change nothing" with scenarios {
   with_tool(() => {
     input = """
       garage harbor on r1 has north south
@@ -653,14 +653,14 @@ test "edits take their turns by gate, and can be undone or add nothing" with sce
       11:00:31  harbor #8  stay      A  in 08:00:00 north, out 09:00:00 south (amended)
       12:00:31  harbor #9  no entry  8  out 12:00:00 south
       12:30:01  harbor #10  stay      B  in 08:10:00 north, out 12:00:00 north (handwritten)
-      13:00:31  harbor #11  amend     8  out 12:00:00 to B, made 13:00:00 north
-      13:00:31  harbor #12  CORRECTS #9
-                  was  no entry  8  out 12:00:00 south
-                  now  withdrawn
+      13:00:31  harbor #11  amend     8  out 12:00:00 to B, made 13:00:00 north: B has that event already
+
+      Still unmatched
+        harbor #9  no entry  8  out 12:00:00 south
 
       At 14:00:04
         garage  final before  stays  no exit  no entry  corrections  parked  waiting  to arrive
-        harbor      14:00:00      2        0         0            3       0        0          0
+        harbor      14:00:00      2        0         1            2       0        0          0
 
       Messages: 3371 sent, 0 lost, 0 repeated
       The audit passed.
@@ -1043,5 +1043,81 @@ test "a plate with an invisible character is refused, in an edit too" with scena
       exit_code: 2,
       stderr: "lategate: line 3: a plate has the invisible character U+00AD\n",
     }
+  })
+}
+
+test "amending a car to another's plate, and then back, leaves both stays" with scenarios {
+  with_tool(() => {
+    input = """
+      garage g on r has a b
+      8:00 a entry AB123
+      8:00 b entry AB128
+      9:00 a amend entry AB123 at 8:00 to AB128
+      9:10 a amend entry AB128 at 8:00 to AB123
+      10:00 a exit AB123
+      10:01 b exit AB128
+      """
+    stdout = """
+      09:00:31  g #1  amend     AB123  in 08:00:00 to AB128, made 09:00:00 a: AB128 has that event already
+      09:10:31  g #2  amend     AB128  in 08:00:00 to AB123, made 09:10:00 a: AB123 has that event already
+      10:00:31  g #3  stay      AB123  in 08:00:00 a, out 10:00:00 a
+      10:01:31  g #4  stay      AB128  in 08:00:00 b, out 10:01:00 b
+
+      At 11:01:04
+        garage  final before  stays  no exit  no entry  corrections  parked  waiting  to arrive
+        g           11:01:00      2        0         0            0       0        0          0
+
+      Messages: 2652 sent, 0 lost, 0 repeated
+      The audit passed.
+
+      """
+    expect run_command("play - {perfect_network}", input: input) == CommandResult { stdout }
+  })
+}
+
+test "a waiting event stands in an amendment's way, and a struck one doesn't" with scenarios {
+  with_tool(() => {
+    input = """
+      garage harbor on r1 has north south
+      # Both exits are still waiting at the first amendment's turn.
+      08:00 north entry A
+      08:50 south cut until 09:08
+      09:00 north exit X
+      09:00 south exit A
+      09:05 north amend exit X at 09:00 to A
+      09:06 north void exit X at 09:00
+      09:07 north amend exit X at 09:00 to A
+      # X's struck exit doesn't stand in the way.
+      10:00 south amend exit A at 09:00 to X
+      """
+    stdout = """
+      08:50:00  gate south loses its link until 09:08:00
+      09:00:00  HELD UP at harbor by gate south: no watermark since 08:49:30, 0 events wait for it
+      09:08:03  harbor #1  amend     X  out 09:00:00 to A, made 09:05:00 north: A has that event already
+      09:08:03  harbor #2  void      X  out 09:00:00, made 09:06:00 north
+      09:08:03  harbor #3  amend     X  out 09:00:00 to A, made 09:07:00 north: no such event
+      09:08:03  harbor #4  stay      A  in 08:00:00 north, out 09:00:00 south
+      09:09:00  gate south has caught up
+      10:00:31  harbor #5  amend     A  out 09:00:00 to X, made 10:00:00 south
+      10:00:31  harbor #6  CORRECTS #4
+                  was  stay      A  in 08:00:00 north, out 09:00:00 south
+                  now  withdrawn
+      10:00:31  harbor #7  no entry  X  out 09:00:00 south (amended)
+
+      Still unmatched
+        harbor #7  no entry  X  out 09:00:00 south (amended)
+
+      Still parked
+        harbor  A  in 08:00:00 north
+
+      At 11:00:04
+        garage  final before  stays  no exit  no entry  corrections  parked  waiting  to arrive
+        harbor      11:00:00      0        0         1            1       1        0          0
+
+      Messages: 2651 sent, 37 lost, 0 repeated
+      The audit passed.
+
+      """
+    expect run_command("play - {perfect_network}", input: input) == CommandResult { stdout }
   })
 }
