@@ -3,7 +3,7 @@
 import ./clock { Time }
 import ./edits { Edit, goes_before }
 import ./feed { Feed, complete_until_is_exact }
-import ./ledger { Ledger, was_struck }
+import ./ledger { Ledger, voids_in, was_struck }
 import ./pairing { mentions }
 import ./passage { EventKey, Passage }
 import ./protocol { Report, Watermark }
@@ -219,6 +219,16 @@ pub fn Garage.receive(edit self, report: Report) -> Bool {
   }
 
   claim are_in_turn(@ledger.rulings, old @ledger.rulings.size)
+
+  // **No amendment changes how many events are held.** Only a new event adds one, and only a void
+  // takes one away.
+  spec is_new_event =
+    result and report is :event(_, :passage(passage)) and not (old self).accounts_for(passage.key())
+  claim @waiting.size + @ledger.size() + voids_in(@ledger.rulings)
+    == old @waiting.size
+      + (old @ledger).size()
+      + voids_in(old @ledger.rulings)
+      + if is_new_event { 1 } else { 0 }
 
   // No edit is lost or made up.
   claim every change: Frozen<Edit> {

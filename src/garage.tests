@@ -1,4 +1,5 @@
 import ./pairing { Finding }
+import ./passage { Direction }
 import ./protocol { Record }
 import ./samples { edit_of, seen, watermark }
 
@@ -112,4 +113,31 @@ test "an amendment adds nothing if the new plate's event is waiting" {
     watermark(2, 99, 0),
   ])
   expect garage.findings() == [:stay(entry, exit)]
+}
+
+// With so few plates and seconds, two cars often have the same event.
+type Plate = a | b | c
+type Second = Int where 0 <= it <= 1
+
+test "amendments never change how many events a garage holds, waiting or final" (
+  events: List<(Direction, Second, Plate)>,
+  amendments: List<(Direction, Second, Plate, Plate)>,
+  are_final: Bool,
+) {
+  var garage = Garage(1), log = List<Record>()
+  for (direction, time, plate) in events { log.push(:passage(seen(direction, time, plate.name))) }
+  for turn, (direction, time, plate, to) in amendments {
+    if to != plate {
+      log.push(:edit(edit_of(seen(direction, time, plate.name), 10 + turn, to.name)))
+    }
+  }
+
+  for number, record in log { _ = garage.receive(:event(number, record)) }
+
+  // The amendments take effect one at a time, and the first may find its event still waiting.
+  for until in (if are_final { 10 } else { 11 })..=10 + amendments.size {
+    _ = garage.receive(watermark(0, until, log.size))
+    filed = garage.ledger.histories.values().sum(history => history.passages.size)
+    expect filed + garage.waiting.size == Set.of(events).size
+  }
 }

@@ -83,6 +83,11 @@ pub spec fn was_struck(rulings: [Ruling], event: EventKey) -> Bool {
   any ruling in rulings { ruling.strikes(event) }
 }
 
+// How many events these rulings have voided.
+pub spec fn voids_in(rulings: [Ruling]) -> Int {
+  rulings.count(ruling => ruling.is_found and ruling.change.new_plate is none)
+}
+
 // How often the lines state a finding, less how often they withdraw it.
 pub spec fn times_counted(lines: [Line], finding: Finding) -> Int {
   lines.sum(
@@ -263,6 +268,11 @@ pub fn Ledger.find(self, event: EventKey) -> Size? {
 
 pub spec fn Ledger.has(self, passage: Passage) -> Bool {
   filed(@histories, passage.plate).has(passage)
+}
+
+// How many passages are filed.
+pub spec fn Ledger.size(self) -> Int {
+  @histories.values().sum(history => history.passages.size)
 }
 
 // Some report of this event is filed.
