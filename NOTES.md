@@ -27,10 +27,12 @@
 9. **Read with their corrections, the lines give exactly the pairing of the final events as
    edited,** and no entry or exit is in two findings.
 10. **Crashes and network faults don't change the stays that a settled run ends with,** if no edit
-    is timed before the script line of its event. Nor does `--misread`.
+    is timed before the script line of its event, and no amendment before a slip of that event under
+    its new plate. Nor does `--misread`.
 11. **Only a double is ignored,** and each one that's ignored is shown once.
 12. **Without `--double-reads`, or with 0, nothing is ignored,** not even a repeat in the same second.
 13. **No plate is silently cut short, or holds a default ignorable character.**
+14. **An amendment never changes how many events a garage holds,** waiting or final.
 
 ## Other rules that a user would notice
 - A watermark vouches for the time before its own second. So one of 10:00:00 settles an exit at
@@ -102,7 +104,8 @@
 - Edits go before any events that become final with them, even a late one that has only just
   arrived.
 - An edit that finds no such event, waiting or final, still gets its line. It changes nothing, then
-  or later.
+  or later. The same goes for an amendment that finds its event, if the new plate has that event
+  too, waiting or final. A struck one doesn't count, and "no such event" goes first.
 - A struck event isn't brought back by reporting it again, and such a report isn't counted as
   `to arrive`. An amendment can bring it back, and an amended event can be edited again.
 - Striking a waiting event makes no correction. Striking a final one gives each finding that no
@@ -111,7 +114,7 @@
 - A report isn't `to arrive` if an amendment has already added its event.
 - An amended event keeps its time, direction and gate, and is marked "(amended)" in place of any
   "(handwritten)". It's paired at once if the struck one was final, and otherwise takes its place
-  among those waiting. If the new plate has that event already, the old one is only struck.
+  among those waiting.
 - `--misread N` gives each recorded event an N percent chance of a wrong plate, which is its own and
   no real car's. Its gate amends it between ten minutes and six hours after it reaches the gate,
   even if a crash keeps it on a slip for longer. The amendment still finds its event.

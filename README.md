@@ -70,6 +70,10 @@ edit's own time. It then gets a line, and so does each finding that it corrects:
 
 If the garage doesn't hold the event by then, the line ends ": no such event", and nothing changes.
 
+If it does, but an amendment's new plate has that event too, nothing says whether they're one car or
+two. So again nothing changes, and the line ends ": AB108 has that event already". **Where they
+really are one car, use a void** for the wrong one.
+
 Reporting a struck event again doesn't bring it back. So **a mistaken void is made good by a slip
 for a neighbouring second,** such as `12:30 north exit AB123 written 08:20:01`. A mistaken amendment can
 be amended back.

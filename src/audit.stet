@@ -2,7 +2,7 @@
 // It calls none of the nodes' code, so that a mistake there can't hide here too.
 import ./clock { Time }
 import ./edits { Edit }
-import ./ledger { Ruling }
+import ./ledger { Ruling, Verdict }
 import ./pairing { Finding }
 import ./passage { Direction, GateId, Passage }
 import ./protocol { Report }
@@ -123,13 +123,18 @@ fn named_by(change: Edit) -> Sighting {
   Sighting { plate: change.plate, direction: change.direction, time: change.event_time }
 }
 
+fn added_by(change: Edit) -> Sighting? {
+  Sighting { ..named_by(change), plate: try change.new_plate }
+}
+
 // Works out each edit's result, and the passages that are left. Each passage comes with the
 // journal's size when it arrived, and each edit with the size at which it was due.
 fn apply_edits(
   take arrivals: List<(Int, Passage)>,
   turns: Map<Frozen<Edit>, Int>,
 ) -> (List<Ruling>, List<Passage>) {
-  named = Set.of(turns.map((change, _) => named_by(change)))
+  var named = Set.of(turns.map((change, _) => named_by(change)))
+  named.extend(turns.filter_map((change, _) => added_by(change)))
   var left = List<Passage>(), held = Map<Sighting, (Int, Passage)>()
   for (since, passage) in take arrivals {
     sighting = sighting_of(passage)
@@ -142,9 +147,16 @@ fn apply_edits(
 
   var rulings = List<Ruling>()
   for change in turns.keys().sorted_by(change => (change.time, change.gate.lane, change.order)) {
-    is_found = held.get(named_by(change)) is some((since, _)) and since <= turns[change]
-    rulings.push(Ruling { change, is_found })
-    if not is_found { continue }
+    var verdict = Verdict.no_such_event
+    if held.get(named_by(change)) is some((since, _)) and since <= turns[change] {
+      is_taken = added_by(change) is some(added)
+        and held.get(added) is some((other_since, _))
+        and other_since <= turns[change]
+      verdict = if is_taken { :already_there } else { :applied }
+    }
+
+    rulings.push(Ruling { change, verdict })
+    if verdict != :applied { continue }
 
     (_, struck) = held.swap_remove(named_by(change)) else panic("it was just found")
     plate = change.new_plate else continue

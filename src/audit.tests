@@ -142,3 +142,16 @@ test "an edit that isn't the one in its gate's log" {
   expect audit_after(outcome => outcome.gate_logs[other.gate][0] = :edit(other), voided)
     == :wrong_event
 }
+
+test "an amendment that was applied, though the new plate had that event" {
+  amended = """
+    garage harbor on r1 has north south
+    0:01 north entry OTHER
+    0:01 south entry CAR
+    0:05 south amend entry CAR at 0:01 to NEW
+    """
+  expect audit_after(_ => {}, amended) is none
+  new = seen(:entry, 60, "NEW")
+  expect audit_after(outcome => replace_first_record(edit outcome, :passage(new)), amended)
+    == :wrong_edits
+}

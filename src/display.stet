@@ -3,6 +3,7 @@ import unicode
 import ./clock { show }
 import ./edits { Edit, goes_before }
 import ./garage { Garage, Holdup }
+import ./ledger { Ruling }
 import ./pairing { Finding }
 import ./passage { Direction, GateId, Passage }
 import ./scenario { Layout, Node }
@@ -41,10 +42,7 @@ fn line_name(layout: Layout, garage: Size, position: Size) -> Text {
 
 fn describe_posting(layout: Layout, posting: Posting) -> Text {
   name = line_name(layout, posting.garage, posting.position)
-  if posting.line.ruling is some(ruling) {
-    ending = if ruling.is_found { "" } else { ": no such event" }
-    return "{name}  {describe_edit(layout, ruling.change)}{ending}"
-  }
+  if posting.line.ruling is some(ruling) { return "{name}  {describe_ruling(layout, ruling)}" }
 
   findings = posting.line.findings.map(finding => describe_finding(layout, finding))
   earlier = posting.line.corrects else return "{name}  {findings.join("; ")}"
@@ -84,6 +82,18 @@ fn describe_edit(layout: Layout, change: Edit) -> Text {
   match change.new_plate {
     some(plate) => "amend     {event} to {plate}, {made}"
     none => "void      {event}, {made}"
+  }
+}
+
+fn describe_ruling(layout: Layout, ruling: Ruling) -> Text {
+  described = describe_edit(layout, ruling.change)
+  match ruling.verdict {
+    :applied => described
+    :no_such_event => "{described}: no such event"
+    :already_there => {
+      plate = ruling.change.new_plate else panic("only an amendment adds an event")
+      "{described}: {plate} has that event already"
+    }
   }
 }
 

@@ -2,6 +2,7 @@
 import random
 import ./audit { pair_all, visit_of }
 import ./clock { show }
+import ./ledger { Verdict }
 import ./network { Faults }
 import ./scenario { Scenario }
 import ./script
@@ -15,10 +16,11 @@ fn pick(edit rng: random.Rng, words: Str) -> Text {
 }
 
 // There are so few plates and times that ties, repeats and edits of amended events are common. If
-// `is_timely`, no edit comes before the line that records its event.
+// `is_timely`, no edit comes before the line that records its event, and no amendment is timed
+// before the first slip of that event under its new plate.
 fn tangle(seed: Int, is_timely: Bool) -> Scenario {
   var rng = random.new(seed), story = "garage g on r has a b\n"
-  var recorded = List<(Text, Text, Text)>()
+  var recorded = List<(Text, Text, Text)>(), first_added = Map<(Text, Text, Text), Int>()
   for beat in 1..=8 {
     now = show(90 * beat)
     for _ in 0..8 {
@@ -26,6 +28,9 @@ fn tangle(seed: Int, is_timely: Bool) -> Scenario {
       var event =
         (pick(edit rng, "entry exit"), pick(edit rng, "A B C"), show(90 * rng.between(1, beat)))
       if rng.below(2) == 0 {
+        is_overtaken =
+          not recorded.has(event) and first_added.get(event) is some(then) and then < beat
+        if is_timely and is_overtaken { continue }
         story.add("{now} {gate} {event.0} {event.1} written {event.2}\n")
         recorded.push(event)
       } else if rng.below(8) == 0 {
@@ -38,6 +43,7 @@ fn tangle(seed: Int, is_timely: Bool) -> Scenario {
         plate = pick(edit rng, "A B C")
         words = if plate == event.1 { "void {named}" } else { "amend {named} to {plate}" }
         story.add("{now} {gate} {words}\n")
+        _ = first_added.get_or_insert((event.0, plate, event.2), beat)
       }
     }
   }
@@ -51,10 +57,10 @@ fn audited_run(scenario: Scenario, faults: Faults, seed: Int, until: Time? = non
   outcome
 }
 
-// A plain model, with no nodes and no network. It returns each edit in its turn, with whether it
-// found its event, and the passages that are left. It doesn't trust the edits' `order`.
-fn read_plainly(scenario: Scenario) -> (List<(Edit, Bool)>, List<Passage>) {
-  var passages = List<Passage>(), changes = List<Edit>(), results = List<(Edit, Bool)>()
+// A plain model, with no nodes and no network. It returns each edit in its turn, with what came
+// of it, and the passages that are left. It doesn't trust the edits' `order`.
+fn read_plainly(scenario: Scenario) -> (List<(Edit, Verdict)>, List<Passage>) {
+  var passages = List<Passage>(), changes = List<Edit>(), results = List<(Edit, Verdict)>()
   for (_, incident) in scenario.incidents {
     if incident is :passage(passage) { passages.push(passage) }
     if incident is :edit(change) { changes.push_unique(Edit { ..change.value, order: 0 }) }
@@ -63,7 +69,16 @@ fn read_plainly(scenario: Scenario) -> (List<(Edit, Bool)>, List<Passage>) {
   for change in changes.sorted_by(change => (change.time, change.gate.lane)) {
     named = (change.direction, change.plate, change.event_time)
     struck = passages.filter(passage => (passage.direction, passage.plate, passage.time) == named)
-    results.push((change, not struck.is_empty()))
+    is_taken = passages.any(
+      passage => change.new_plate == passage.plate
+        and (passage.direction, passage.time) == (change.direction, change.event_time)
+    )
+    if is_taken and not struck.is_empty() {
+      results.push((change, :already_there))
+      continue
+    }
+
+    results.push((change, if struck.is_empty() { :no_such_event } else { :applied }))
     passages.retain(passage => not struck.has(passage))
     if change.new_plate is some(plate) and struck.first() is some(passage) {
       passages.push(Passage { ..passage, plate })
@@ -80,7 +95,7 @@ test "timely edits end as the script says, whatever crashes and on any network" 
   for faults in [Faults {}, bad_network] {
     ledger = audited_run(scenario, faults, seed).garages[0].ledger
     rulings = ledger.lines.filter_map(line => line.ruling)
-    expect rulings.map(ruling => (Edit { ..ruling.change.value, order: 0 }, ruling.is_found))
+    expect rulings.map(ruling => (Edit { ..ruling.change.value, order: 0 }, ruling.verdict))
       == results
     expect Set.of(ledger.standing.keys().map(visit_of)) == pair_all(passages)
 
@@ -115,7 +130,7 @@ test "at any moment the audit passes, and each edit is applied, waiting or to ar
     }
 
     for ruling in rulings {
-      if ruling.is_found and ruling.change.replacement() is some(event) {
+      if ruling.verdict == :applied and ruling.change.replacement() is some(event) {
         on_their_way.swap_remove(event)
       }
     }
@@ -125,10 +140,10 @@ test "at any moment the audit passes, and each edit is applied, waiting or to ar
   }
 }
 
-test "the drawn scripts really have edits that find nothing, correct lines and are logged twice" {
+test "the drawn scripts really have each verdict, and edits that correct lines and are logged twice" {
   outcomes = [1, 2, 3].map(seed => audited_run(tangle(seed, is_timely: true), Faults {}, seed))
   lines = outcomes.flat_map(outcome => outcome.garages[0].ledger.lines)
-  expect lines.any(line => line.ruling?.is_found == false)
+  expect Set.of(lines.filter_map(line => line.ruling?.verdict)) == Set.of(Verdict.all)
   expect lines.any(line => line.corrects is not none and line.findings.is_empty())
 
   logs = outcomes.flat_map(outcome => outcome.gate_logs.values())

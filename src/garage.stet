@@ -9,7 +9,7 @@ import ./passage { EventKey, Passage }
 import ./protocol { Report, Watermark }
 import ./settling {
   are_in_turn, each_once, explains, has_event, is_held, is_held_after, reports_of, settle,
-  times_kept,
+  times_kept, verdict_for,
 }
 
 pub type Garage {
@@ -198,7 +198,7 @@ pub fn Garage.receive(edit self, report: Report) -> Bool {
   }
 
   // **As edited.** The events that are held change only as the new rulings say, and each of those
-  // found its event exactly if that was held at its turn.
+  // goes by what was held at its turn.
   claim every event: EventKey {
     @holds(event) == is_held_after(
       (old self).would_hold(report, event),
@@ -208,13 +208,14 @@ pub fn Garage.receive(edit self, report: Report) -> Bool {
     )
   }
 
-  claim every turn in old @ledger.rulings.size..@ledger.rulings.size {
-    event = @ledger.rulings[turn].change.target()
-    @ledger.rulings[turn].is_found == is_held_after(
-      (old self).would_hold(report, event),
-      @ledger.rulings[..turn],
-      old @ledger.rulings.size,
-      event,
+  spec first = old @ledger.rulings.size
+  claim every turn in first..@ledger.rulings.size {
+    (change, earlier) = (@ledger.rulings[turn].change, @ledger.rulings[..turn])
+    event = change.target()
+    @ledger.rulings[turn].verdict == verdict_for(
+      is_held_after((old self).would_hold(report, event), earlier, first, event),
+      change.replacement() is some(added)
+        and is_held_after((old self).would_hold(report, added), earlier, first, added),
     )
   }
 

@@ -86,7 +86,7 @@ test "an edit waits until every gate is past its own time, and takes effect once
   expect garage.ledger.lines.size == 1 and garage.holdup(2).held == 1 and garage.holdup(1).held == 0
 
   expect garage.receive(watermark(2, 71, 0)) and garage.receive(:event(3, void))
-  expect garage.ledger.lines.map(line => line.ruling?.is_found) == [none, true, none]
+  expect garage.ledger.lines.map(line => line.ruling?.verdict) == [none, :applied, none]
   expect garage.ledger.parked() == [entry] and garage.waiting_edits.is_empty()
 }
 
@@ -100,10 +100,10 @@ test "an edit goes before a late event that arrives as it becomes final" {
     :event(1, :edit(edit_of(slip, 70))),
   ])
   expect garage.receive(:event(0, :passage(slip)))
-  expect garage.ledger.lines.map(line => line.ruling?.is_found) == [none, true]
+  expect garage.ledger.lines.map(line => line.ruling?.verdict) == [none, :applied]
 }
 
-test "an amendment adds nothing if the new plate's event is waiting" {
+test "an amendment changes nothing if the new plate's event is waiting" {
   misread = Passage { ..exit, plate: "CAB" }
   garage = garage_after([
     :event(1, :passage(misread)),
@@ -112,7 +112,8 @@ test "an amendment adds nothing if the new plate's event is waiting" {
     watermark(1, 99, 3),
     watermark(2, 99, 0),
   ])
-  expect garage.findings() == [:stay(entry, exit)]
+  expect garage.ledger.lines[0].ruling?.verdict == :already_there
+  expect Set.of(garage.findings()) == Set.of([Finding.stay(entry, exit), :no_entry(misread)])
 }
 
 // With so few plates and seconds, two cars often have the same event.

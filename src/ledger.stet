@@ -7,16 +7,22 @@ import ./passage { EventKey, Passage }
 // A finding, and the position in the ledger of the line that stated it.
 pub data Reference { line: Size, finding: Finding }
 
-// An edit that has taken effect, and whether the garage then held its event. Edits are rare and
-// large, so a pointer keeps the other lines small.
-pub data Ruling { change: Frozen<Edit>, is_found: Bool }
+// What came of an edit at its turn. Only one that's applied changes anything.
+pub type Verdict =
+  | applied
+  | no_such_event
+  | already_there  // The new plate has that event too, and they may be two cars.
+
+// An edit that has had its turn. Edits are rare and large, so a pointer keeps the other lines
+// small.
+pub data Ruling { change: Frozen<Edit>, verdict: Verdict }
 
 pub spec fn Ruling.strikes(self, event: EventKey) -> Bool {
-  @is_found and @change.target() == event
+  @verdict == :applied and @change.target() == event
 }
 
 pub spec fn Ruling.adds(self, event: EventKey) -> Bool {
-  @is_found and @change.replacement() == event
+  @verdict == :applied and @change.replacement() == event
 }
 
 // A line states some findings. If it's a correction, they replace the one that it `corrects`. An
@@ -85,7 +91,7 @@ pub spec fn was_struck(rulings: [Ruling], event: EventKey) -> Bool {
 
 // How many events these rulings have voided.
 pub spec fn voids_in(rulings: [Ruling]) -> Int {
-  rulings.count(ruling => ruling.is_found and ruling.change.new_plate is none)
+  rulings.count(ruling => ruling.verdict == :applied and ruling.change.new_plate is none)
 }
 
 // How often the lines state a finding, less how often they withdraw it.
@@ -157,23 +163,25 @@ pub fn Ledger.file(edit self, passage: Passage) {
   @lines.push(Line { findings: change.added, corrects })
 }
 
-// Gives an edit its line. If its event is filed, this strikes that out and returns it.
-pub fn Ledger.apply(edit self, change: Frozen<Edit>, is_waiting: Bool) -> Passage? {
+// Gives an edit its line. If it's applied and its event is filed, this strikes that out and returns
+// it.
+pub fn Ledger.apply(edit self, change: Frozen<Edit>, verdict: Verdict) -> Passage? {
   // **Never rewritten.**
   claim (old @lines).is_prefix_of(@lines)
-  claim @rulings
-    == old @rulings + [Ruling { change, is_found: is_waiting or (old self).knows(change.target()) }]
 
-  // The event that it names is struck out, and no other.
+  spec ruling = Ruling { change, verdict }
+  claim @rulings == old @rulings + [ruling]
+
+  // The event that it strikes is gone, and no other.
   claim every other: Passage {
-    @has(other) == ((old self).has(other) and other.key() != change.target())
+    @has(other) == ((old self).has(other) and not ruling.strikes(other.key()))
   }
 
   claim every event: EventKey {
-    @knows(event) == ((old self).knows(event) and event != change.target())
+    @knows(event) == ((old self).knows(event) and not ruling.strikes(event))
   }
 
-  claim (result is not none) == (old self).knows(change.target())
+  claim (result is not none) == (verdict == :applied and (old self).knows(change.target()))
   claim if result is some(struck) { (old self).has(struck) and struck.key() == change.target() }
 
   // Its own line comes first. Any more are corrections of that car's findings.
@@ -185,16 +193,15 @@ pub fn Ledger.apply(edit self, change: Frozen<Edit>, is_waiting: Bool) -> Passag
     @lines[at].corrects is some(earlier) and earlier.finding.first().plate == change.plate
   }
 
-  position = @find(change.target())
-  is_found = is_waiting or position is not none
-  @lines.push(Line { findings: [], ruling: Ruling { change, is_found } })
-  @rulings = proof_only(@rulings + [Ruling { change, is_found }])
+  @lines.push(Line { findings: [], ruling: Ruling { change, verdict } })
+  @rulings = proof_only(@rulings + [ruling])
 
   prove every finding: Finding {
     times_counted(@lines, finding) == times_counted(old @lines, finding)
   }
 
-  at = try position
+  if verdict != :applied { return none }
+  at = try @find(change.target())
   edit history = @histories[change.plate]
   struck = history.passages[at]
   removal = history.remove(at)
@@ -271,9 +278,7 @@ pub spec fn Ledger.has(self, passage: Passage) -> Bool {
 }
 
 // How many passages are filed.
-pub spec fn Ledger.size(self) -> Int {
-  @histories.values().sum(history => history.passages.size)
-}
+pub spec fn Ledger.size(self) -> Int { @histories.values().sum(history => history.passages.size) }
 
 // Some report of this event is filed.
 pub spec fn Ledger.knows(self, event: EventKey) -> Bool {

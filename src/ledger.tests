@@ -51,9 +51,9 @@ test "evidence in order needs no correction, and any order ends with the same fi
 test "voiding a double read corrects two lines, and the last gives the new finding" {
   (first, second, exit) = (seen(:entry, 10), seen(:entry, 12), seen(:exit, 30))
   var ledger = ledger_of([first, second, exit])
-  expect ledger.apply(edit_of(second, 40), is_waiting: false) == second
+  expect ledger.apply(edit_of(second, 40), :applied) == second
   expect ledger.lines[2..] == [
-    Line { findings: [], ruling: Ruling { change: edit_of(second, 40), is_found: true } },
+    Line { findings: [], ruling: Ruling { change: edit_of(second, 40), verdict: :applied } },
     Line { findings: [], corrects: Reference { line: 0, finding: :no_exit(first) } },
     Line {
       findings: [:stay(first, exit)],
@@ -62,12 +62,11 @@ test "voiding a double read corrects two lines, and the last gives the new findi
   ]
 }
 
-test "an edit of an event that isn't filed gets its own line, and no more" (is_waiting: Bool) {
+test "an edit of an event that isn't filed gets its own line, and no more" (verdict: Verdict) {
   change = edit_of(seen(:entry, 10), 40)
   var ledger = ledger_of([seen(:exit, 10)])
-  expect ledger.apply(change, is_waiting) is none
-  expect ledger.lines[1..]
-    == [Line { findings: [], ruling: Ruling { change, is_found: is_waiting } }]
+  expect ledger.apply(change, verdict) is none
+  expect ledger.lines[1..] == [Line { findings: [], ruling: Ruling { change, verdict } }]
 }
 
 test "a void leaves the findings that there would be without its event" (
@@ -76,7 +75,7 @@ test "a void leaves the findings that there would be without its event" (
   passages = passages_of(events)
   for wrong in passages {
     var ledger = ledger_of(passages)
-    expect ledger.apply(edit_of(wrong, 9), is_waiting: false) == wrong
+    expect ledger.apply(edit_of(wrong, 9), :applied) == wrong
     without = ledger_of(passages.filter(passage => passage != wrong))
     expect Set.of(ledger.standing.keys()) == Set.of(without.standing.keys())
     expect Set.of(ledger.parked()) == Set.of(without.parked())

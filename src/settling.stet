@@ -2,7 +2,7 @@
 import ./batch { Batch }
 import ./clock { Time }
 import ./edits { Edit, goes_before }
-import ./ledger { Ledger, Line, Ruling, was_struck }
+import ./ledger { Ledger, Line, Ruling, Verdict, was_struck }
 import ./passage { EventKey, Passage }
 
 pub spec fn has_event(passages: [Passage], event: EventKey) -> Bool {
@@ -39,6 +39,17 @@ pub spec fn is_held_after(was_held: Bool, rulings: [Ruling], first: Int, event: 
       and is_held_after(was_held, rulings[..rulings.size - 1], first, event))
 }
 
+// What has to come of an edit, given whether its own event and the one that it would add are held.
+pub spec fn verdict_for(holds_target: Bool, holds_replacement: Bool) -> Verdict {
+  if not holds_target {
+    :no_such_event
+  } else if holds_replacement {
+    :already_there
+  } else {
+    :applied
+  }
+}
+
 // The edits that were ruled on from `first` on took their turns by time, gate and script order.
 pub spec fn are_in_turn(rulings: [Ruling], first: Int) -> Bool {
   every turn in max(first, 0) + 1..rulings.size {
@@ -49,7 +60,7 @@ pub spec fn are_in_turn(rulings: [Ruling], first: Int) -> Bool {
 
 // The line corrects a finding of the car whose event the ruling struck, or has the amended event.
 pub spec fn explains(ruling: Ruling, line: Line) -> Bool {
-  ruling.is_found
+  ruling.verdict == :applied
     and (line.corrects?.finding.first().plate == ruling.change.plate
       or any passage: Passage { ruling.adds(passage.key()) and line.cites(passage) })
 }
@@ -120,9 +131,13 @@ pub fn settle(
   }
 
   claim every turn in first..ledger.rulings.size {
-    event = ledger.rulings[turn].change.target()
-    was_held = is_held((old waiting).items(), old ledger, event)
-    ledger.rulings[turn].is_found == is_held_after(was_held, ledger.rulings[..turn], first, event)
+    (change, earlier) = (ledger.rulings[turn].change, ledger.rulings[..turn])
+    event = change.target()
+    ledger.rulings[turn].verdict == verdict_for(
+      is_held_after(is_held((old waiting).items(), old ledger, event), earlier, first, event),
+      change.replacement() is some(added)
+        and is_held_after(is_held((old waiting).items(), old ledger, added), earlier, first, added),
+    )
   }
 
   claim every at in old ledger.lines.size..ledger.lines.size {
@@ -282,13 +297,14 @@ fn apply_edits(
     )
   }
 
-  claim every turn in old ledger.rulings.size..ledger.rulings.size {
-    event = ledger.rulings[turn].change.target()
-    ledger.rulings[turn].is_found == is_held_after(
-      is_at_hand(old due, old ledger, event),
-      ledger.rulings[..turn],
-      old ledger.rulings.size,
-      event,
+  spec first = old ledger.rulings.size
+  claim every turn in first..ledger.rulings.size {
+    (change, earlier) = (ledger.rulings[turn].change, ledger.rulings[..turn])
+    event = change.target()
+    ledger.rulings[turn].verdict == verdict_for(
+      is_held_after(is_at_hand(old due, old ledger, event), earlier, first, event),
+      change.replacement() is some(added)
+        and is_held_after(is_at_hand(old due, old ledger, added), earlier, first, added),
     )
   }
 
@@ -352,7 +368,14 @@ fn apply(change: Frozen<Edit>, edit due: Batch, edit ledger: Ledger, edit arrive
   claim are_apart(due, ledger)
   claim (old ledger.lines).is_prefix_of(ledger.lines)
 
-  spec ruling = Ruling { change, is_found: is_at_hand(old due, old ledger, change.target()) }
+  spec ruling = Ruling {
+    change,
+    verdict: verdict_for(
+      is_at_hand(old due, old ledger, change.target()),
+      change.replacement() is some(added) and is_at_hand(old due, old ledger, added),
+    ),
+  }
+
   claim ledger.rulings == old ledger.rulings + [ruling]
   claim every event: EventKey {
     is_at_hand(due, ledger, event)
@@ -390,17 +413,26 @@ fn apply(change: Frozen<Edit>, edit due: Batch, edit ledger: Ledger, edit arrive
     if ledger.lines[at].corrects is not none { explains(ruling, ledger.lines[at]) }
   }
 
-  var added = change.replacement()
-  if added is some(event) and (due.knows(event) or ledger.find(event) is not none) { added = none }
+  added = change.replacement()
+  verdict: Verdict = if not can_find(due, ledger, change.target()) {
+    :no_such_event
+  } else if added is some(event) and can_find(due, ledger, event) {
+    :already_there
+  } else {
+    :applied
+  }
 
-  is_waiting = due.knows(change.target())
-  match ledger.apply(change, is_waiting) {
+  match ledger.apply(change, verdict) {
     some(struck) => if added is some(event) { ledger.file(struck.amended_to(event.plate)) }
-    none if is_waiting => due.strike(change.target(), added?.plate)
+    none if verdict == :applied => due.strike(change.target(), change.new_plate)
     none => return
   }
 
   if added is some(event) { arrived.add(event) }
+}
+
+fn can_find(due: Batch, ledger: Ledger, event: EventKey) -> Bool {
+  due.knows(event) or ledger.find(event) is not none
 }
 
 // Files the oldest first, so that only late evidence can contradict a line.
