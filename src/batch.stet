@@ -24,6 +24,8 @@ pub fn Batch.new() -> Batch { Batch {} }
 
 pub spec fn Batch.has(self, passage: Passage) -> Bool { @places.has(passage) }
 
+pub spec fn Batch.size(self) -> Int { @places.count(place => place is not none) }
+
 pub fn Batch.knows(self, event: EventKey) -> Bool {
   claim result == any passage: Passage { @has(passage) and passage.key() == event }
 
@@ -44,6 +46,8 @@ pub fn Batch.push(edit self, take passage: Passage) {
     @place_of.has(event) == ((old @place_of).has(event) or event == (old passage).key())
   }
 
+  claim @size() == (old self).size() + 1
+
   @place_of[passage.key()] = @places.size
   @places.push(passage)
 }
@@ -62,6 +66,8 @@ pub fn Batch.strike(edit self, event: EventKey, new_plate: Text?) {
       any struck: Passage { (old self).has(struck) and passage.comes_from(struck) }
     }
   }
+
+  claim @size() == (old self).size() - if new_plate is none { 1 } else { 0 }
 
   at = @place_of.swap_remove(event) else panic("only a known event is struck")
   struck = @places[at].take() else panic("a known event is in its place")

@@ -116,6 +116,7 @@ pub fn Ledger.file(edit self, passage: Passage) {
     @knows(event) == (event == passage.key() or (old self).knows(event))
   }
 
+  claim @size() == (old self).size() + if (old self).knows(passage.key()) { 0 } else { 1 }
   claim @rulings == old @rulings
 
   // **Late evidence gets a correction of its own,** which points to the line that last stated what
@@ -183,6 +184,7 @@ pub fn Ledger.apply(edit self, change: Frozen<Edit>, verdict: Verdict) -> Passag
 
   claim (result is not none) == (verdict == :applied and (old self).knows(change.target()))
   claim if result is some(struck) { (old self).has(struck) and struck.key() == change.target() }
+  claim @size() == (old self).size() - if result is none { 0 } else { 1 }
 
   // Its own line comes first. Any more are corrections of that car's findings.
   claim @lines.get(old @lines.size) is some(own)

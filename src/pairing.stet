@@ -116,6 +116,10 @@ pub fn History.add(edit self, passage: Passage) -> Change {
         or (other == passage and every known in old @passages { known.rank() != passage.rank() }))
   }
 
+  claim @passages.size
+    == old @passages.size
+      + if any known in old @passages { known.rank() == passage.rank() } { 0 } else { 1 }
+
   // The change is exactly the difference that the passage makes under the pairing rule.
   claim every finding: Finding {
     (result.withdrawn == finding)
@@ -164,6 +168,8 @@ pub fn History.remove(edit self, at: Size) -> Removal {
     @passages.has(other)
       == ((old @passages).has(other) and other.rank() != (old @passages)[at].rank())
   }
+
+  claim @passages.size == old @passages.size - 1
 
   // The removal is exactly the difference that this makes under the pairing rule.
   claim every finding: Finding {

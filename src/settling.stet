@@ -2,7 +2,7 @@
 import ./batch { Batch }
 import ./clock { Time }
 import ./edits { Edit, goes_before }
-import ./ledger { Ledger, Line, Ruling, Verdict, was_struck }
+import ./ledger { Ledger, Line, Ruling, Verdict, voids_in, was_struck }
 import ./passage { EventKey, Passage }
 
 pub spec fn has_event(passages: [Passage], event: EventKey) -> Bool {
@@ -96,6 +96,9 @@ pub fn settle(
   claim every event in old arrived { arrived.has(event) }
   claim (old ledger.lines).is_prefix_of(ledger.lines)
   claim (old ledger.rulings).is_prefix_of(ledger.rulings)
+
+  claim waiting.size + ledger.size() + voids_in(ledger.rulings)
+    == old waiting.size + (old ledger).size() + voids_in(old ledger.rulings)
 
   // Just what's before the horizon is final.
   spec first = old ledger.rulings.size
@@ -225,8 +228,11 @@ fn take_due(horizon: Time, edit waiting: Heap<Passage>) -> Batch {
     result.has(passage) == ((old waiting).items().has(passage) and passage.time < horizon)
   }
 
+  claim waiting.size + result.size() == old waiting.size
+
   var due = Batch()
   while waiting.peek() is some(oldest) and oldest.time < horizon {
+    invariant waiting.size + due.size() == old waiting.size
     invariant every event: EventKey {
       reports_of(waiting.items(), event) <= if due.place_of.has(event) { 0 } else { 1 }
     }
@@ -257,6 +263,10 @@ spec fn is_accounted_for(due: Batch, ledger: Ledger, event: EventKey) -> Bool {
   is_at_hand(due, ledger, event) or was_struck(ledger.rulings, event)
 }
 
+spec fn at_hand_or_voided(due: Batch, ledger: Ledger) -> Int {
+  due.size() + ledger.size() + voids_in(ledger.rulings)
+}
+
 spec fn are_apart(due: Batch, ledger: Ledger) -> Bool {
   every event: EventKey { not (due.place_of.has(event) and ledger.knows(event)) }
 }
@@ -274,6 +284,8 @@ fn apply_edits(
     if is_accounted_for(due, ledger, event) { arrived.has(event) }
   }
 
+  claim are_apart(due, ledger)
+  claim at_hand_or_voided(due, ledger) == at_hand_or_voided(old due, old ledger)
   claim every change in waiting.items() { change.time >= horizon }
   claim (old ledger.lines).is_prefix_of(ledger.lines)
   claim (old ledger.rulings).is_prefix_of(ledger.rulings)
@@ -366,6 +378,7 @@ fn apply(change: Frozen<Edit>, edit due: Batch, edit ledger: Ledger, edit arrive
   }
 
   claim are_apart(due, ledger)
+  claim at_hand_or_voided(due, ledger) == at_hand_or_voided(old due, old ledger)
   claim (old ledger.lines).is_prefix_of(ledger.lines)
 
   spec ruling = Ruling {
@@ -444,6 +457,7 @@ fn file_all(due: Batch, edit ledger: Ledger) {
 
   claim every event: EventKey { ledger.knows(event) == is_at_hand(due, old ledger, event) }
   claim ledger.rulings == old ledger.rulings
+  claim if are_apart(due, old ledger) { ledger.size() == (old ledger).size() + due.size() }
 
   // **Oldest first,** so a correction needs a passage that was out of order before this call.
   claim before Ledger.file(_, next) {
@@ -466,6 +480,10 @@ fn file_all(due: Batch, edit ledger: Ledger) {
 
     invariant every passage: Passage {
       if ledger.has(passage) { (old ledger).has(passage) or due.places[..done].has(passage) }
+    }
+
+    invariant if are_apart(due, old ledger) {
+      ledger.size() == (old ledger).size() + due.places[..done].count(place => place is not none)
     }
 
     invariant every Ledger.file(_, earlier) returned _ { due.places[..done].has(earlier) }
