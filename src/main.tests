@@ -1121,3 +1121,33 @@ test "a waiting event stands in an amendment's way, and a struck one doesn't" wi
     expect run_command("play - {perfect_network}", input: input) == CommandResult { stdout }
   })
 }
+
+test "a reconciler that has just restarted is named, and not its sound gates" with scenarios {
+  with_tool(() => {
+    input = """
+      garage g on r has a b
+      7:59:50 a entry X
+      8:00 r crash until 10:00:05
+      """
+    stdout = """
+      08:00:00  reconciler r crashes
+      10:00:05  reconciler r restarts
+
+      Not final yet
+        g  X  in 07:59:50 a
+
+      At 10:00:20
+        garage  final before  stays  no exit  no entry  corrections  parked  waiting  to arrive
+        g           07:59:30      0        0         0            0       0        1          0
+
+      Held up
+        g by reconciler r: it restarted at 10:00:05
+
+      Messages: 2403 sent, 0 lost, 0 repeated
+      The audit passed.
+
+      """
+    expect run_command("play - {perfect_network} --until 10:00:20", input: input)
+      == CommandResult { stdout }
+  })
+}
