@@ -18,7 +18,7 @@
    The totals count each event once too, whether it's final, waiting or still to arrive.
 6. **The operator is told which gates are holding things up,** and no other gate is blamed. A gate
    that stays silent is reported once its reconciler has run for ten minutes, and no gate is blamed
-   for its reconciler's outages.
+   for its reconciler's outages. On a slow or lossy network, that has the limit in README.md.
 7. **Only late evidence or an edit causes a correction,** and never crashes or network faults alone.
    If no event is edited, `written` or made late by `--late`, no final line contradicts what the
    gates and their slips recorded, whenever the run stops.
@@ -79,6 +79,9 @@
 - Lines that a reconciler had saved are shown when the run ends, even if it's down.
 - If a reconciler is down when a run ends, the summary blames it alone at its garages, even where a
   gate is behind too.
+- If it restarted less than a minute before the end, the summary leaves out each of its gates that
+  hasn't vouched up to the restart, unless that was reported overdue and is still behind. Only a
+  garage that so loses a line names the reconciler. Its first start isn't a restart.
 - A node's outages that overlap end with the last of them, even if that's a crash at a write that
   never came.
 - Without `--until`, a run ends an hour, plus four times `--max-delay`, after the last thing in its

@@ -56,6 +56,16 @@ text, as in `TEMP#1`, it's bad input. Inside a comment it's ordinary.
 A plate is bad input, in an edit too, if it has a character that Unicode calls default ignorable,
 such as a zero-width space. Those are invisible, so the message gives the first as, say, U+200B.
 
+### Who is holding things up
+"Held up" names each gate that something is waiting for, or that was reported and is still behind.
+While a reconciler is down, it's named in place of its gates. For a minute after it restarts, it's
+named in place of those that haven't vouched up to the restart, unless they had been reported:
+
+    g by reconciler r: it restarted at 10:00:05
+
+**On a slow or lossy network, a sound gate can still be named** after that minute, or be reported
+if its reconciler keeps restarting.
+
 ### Edits
 `void` and `amend` are edits. Each names an event by direction, plate and second, whichever gate of
 the garage saw it. A void strikes the event out, and an amendment also adds it under the new plate.

@@ -1,6 +1,6 @@
 // Words an outcome for the operator.
 import unicode
-import ./clock { show }
+import ./clock { Time, show }
 import ./edits { Edit, goes_before }
 import ./garage { Garage, Holdup }
 import ./ledger { Ruling }
@@ -190,22 +190,27 @@ fn totals(garage: Garage, undelivered: Int) -> List<Text> {
   counts.map(count => "{count}")
 }
 
-// The gate that's furthest behind comes first. No gate is blamed for a reconciler that's down.
+// The gate that's furthest behind comes first. No gate is blamed for its reconciler's outage.
 fn holdups_at(layout: Layout, outcome: Outcome, at: Size) -> List<Text> {
-  garage = outcome.garages[at]
-  reconciler = Node.reconciler(layout.sites[at].reconciler)
-  if outcome.down.has(reconciler) {
-    return ["{layout.sites[at].name} by {node_name(layout, reconciler)}: it's down"]
+  (site, garage) = (layout.sites[at], outcome.garages[at])
+  reconciler = Node.reconciler(site.reconciler)
+  by_reconciler = "{site.name} by {node_name(layout, reconciler)}"
+  if outcome.down.has(reconciler) { return ["{by_reconciler}: it's down"] }
+
+  start = outcome.uptimes[site.reconciler].recent_start(outcome.end)
+  var lines = List<Text>(), restart_to_blame: Time? = none
+  for gate in layout.gates_of(at).sorted_by(gate => garage.feeds[gate.lane].complete_until) {
+    (holdup, is_overdue) = (garage.holdup(gate.lane), outcome.overdue.has(gate))
+    if holdup.held == 0 and not is_overdue { continue }
+    if not is_overdue and start is some(time) and garage.feeds[gate.lane].complete_until < time {
+      restart_to_blame = time
+    } else {
+      lines.push(describe_holdup(layout, gate, holdup))
+    }
   }
 
-  layout.gates_of(at).sorted_by(gate => garage.feeds[gate.lane].complete_until).filter_map(gate => {
-    holdup = garage.holdup(gate.lane)
-    if holdup.held > 0 or outcome.overdue.has(gate) {
-      describe_holdup(layout, gate, holdup)
-    } else {
-      none
-    }
-  })
+  if restart_to_blame is some(time) { lines.push("{by_reconciler}: it restarted at {show(time)}") }
+  lines
 }
 
 fn section(title: Str, lines: [Text]) -> Text {

@@ -258,7 +258,7 @@ test "an amended slip is marked as amended alone, whether it was waiting or fina
 }
 
 // Three garages on two reconcilers, for half an hour. Cars keep coming, some gates are cut off for
-// good, and the reconcilers crash. The run stops within two minutes of the last outage's end.
+// good, and the reconcilers crash. The run stops around the end of the last outage.
 fn restarts(seed: Int) -> (Scenario, Time) {
   var rng = random.new(seed), last = 0
   var story = "garage g on r has a b\ngarage h on s has c\ngarage i on r has d e\n"
@@ -278,7 +278,7 @@ fn restarts(seed: Int) -> (Scenario, Time) {
   }
 
   scenario = script.parse(story) catch _ { panic("bad script") }
-  (scenario, last + [0, 1, 59, 60, rng.below(35), rng.below(120)][rng.below(6)])
+  (scenario, last + [-1, 0, 1, 59, 60, rng.below(35), rng.below(120)][rng.below(7)])
 }
 
 // The garage and the node that each line of "Held up" names, and its reason.
@@ -328,4 +328,15 @@ test "whenever a run stops, no sound gate is blamed for an outage, and no holdup
     expect lines.filter(line => (line.0, line.1) == (at, reconciler)).map(line => line.2)
       == if is_any_spared and restart is some(time) { ["it restarted at {show(time)}"] } else { [] }
   }
+}
+
+test "a gate is spared for 59 seconds after a restart, and a first start spares none" {
+  cut = "garage g on r has a b\n0:00 b cut\n0:00 a entry X\n"
+  by_gate = "Held up\n  g by gate b: no watermark since 00:00:00, 1 event waits for it\n"
+  expect played(cut, "0:00:40", summary).contains("{by_gate}\n")
+
+  restarted = "{cut}0:01 r crash until 0:02"
+  expect played(restarted, "0:02:59", summary)
+    .contains("Held up\n  g by reconciler r: it restarted at 00:02:00\n\n")
+  expect played(restarted, "0:03", summary).contains("{by_gate}\n")
 }

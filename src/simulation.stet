@@ -44,7 +44,8 @@ pub data Outcome {
   journals: List<List<Report>>,  // by reconciler
   slips: List<Record>,           // written while a gate was down, and not keyed in yet
   down: List<Node>,
-  overdue: Set<GateId>,  // those that the operator was alerted to, and that are still behind
+  uptimes: List<Uptime>,  // by reconciler
+  overdue: Set<GateId>,   // those that the operator was alerted to, and that are still behind
   messages: Tally,
 }
 
@@ -588,6 +589,7 @@ fn World.finish(take self) -> Outcome {
     journals: @reconcilers.map(machine => machine.disk),
     slips: @booths.values().flat_map(booth => booth.slips),
     down,
+    uptimes: @uptimes,
     overdue: @overdue,
     messages: @network.tally,
   }

@@ -41,4 +41,10 @@ pub fn Uptime.seconds_since(self, since: Time, now: Time) -> Int {
     + Spell { start: @changed_at, end: now }.seconds_since(since)
 }
 
+// When a reconciler that's running now was started, if that's too recent for a sound gate to be
+// sure of being heard.
+pub fn Uptime.recent_start(self, now: Time) -> Time? {
+  if now - @changed_at < shortest_spell { @changed_at } else { none }
+}
+
 fn Spell.seconds_since(self, since: Time) -> Int { max(@end, since) - max(@start, since) }
