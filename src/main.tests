@@ -1151,3 +1151,59 @@ test "a reconciler that has just restarted is named, and not its sound gates" wi
       == CommandResult { stdout }
   })
 }
+
+test "holdups are listed furthest behind first, across all garages" with scenarios {
+  with_tool(() => {
+    input = """
+      garage one on r1 has a b
+      garage two on r2 has c
+      garage three on r3 has d e
+      garage four on r4 has f g
+      # r1 restarts a full minute before the end, so its silent gate is named.
+      8:55 b cut
+      8:56 a entry A
+      8:58 r1 crash until 8:59:20
+      # r2 is down.
+      8:30 r2 crash
+      # r3 has just restarted. Gate e was reported before that, and d is sound.
+      7:00 e cut
+      8:39:50 d entry D
+      8:40 r3 crash until 9:00:05
+      # These two tie with r2.
+      8:30 g cut
+      8:30 f cut
+      """
+    stdout = """
+      At 09:00:20
+        garage  final before  stays  no exit  no entry  corrections  parked  waiting  to arrive
+        one         08:54:30      0        0         0            0       0        1          0
+        two         08:29:30      0        0         0            0       0        0          0
+        three       06:59:30      0        0         0            0       0        1          0
+        four        08:29:30      0        0         0            0       0        0          0
+
+      Held up
+        three by gate e: no watermark since 06:59:30, 1 event waits for it
+        three by reconciler r3: it restarted at 09:00:05
+        two by reconciler r2: it's down
+        four by gate f: no watermark since 08:29:30, 0 events wait for it
+        four by gate g: no watermark since 08:29:30, 0 events wait for it
+        one by gate b: no watermark since 08:54:30, 1 event waits for it
+
+      Down
+        reconciler r2
+
+      Messages: 7569 sent, 374 lost, 0 repeated
+      The audit passed.
+
+      """
+    expect run_command("play - {perfect_network} --until 9:00:20 --quiet", input: input)
+      == CommandResult { stdout }
+  })
+}
+
+test "a gate that has been silent for hours comes before those of earlier garages" with scenarios {
+  with_tool(() => {
+    output = run_command("run --quiet --silence G3.1 --until 9:00 --visits 5000").stdout
+    expect output.contains("Held up\n  G3 by gate G3.1: ") and output.contains("G1 by gate")
+  })
+}
