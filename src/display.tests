@@ -1,6 +1,6 @@
 import random
 import ./clock { Time }
-import ./network { Faults }
+import ./network { Faults, Percent }
 import ./scenario { Scenario }
 import ./script
 import ./simulation
@@ -339,4 +339,24 @@ test "a gate is spared for 59 seconds after a restart, and a first start spares 
   expect played(restarted, "0:02:59", summary)
     .contains("Held up\n  g by reconciler r: it restarted at 00:02:00\n\n")
   expect played(restarted, "0:03", summary).contains("{by_gate}\n")
+}
+
+test "whoever is named, the furthest behind is first, and ties go as declared" (
+  seed: Int,
+  loss: Percent,
+) {
+  set_time_limit(120s)
+  (scenario, end) = restarts(seed)
+  for faults in [Faults {}, Faults { loss, max_delay: 60 }] {
+    outcome = simulation.run(scenario, faults, seed, end)
+    places = held_up(scenario.layout, outcome).map(((at, node, _)) => {
+      vouched = outcome.garages[at].feeds.map(feed => feed.complete_until)
+      match node {
+        :gate(gate) => (vouched[gate.lane], at, gate.lane)
+        :reconciler(_) => (vouched.sorted()[0], at, vouched.size)
+      }
+    })
+
+    expect places == places.sorted()
+  }
 }
