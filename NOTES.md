@@ -71,8 +71,10 @@
   even if a crash then ends the spell in under a minute.
 - The operator is alerted once when a gate is overdue, even if nothing waits for it yet, and once
   when it has caught up, to less than ten minutes behind the clock. The summary names each such gate
-  that's still behind, and any gate that something is waiting for, however briefly. The one that's
-  furthest behind comes first.
+  that's still behind, and any gate that something is waiting for, however briefly.
+- "Held up" is ordered across all garages, furthest behind first. A gate goes by the time up to
+  which it has vouched, and a reconciler by that garage's "final before". Ties go by garage and then
+  by gate, both as declared, with the reconciler last.
 - Gates are checked only on the minute, so an alert can come that much later. A reconciler misses a
   check in the very second that an outage of under a minute ends. One that's down at every check
   alerts nobody until it's running at one, however long it has run in between.

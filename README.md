@@ -58,8 +58,11 @@ such as a zero-width space. Those are invisible, so the message gives the first 
 
 ### Who is holding things up
 "Held up" names each gate that something is waiting for, or that was reported and is still behind.
+Whoever is furthest behind comes first, at whichever garage.
+
 While a reconciler is down, it's named in place of its gates. For a minute after it restarts, it's
-named in place of those that haven't vouched up to the restart, unless they had been reported:
+named in place of those that haven't vouched up to the restart, unless they were reported and are
+still behind:
 
     g by reconciler r: it restarted at 10:00:05
 

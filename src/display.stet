@@ -156,12 +156,10 @@ pub fn summary(layout: Layout, outcome: Outcome) -> Text {
       "to arrive",
     ],
   ]
-  var holdups = List<Text>()
   for at, garage in outcome.garages {
     rows.push(
       [layout.sites[at].name, show(garage.horizon())] + totals(garage, outcome.undelivered(at))
     )
-    holdups.append(holdups_at(layout, outcome, at))
   }
 
   messages = outcome.messages
@@ -171,7 +169,7 @@ pub fn summary(layout: Layout, outcome: Outcome) -> Text {
       .lines()
       .map(line => copy line),
   )
-    + section("Held up", holdups)
+    + section("Held up", holdups(layout, outcome))
     + section("Down", outcome.down.map(node => node_name(layout, node)))
     + "\nMessages: {messages.sent} sent, {messages.lost} lost, {messages.repeated} repeated\n"
 }
@@ -190,26 +188,40 @@ fn totals(garage: Garage, undelivered: Int) -> List<Text> {
   counts.map(count => "{count}")
 }
 
-// The gate that's furthest behind comes first. No gate is blamed for its reconciler's outage.
-fn holdups_at(layout: Layout, outcome: Outcome, at: Size) -> List<Text> {
+// Whoever is furthest behind comes first. The sort is stable, so ties go by garage, and then as
+// `holdups_at` gives them.
+fn holdups(layout: Layout, outcome: Outcome) -> List<Text> {
+  var lines = List<(Time, Text)>()
+  for at in 0..outcome.garages.size { lines.append(holdups_at(layout, outcome, at)) }
+  lines.sorted_by(((since, _)) => since).map(((_, line)) => line)
+}
+
+// A line for each gate that's holding a garage up, and then any for its reconciler, each with the
+// time that it's stuck at. No gate is blamed for its reconciler's outage.
+fn holdups_at(layout: Layout, outcome: Outcome, at: Size) -> List<(Time, Text)> {
   (site, garage) = (layout.sites[at], outcome.garages[at])
   reconciler = Node.reconciler(site.reconciler)
   by_reconciler = "{site.name} by {node_name(layout, reconciler)}"
-  if outcome.down.has(reconciler) { return ["{by_reconciler}: it's down"] }
+  if outcome.down.has(reconciler) { return [(garage.horizon(), "{by_reconciler}: it's down")] }
 
   start = outcome.uptimes[site.reconciler].recent_start(outcome.end)
-  var lines = List<Text>(), restart_to_blame: Time? = none
-  for gate in layout.gates_of(at).sorted_by(gate => garage.feeds[gate.lane].complete_until) {
+  var lines = List<(Time, Text)>(), restart_to_blame: Time? = none
+  for gate in layout.gates_of(at) {
     (holdup, is_overdue) = (garage.holdup(gate.lane), outcome.overdue.has(gate))
     if holdup.held == 0 and not is_overdue { continue }
-    if not is_overdue and start is some(time) and garage.feeds[gate.lane].complete_until < time {
+
+    vouched = garage.feeds[gate.lane].complete_until
+    if not is_overdue and start is some(time) and vouched < time {
       restart_to_blame = time
     } else {
-      lines.push(describe_holdup(layout, gate, holdup))
+      lines.push((vouched, describe_holdup(layout, gate, holdup)))
     }
   }
 
-  if restart_to_blame is some(time) { lines.push("{by_reconciler}: it restarted at {show(time)}") }
+  if restart_to_blame is some(time) {
+    lines.push((garage.horizon(), "{by_reconciler}: it restarted at {show(time)}"))
+  }
+
   lines
 }
 

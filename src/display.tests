@@ -134,8 +134,13 @@ test "the timeline tells of each crash once, when it strikes" {
 }
 
 test "a reconciler that's down is blamed at its own garages only" {
-  expect played("{two_garages}\n0:31 r2 crash", "0:32", summary)
-    .contains("Held up\n  mill by reconciler r2: it's down\n  pier by gate ramp:")
+  expect played("{two_garages}\n0:31 r2 crash", "0:32", summary).contains("""
+    Held up
+      pier by gate ramp: no watermark since 00:19:30, 6 events wait for it
+      pier by gate south: no watermark since 00:24:30, 3 events wait for it
+      mill by reconciler r2: it's down
+
+    """)
   expect played("{two_garages}\n0:31 r1 crash", "0:32", summary)
     .contains("Held up\n  pier by reconciler r1: it's down\n\n")
 }
