@@ -1,12 +1,7 @@
 # Notes
 
 ## Open questions about the spec
-- **May a crash change which reads are doubles?** The ticket for `--double-reads` says that a slip
-  is never ignored and isn't a kept read, and cars that pass a crashed gate go on slips. But take an
-  entry that's read at 08:00:00 and 08:00:02. If a crash made either read such a slip, the stay
-  would begin at 08:00:02 and not 08:00:00, which breaks rule 10. So here a read is judged first,
-  whatever state its gate is in: a double gets no slip, and a kept read counts even if it then goes
-  on one. `written` slips are just as the ticket says. The other answer needs an exception to rule 10.
+None.
 
 ## Rules that must always hold
 1. **No stay is final too soon.** It waits until every gate at its garage has a watermark past its
@@ -58,7 +53,8 @@
 - If a correction is itself contradicted, the new one points to it, and so back to the first line.
 - Each garage has one reconciler. While that's down, its garages wait, and no other takes over.
 - Cars that pass a crashed gate are written on slips, which are keyed in five minutes after it
-  restarts, along with any from a further crash that's over by then.
+  restarts, along with any from a further crash. They miss that turn if the gate is down, or
+  restarts in that very second, and then wait for the next.
 - A gate sends no watermark while it has slips to be keyed in. That includes a slip for an event
   that it crashed while saving, even an earlier slip, and a `written` one that reached it while it
   was down. Meanwhile it records, sends and resends events, and is reported like any other silent
@@ -127,6 +123,8 @@
 ### Double reads
 - A gate's reads are judged by time, and then in script order. Each is compared with just the last
   read of its plate that the gate kept, so in, out and in again has no double, however quick.
+- A read is judged whatever state its gate is in, and only `written` slips are spared. So a double
+  at a crashed gate gets no slip, and a kept read counts even if it then goes on one.
 - A crash doesn't make a gate forget the reads that it kept, and a double is shown even while its
   gate is down.
 - A double isn't a write, so it doesn't set off a crash `before-saving` or `after-saving`.

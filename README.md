@@ -69,6 +69,10 @@ still behind:
 **On a slow or lossy network, a sound gate can still be named** after that minute, or be reported
 if its reconciler keeps restarting.
 
+**A gate that keeps restarting can hold up its garage,** even if it's running most of the time. It
+sends no watermark until its slips are keyed in, five minutes after a restart. They miss that turn
+if it's down again, or restarts in that very second.
+
 ### Edits
 `void` and `amend` are edits. Each names an event by direction, plate and second, whichever gate of
 the garage saw it. A void strikes the event out, and an amendment also adds it under the new plate.

@@ -96,6 +96,18 @@ test "slips outlast a second crash before they're keyed in" {
   expect outcome.has_just_the_stay() and outcome.posting_minutes() == [155]
 }
 
+// The minute at which the stay is final, if its slip is due at 2:15 and the gate crashes again.
+fn final_after_second_crash(until: Str) -> Int? {
+  play("1:50 south crash until 2:10\n2:14 south crash until {until}").posting_minutes().first()
+}
+
+// Slips miss their turn if their gate is down, or restarts in that very second.
+test final_after_second_crash {
+  "2:14:59" => 135
+  "2:15:00" => 140
+  "2:15:01" => 140
+}
+
 // The time of the south gate's first watermark after an outage that leaves it a slip.
 fn watermarks_resume(restart: Str) -> Text? {
   for report in play("1:50 south crash until {restart}").journals[0] {
