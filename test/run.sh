@@ -35,6 +35,14 @@ awk 'BEGIN {
 }' | "$PROGRAM" play - > out
 [ "$(grep -c '^  g  Y[0-9]*  in 01:00:00 a (amended)$' out)" = 100000 ]
 
+# As many again, each amended to the next car's plate. That's free only for the last.
+awk 'BEGIN {
+  print "garage g on r has a"
+  for (i = 0; i < 100000; i++) print "1:00 a entry x" i "\n1:00 a amend entry x" i " at 1:00 to x" i + 1
+}' | "$PROGRAM" play - > out
+[ "$(grep -c 'has that event already$' out)" = 99999 ]
+[ "$(grep -c '^  g  X[0-9]*  in 01:00:00 a' out)" = 100000 ]
+
 # Many cars that are each read twice on the way in, and one that's read every second for a day.
 awk 'BEGIN {
   print "garage g on r has a"
