@@ -1,7 +1,13 @@
 # Notes
 
 ## Open questions about the spec
-None.
+- **Should a slip that comes after an amendment be kept apart from it?** Amend AB123's entry at 8:00
+  to AB128 by mistake, and then key in a slip for AB128's own entry at 8:00. That's a repeat, so
+  amending back leaves AB128 with `no entry`. The ticket judges an amendment only at its turn, and
+  makes this order an exception to rule 10, so it stays.
+- **Is a gate "still behind" if it caught up just before its reconciler crashed?** If the crash came
+  before the next check, the operator was never told that it had caught up. Here it counts as still
+  behind, so just after a long outage it's named, and not its reconciler, until it's heard again.
 
 ## Rules that must always hold
 1. **No stay is final too soon.** It waits until every gate at its garage has a watermark past its

@@ -93,7 +93,8 @@ really are one car, use a void** for the wrong one.
 
 Reporting a struck event again doesn't bring it back. So **a mistaken void is made good by a slip
 for a neighbouring second,** such as `12:30 north exit AB123 written 08:20:01`. A mistaken amendment can
-be amended back.
+be amended back. But a slip of that very event under the new plate, if it comes after the amendment,
+is taken for a repeat. If that was a second car, amending back leaves it without the event.
 
 `run --misread N` records N percent of events under a wrong plate, such as BAD001, and amends each
 between ten minutes and six hours later. The traffic is otherwise the same.
@@ -154,8 +155,10 @@ For each garage, whatever reports reach its reconciler and in whatever order:
 - An edit that has arrived gets one line, exactly when every gate vouches for the edit's own time.
   Edits that become final together go by time, and then by gate.
 - An edit finds its event exactly if that's waiting or final at its turn. It then strikes just that
-  event, and adds just the amended one, unless the new plate has it already. An edit that finds
-  nothing changes no event.
+  event, and adds just the amended one. If it finds nothing, or the new plate has that event too,
+  waiting or final, it changes no event.
+- No amendment changes how many events the garage holds, waiting or final. Only a new event adds
+  one, and only a void takes one away.
 - Read with their corrections, the lines give each finding that follows from the final events once,
   and no other. Each final event is in just one finding, except the entry of a car that's still
   parked.
@@ -173,6 +176,9 @@ For a reconciler:
 
 For a gate: it restarts with its whole log, and recording only adds to that. A watermark names its
 own gate and counts the whole log, and an event keeps its number when it's sent again.
+
+For a script that's accepted: each plate, in an edit too, is a whole word of the script, put in
+capitals and with its accents composed, and has no default ignorable character.
 
 For the simulation, on any scenario, network and crashes:
 - Between steps, each running node's log or journal is exactly what's on its disk, and disks are
@@ -202,8 +208,9 @@ For the simulation, on any scenario, network and crashes:
 - They don't show that every car is counted. They say what happens once an event reaches its gate,
   and once a report reaches a running reconciler. That each does get there, on time and unchanged,
   is only tested.
-- They take plates, times and N as given. Reading those from a script or an option is only tested,
-  and that includes which spellings are the same plate.
+- They take plates, times and N as given. Apart from that one rule for plates, reading those from a
+  script or an option is only tested. That includes which word is the plate, which spellings are the
+  same plate, where a comment starts, and which scripts are refused.
 - A line or a double counts as shown once it's in the simulation's list for the operator. Printing
   that list is only tested, and so are the alerts, the totals and which gates get the blame.
 - They cover calls that return, and so don't rule out a panic or running out of memory. `stet prove`
@@ -235,6 +242,6 @@ pass though an event never arrived.
   scenario's N, and that crashes and network faults don't change the stays with it on. Drawn runs
   are compared with the same script with its doubles deleted, and with its crashes deleted.
 - That a gate's watermarks resume after its slips, and when.
-- When the operator is alerted, which gates the summary names and in what order, its totals, and all
-  else that's printed.
+- When the operator is alerted, which gates and reconcilers the summary names and in what order, its
+  totals, and all else that's printed.
 - The network, the timing of crashes, the scripts, the made-up traffic, and the audit itself.
