@@ -247,6 +247,8 @@ fn take_due(horizon: Time, edit waiting: Heap<Passage>) -> Batch {
       }
     }
 
+    // Without this step, the proof needs a long search.
+    prove every next in waiting.items() { oldest.rank() <= next.rank() }
     due.push(oldest)
     waiting.pop((a, b) => a.rank() < b.rank())
   }
