@@ -241,6 +241,7 @@ fn take_due(horizon: Time, edit waiting: Heap<Passage>) -> Batch {
       (old waiting).items().has(passage) == (waiting.items().has(passage) or due.has(passage))
     }
 
+    // Nothing that's left is older than what has been taken, which keeps the batch in order.
     invariant every passage: Passage {
       if due.has(passage) {
         passage.time < horizon and every next in waiting.items() { passage.rank() <= next.rank() }
