@@ -69,6 +69,9 @@ still behind:
 **On a slow or lossy network, a sound gate can still be named** after that minute, or be reported
 if its reconciler keeps restarting.
 
+**A reported gate can be named though it has caught up.** If it did so just before its reconciler
+crashed, and the operator hadn't yet been told, it may be named until it's heard again.
+
 **A gate that keeps restarting can hold up its garage,** even if it's running most of the time. It
 sends no watermark until its slips are keyed in, five minutes after a restart. They miss that turn
 if it's down again, or restarts in that very second.
