@@ -2,8 +2,8 @@
 import ./ledger { Line, Reference }
 import ./network { Faults }
 import ./protocol { Record }
+import ./runs { scenario_of }
 import ./samples { edit_of, seen, watermark }
-import ./script
 import ./simulation
 
 // It has two lines: a stay, and a correction of it.
@@ -15,7 +15,7 @@ const story: Str = """
   """
 
 fn audit_after(forge: fn(edit Outcome), played: Str = story) -> Violation? {
-  scenario = script.parse(played) catch _ { panic("bad script") }
+  scenario = scenario_of(played)
   var outcome = simulation.run(scenario, Faults {}, 1)
   forge(edit outcome)
   check(scenario.layout, outcome) catch violation { return violation }

@@ -1,12 +1,11 @@
 import random
-import ./audit { Visit, visit_of }
 import ./clock { Time, show }
 import ./network { Faults }
 import ./passage { Direction }
+import ./runs { audited_run, crash_line, pick, scenario_of, standing_visits }
 import ./samples { seen }
 import ./scenario { Scenario }
-import ./script
-import ./simulation { Notice, Outcome }
+import ./simulation { Notice }
 
 // The time of each double, and of the read that it repeats.
 fn doubles(window: Window, passages: [Passage]) -> List<(Time, Time)> {
@@ -45,23 +44,22 @@ fn flurry(seed: Int, window: Window) -> Scenario {
   var rng = random.new(seed), story = "garage g on r has a b\ngarage h on r has c\n"
   for _ in 0..80 {
     time = rng.below(120)
-    gate = ["a", "b", "c"][rng.below(3)]
-    event = "{["entry", "exit"][rng.below(2)]} {["A", "B"][rng.below(2)]}"
+    gate = pick(edit rng, "a b c")
+    event = "{pick(edit rng, "entry exit")} {pick(edit rng, "A B")}"
     story.add("{show(time)} {gate} {event}\n")
 
     soon = time + rng.below(4)
-    onset = ["", "before-saving", "after-saving"][rng.below(3)]
+    until = soon + rng.between(1, 10)
     story.add(match rng.below(10) {
       0 => "{show(soon)} {gate} {event} written {show(rng.between(time, soon))}\n"
       1 => "0:03 {gate} void {event} at {show(soon)}\n"
       2 => "0:03 {gate} amend {event} at {show(soon)} to C\n"
-      3 | 4 => "{show(soon)} {gate} crash {onset} until {show(soon + rng.between(1, 10))}\n"
+      3 | 4 => crash_line(edit rng, gate, soon, until)
       else => "{show(soon)} {gate} {event}\n"
     })
   }
 
-  scenario = script.parse(story) catch _ { panic("bad script") }
-  Scenario { ..scenario, double_reads: window }
+  Scenario { ..scenario_of(story), double_reads: window }
 }
 
 // A plain model, which searches all the reads that were kept. It returns the scenario with its
@@ -97,18 +95,13 @@ test "a run is the same as if its doubles were deleted, but for a notice of each
   scenario = flurry(seed, window)
   (rest, notices) = delete_doubles(scenario)
   faults = Faults { loss: 30, repeat: 30, max_delay: 60 }
-  var outcome = simulation.run(scenario, faults, seed, until: 900)
-  audit.check(scenario.layout, outcome)
+  var outcome = audited_run(scenario, faults, seed, until: 900)
   expect outcome.notices.filter(((_, notice)) => notice is :double_of(_)) == notices
 
   outcome.notices.retain(((_, notice)) => notice is not :double_of(_))
   plain = simulation.run(rest, faults, seed, until: 900)
   expect outcome.notices == plain.notices and outcome.messages == plain.messages
   expect outcome.gate_logs == plain.gate_logs and outcome.slips == plain.slips
-}
-
-fn visits(outcome: Outcome) -> List<Set<Visit>> {
-  outcome.garages.map(garage => Set.of(garage.ledger.standing.keys().map(visit_of)))
 }
 
 test "crashes and network faults don't change the stays, though doubles are ignored" (
@@ -118,6 +111,7 @@ test "crashes and network faults don't change the stays, though doubles are igno
   set_time_limit(120s)
   stormy = flurry(seed, window)
   incidents = stormy.incidents.filter(((_, incident)) => incident is not :crash(_, _, _))
-  expect visits(simulation.run(stormy, Faults { loss: 30, repeat: 30, max_delay: 60 }, seed))
-    == visits(simulation.run(Scenario { ..stormy, incidents }, Faults {}, seed))
+  troubled = simulation.run(stormy, Faults { loss: 30, repeat: 30, max_delay: 60 }, seed)
+  calm = simulation.run(Scenario { ..stormy, incidents }, Faults {}, seed)
+  expect troubled.garages.map(standing_visits) == calm.garages.map(standing_visits)
 }

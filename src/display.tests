@@ -1,13 +1,13 @@
 import random
 import ./clock { Time }
 import ./network { Faults, Percent }
+import ./runs { crash_line, scenario_of }
 import ./scenario { Scenario }
-import ./script
 import ./simulation
 
 // Plays a script on a perfect network, and returns what `view` makes of the outcome.
 fn played(story: Str, until: Str, view: fn(Layout, Outcome) -> Text) -> Text {
-  scenario = script.parse(story) catch _ { panic("bad script") }
+  scenario = scenario_of(story)
   end = clock.parse(until) else panic("bad time")
   view(scenario.layout, simulation.run(scenario, Faults {}, 1, end))
 }
@@ -277,12 +277,11 @@ fn restarts(seed: Int) -> (Scenario, Time) {
   for _ in 0..rng.between(1, 6) {
     start = 30 * rng.below(50) + rng.below(3)
     until = start + [1, 30, 60, rng.between(1, 900)][rng.below(4)]
-    crash = "{["r", "s"][rng.below(2)]} crash {["", "before-saving", "after-saving"][rng.below(3)]}"
-    story.add("{show(start)} {crash} until {show(until)}\n")
+    story.add(crash_line(edit rng, "r s", start, until))
     last = max(last, until)
   }
 
-  scenario = script.parse(story) catch _ { panic("bad script") }
+  scenario = scenario_of(story)
   (scenario, last + [-1, 0, 1, 59, 60, rng.below(35), rng.below(120)][rng.below(7)])
 }
 

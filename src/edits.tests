@@ -1,19 +1,11 @@
 // Whole runs of drawn scripts with edits, compared with a plain reading of the script.
 import random
-import ./audit { pair_all, visit_of }
+import ./audit { pair_all }
 import ./clock { show }
 import ./ledger { Verdict }
 import ./network { Faults }
+import ./runs { audited_run, bad_network, crash_line, pick, scenario_of, standing_visits }
 import ./scenario { Scenario }
-import ./script
-import ./simulation { Outcome }
-
-const bad_network = Faults { loss: 40, repeat: 40, max_delay: 300 }
-
-fn pick(edit rng: random.Rng, words: Str) -> Text {
-  choices = words.words().list()
-  choices[rng.below(choices.size)]
-}
 
 // There are so few plates and times that ties, repeats and edits of amended events are common. If
 // `is_timely`, no edit comes before the line that records its event, and no amendment is timed
@@ -34,9 +26,8 @@ fn tangle(seed: Int, is_timely: Bool) -> Scenario {
         story.add("{now} {gate} {event.0} {event.1} written {event.2}\n")
         recorded.push(event)
       } else if rng.below(8) == 0 {
-        crash =
-          "{pick(edit rng, "a b r")} crash {["", "before-saving", "after-saving"][rng.below(3)]}"
-        story.add("{now} {crash} until {show(90 * beat + rng.between(1, 200))}\n")
+        until = 90 * beat + rng.between(1, 200)
+        story.add(crash_line(edit rng, "a b r", 90 * beat, until))
       } else {
         if is_timely { event = rng.choice(recorded) else continue }
         named = "{event.0} {event.1} at {event.2}"
@@ -48,13 +39,7 @@ fn tangle(seed: Int, is_timely: Bool) -> Scenario {
     }
   }
 
-  script.parse(story) catch _ { panic("bad script") }
-}
-
-fn audited_run(scenario: Scenario, faults: Faults, seed: Int, until: Time? = none) -> Outcome {
-  outcome = simulation.run(scenario, faults, seed, until)
-  audit.check(scenario.layout, outcome)
-  outcome
+  scenario_of(story)
 }
 
 // A plain model, with no nodes and no network. It returns each edit in its turn, with what came
@@ -93,13 +78,13 @@ test "timely edits end as the script says, whatever crashes and on any network" 
   scenario = tangle(seed, is_timely: true)
   (results, passages) = read_plainly(scenario)
   for faults in [Faults {}, bad_network] {
-    ledger = audited_run(scenario, faults, seed).garages[0].ledger
-    rulings = ledger.lines.filter_map(line => line.ruling)
+    garage = audited_run(scenario, faults, seed).garages[0]
+    rulings = garage.ledger.lines.filter_map(line => line.ruling)
     expect rulings.map(ruling => (Edit { ..ruling.change.value, order: 0 }, ruling.verdict))
       == results
-    expect Set.of(ledger.standing.keys().map(visit_of)) == pair_all(passages)
+    expect standing_visits(garage) == pair_all(passages)
 
-    filed = ledger.histories.values().flat_map(history => history.passages)
+    filed = garage.ledger.histories.values().flat_map(history => history.passages)
     expect Set.of(filed.map(passage => passage.key()))
       == Set.of(passages.map(passage => passage.key()))
   }

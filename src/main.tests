@@ -1,5 +1,6 @@
 // These tests run the real main on a simulated machine.
 import server/scenarios { CommandResult, run_command, start_command, write_file }
+import ./runs { scenario_of }
 
 const harbor: Str = embed "../examples/harbor.txt"
 const harbor_output: Str = embed "../test/golden/harbor.out"
@@ -98,7 +99,7 @@ test "a gate whose watermark has overtaken its event is named for that" with sce
 
 // An honest run never fails its audit, so this one has the operator miss every line.
 fn main_with_forged_outcome() -> u8 {
-  scenario = script.parse(harbor) catch _ { panic("bad script") }
+  scenario = scenario_of(harbor)
   var outcome = simulation.run(scenario, Faults {}, 1) catch _ { panic("too long") }
   outcome.notices.clear()
   present(scenario.layout, outcome, is_quiet: true)

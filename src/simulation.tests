@@ -1,5 +1,5 @@
 import random
-import ./script
+import ./runs { crash_line, scenario_of }
 
 const visit: Str = """
   garage harbor on r1 has north south ramp
@@ -8,7 +8,7 @@ const visit: Str = """
   """
 
 fn play(more: Str, faults: Faults = Faults {}, seed: Int = 1, until: Time? = none) -> Outcome {
-  run(script.parse("{visit}\n{more}") catch _ { panic("bad script") }, faults, seed, until)
+  run(scenario_of("{visit}\n{more}"), faults, seed, until)
 }
 
 // The minute at which each line was shown.
@@ -176,13 +176,12 @@ fn restless_mill(seed: Int) -> Scenario {
   var rng = random.new(seed), time = 0
   var story = "{visit}\ngarage mill on r2 has door chute\n{clock.show(rng.below(1800))} chute cut\n"
   while time < 3600 {
-    time += [1, 59, 60, 61, 30 * rng.between(1, 18), rng.between(1, 600)][rng.below(6)]
-    story.add("{clock.show(time)} r2 crash {["", "before-saving", "after-saving"][rng.below(3)]}")
-    time += [1, 60 - time % 60, rng.between(1, 120), rng.between(1, 900)][rng.below(4)]
-    story.add(" until {clock.show(time)}\n")
+    start = time + [1, 59, 60, 61, 30 * rng.between(1, 18), rng.between(1, 600)][rng.below(6)]
+    time = start + [1, 60 - start % 60, rng.between(1, 120), rng.between(1, 900)][rng.below(4)]
+    story.add(crash_line(edit rng, "r2", start, time))
   }
 
-  script.parse(story) catch _ { panic("bad script") }
+  scenario_of(story)
 }
 
 // A plain model, which counts one second at a time. It returns the first check at which a
@@ -244,7 +243,7 @@ test "a mistaken void is made good by a slip for a neighbouring second" {
 
 // The entry is read again three seconds later.
 fn play_with_double(more: Str) -> Outcome {
-  scenario = script.parse("{visit}\n1:00:03 north entry A\n{more}") catch _ { panic("bad script") }
+  scenario = scenario_of("{visit}\n1:00:03 north entry A\n{more}")
   run(Scenario { ..scenario, double_reads: 5 }, Faults {}, 1)
 }
 

@@ -1,7 +1,8 @@
 // Whole runs on made-up traffic, compared with what the cars really did.
 import ./audit { pair_all, visit_of }
 import ./network { Faults }
-import ./simulation { Outcome }
+import ./runs { audited_run, bad_network, standing_visits }
+import ./simulation
 
 const stormy = Plan {
   garages: 2,
@@ -12,15 +13,6 @@ const stormy = Plan {
   late: 25,
   missed: 10,
   crashes: 20,
-}
-
-const bad_network = Faults { loss: 40, repeat: 40, max_delay: 300 }
-
-fn audited_run(plan: Plan, faults: Faults, seed: Int, until: Time? = none) -> Outcome {
-  scenario = generate(plan, seed)
-  outcome = simulation.run(scenario, faults, seed, until)
-  audit.check(scenario.layout, outcome)
-  outcome
 }
 
 // The passages that reach a garage's gates, to be logged or put on slips.
@@ -36,24 +28,24 @@ fn recorded_at(scenario: Scenario, garage: Size) -> List<Passage> {
 
 test "in the end, the ledgers pair exactly the passages that anyone recorded" (seed: Int) {
   set_time_limit(120s)
-  outcome = audited_run(stormy, bad_network, seed)
+  outcome = audited_run(generate(stormy, seed), bad_network, seed)
   for at, garage in outcome.garages {
     recorded = recorded_at(generate(stormy, seed), at)
-    expect Set.of(garage.ledger.standing.keys().map(visit_of)) == pair_all(recorded)
+    expect standing_visits(garage) == pair_all(recorded)
     expect garage.waiting.is_empty() and outcome.undelivered(at) == 0
   }
 }
 
 test "if nothing is missed, each visit ends up as exactly one stay" (seed: Int) {
   set_time_limit(120s)
-  outcome = audited_run(Plan { ..stormy, missed: 0 }, bad_network, seed)
+  outcome = audited_run(generate(Plan { ..stormy, missed: 0 }, seed), bad_network, seed)
   findings = outcome.garages.flat_map(garage => garage.ledger.standing.keys())
   expect findings.size == stormy.visits and findings.all(finding => finding is :stay(_, _))
 }
 
 test "the network alone never causes a correction" (seed: Int) {
   set_time_limit(120s)
-  outcome = audited_run(Plan { ..stormy, late: 0, crashes: 0 }, bad_network, seed)
+  outcome = audited_run(generate(Plan { ..stormy, late: 0, crashes: 0 }, seed), bad_network, seed)
   expect outcome.garages.all(garage => garage.ledger.lines.all(line => line.corrects is none))
 }
 
@@ -129,7 +121,12 @@ test "a watermark covers every passage that had reached its gate, on a slip or n
 
 test "the audit passes at any moment, on any network" (seed: Int, loss: Percent, until: u16) {
   set_time_limit(120s)
-  expect audited_run(stormy, Faults { ..bad_network, loss }, seed, Int(until) / 3) succeeds
+  expect audited_run(
+    generate(stormy, seed),
+    Faults { ..bad_network, loss },
+    seed,
+    Int(until) / 3,
+  ) succeeds
 }
 
 test "at any moment, each event is counted once: as filed, waiting or to arrive" (
@@ -163,7 +160,7 @@ test "at any moment, each event is counted once: as filed, waiting or to arrive"
 }
 
 test "a stormy run really has corrections, both kinds of crash, and passages recorded twice" {
-  outcome = audited_run(Plan { ..stormy, visits: 200 }, bad_network, 1)
+  outcome = audited_run(generate(Plan { ..stormy, visits: 200 }, 1), bad_network, 1)
   notices = outcome.notices.map(((_, notice)) => notice)
   expect notices.any(notice => notice is :posted(posting) and posting.line.corrects is not none)
   expect notices.any(notice => notice is :crashed(:gate(_)))
@@ -227,10 +224,10 @@ test "a misread has a plate of its own and one amendment, and the traffic is oth
 
 test "misreads don't change what a settled run ends with" (seed: Int, misread: Percent) {
   set_time_limit(120s)
-  outcome = audited_run(Plan { ..stormy, misread }, bad_network, seed)
+  outcome = audited_run(generate(Plan { ..stormy, misread }, seed), bad_network, seed)
   for at, garage in outcome.garages {
     recorded = recorded_at(generate(stormy, seed), at)
-    expect Set.of(garage.ledger.standing.keys().map(visit_of)) == pair_all(recorded)
+    expect standing_visits(garage) == pair_all(recorded)
     expect garage.ledger.parked().all(entry => entry.plate.starts_with("CAR"))
     expect garage.waiting_edits.is_empty() and outcome.undelivered(at) == 0
   }
