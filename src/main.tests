@@ -39,6 +39,22 @@ test "a seed repeats its run, and a silenced gate holds up only its own garage" 
     == CommandResult { exit_code: 2, stderr: "lategate: --silence: there's no gate named R1\n" }
 }
 
+test "a seed gives the run that it always has" {
+  stdout = """
+    At 19:16:32
+      garage  final before  stays  no exit  no entry  corrections  parked  waiting  to arrive
+      G1          19:15:30    100        0         0           37       0        0          0
+      G2          19:15:30     93        0         0           47       0        0          0
+      G3          19:13:30    107        0         0           38       0        0          0
+
+    Messages: 22502 sent, 7058 lost, 1534 repeated
+    The audit passed.
+
+    """
+  plan = "--visits 300 --hours 4 --missed 0 --late 20 --misread 10 --crashes 30"
+  expect lategate("run --quiet --seed 7 {plan} --loss 30") == CommandResult { stdout }
+}
+
 test "--loss and --repeat each set their own fault" {
   // One gate sends a watermark every 30 seconds.
   input = "garage g on r has a\n"

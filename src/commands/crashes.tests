@@ -113,3 +113,69 @@ test "a restarted gate waits for a slip of any kind, and doesn't wait if it has 
     """
   expect play(input, "--until 08:30") == CommandResult { stdout }
 }
+
+test "a slip misses its turn if its gate restarts again in that very second" {
+  input = """
+    garage harbor on r1 has north south
+    # The slip misses its turn at 09:15, when the gate restarts again.
+    08:00 north entry A
+    08:50 south crash until 09:10
+    08:55 south crash until 09:00
+    09:00 south exit A
+    09:14 south crash until 09:15
+    """
+  stdout = """
+    08:50:00  gate south crashes
+    09:00:00  HELD UP at harbor by gate south: no watermark since 08:49:30, 0 events wait for it
+    09:10:00  gate south restarts
+    09:14:00  gate south crashes
+    09:15:00  gate south restarts
+    09:20:01  harbor #1  stay      A  in 08:00:00 north, out 09:00:00 south (handwritten)
+    09:21:00  gate south has caught up
+
+    At 10:15:04
+      garage  final before  stays  no exit  no entry  corrections  parked  waiting  to arrive
+      harbor      10:15:00      1        0         0            0       0        0          0
+
+    Messages: 2404 sent, 0 lost, 0 repeated
+    The audit passed.
+
+    """
+  expect play(input) == CommandResult { stdout }
+}
+
+test "a line that a reconciler saved as it went down for good is shown at the end" {
+  input = """
+    garage harbor on r1 has north south
+    # The reconciler saves the last watermark that the stay needs, and never comes back.
+    08:00 north entry A
+    08:30 south cut until 10:00
+    08:40 south cut until 08:50
+    09:00 north exit A
+    09:30 north cut
+    09:59 r1 crash after-saving
+    """
+  stdout = """
+    08:30:00  gate south loses its link until 10:00:00
+    08:40:00  HELD UP at harbor by gate south: no watermark since 08:29:30, 0 events wait for it
+    09:30:00  gate north loses its link for good
+    09:40:00  HELD UP at harbor by gate north: no watermark since 09:29:30, 0 events wait for it
+    10:00:01  reconciler r1 crashes
+    10:30:00  harbor #1  stay      A  in 08:00:00 north, out 09:00:00 north
+
+    At 10:30:00
+      garage  final before  stays  no exit  no entry  corrections  parked  waiting  to arrive
+      harbor      09:29:30      1        0         0            0       0        0          0
+
+    Held up
+      harbor by reconciler r1: it's down
+
+    Down
+      reconciler r1
+
+    Messages: 2524 sent, 301 lost, 0 repeated
+    The audit passed.
+
+    """
+  expect play(input, "--until 10:30") == CommandResult { stdout }
+}

@@ -304,6 +304,37 @@ test "amending a car to another's plate, and then back, leaves both stays" {
   expect play(input) == CommandResult { stdout }
 }
 
+test "a slip that follows a mistaken amendment is a repeat, so amending back takes its event" {
+  input = """
+    garage g on r has a b
+    # AB128's own slip comes after the mistaken amendment, and so is a repeat.
+    8:00 a entry AB123
+    9:00 a amend entry AB123 at 8:00 to AB128
+    9:05 b entry AB128 written 8:00
+    9:10 a amend entry AB128 at 8:00 to AB123
+    10:00 a exit AB123
+    10:01 b exit AB128
+    """
+  stdout = """
+    09:00:31  g #1  amend     AB123  in 08:00:00 to AB128, made 09:00:00 a
+    09:10:31  g #2  amend     AB128  in 08:00:00 to AB123, made 09:10:00 a
+    10:00:31  g #3  stay      AB123  in 08:00:00 a (amended), out 10:00:00 a
+    10:01:31  g #4  no entry  AB128  out 10:01:00 b
+
+    Still unmatched
+      g #4  no entry  AB128  out 10:01:00 b
+
+    At 11:01:04
+      garage  final before  stays  no exit  no entry  corrections  parked  waiting  to arrive
+      g           11:01:00      1        0         1            0       0        0          0
+
+    Messages: 2652 sent, 0 lost, 0 repeated
+    The audit passed.
+
+    """
+  expect play(input) == CommandResult { stdout }
+}
+
 test "a waiting event stands in an amendment's way, and a struck one doesn't" {
   input = """
     garage harbor on r1 has north south

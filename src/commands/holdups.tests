@@ -22,12 +22,31 @@ test "a garage's only gate is named, though nothing has reached the reconciler" 
 }
 
 test "a gate whose watermark has overtaken its event is named for that" {
-  // The event is sent while the link is down, and the run stops before it has been asked for.
-  input = "garage g on r has a\n1:00 a cut until 1:01\n1:00:10 a entry X\n1:01 a entry Y\n"
-  output = lategate("play - --loss 0 --max-delay 1s --until 1:01:01", input: input).stdout
-  expect output.contains(
-    "g by gate a: its watermark of 01:01:00 covers 1 missing event, 1 event waits for it"
-  )
+  input = """
+    garage g on r has a
+    # The watermark of 01:01:00 overtakes the entry that the cut lost.
+    1:00 a cut until 1:01
+    1:00:10 a entry X
+    1:01 a entry Y
+    """
+  stdout = """
+    01:00:00  gate a loses its link until 01:01:00
+
+    Not final yet
+      g  Y  in 01:01:00 a
+
+    At 01:01:01
+      garage  final before  stays  no exit  no entry  corrections  parked  waiting  to arrive
+      g           00:59:30      0        0         0            0       0        1          1
+
+    Held up
+      g by gate a: its watermark of 01:01:00 covers 1 missing event, 1 event waits for it
+
+    Messages: 126 sent, 3 lost, 0 repeated
+    The audit passed.
+
+    """
+  expect play(input, "--until 1:01:01") == CommandResult { stdout }
 }
 
 test "a gate that has just caught up isn't blamed, though the operator hasn't been told yet" {
@@ -138,6 +157,38 @@ test "a reconciler that has just restarted is named, and not its sound gates" {
       g by reconciler r: it restarted at 10:00:05
 
     Messages: 2403 sent, 0 lost, 0 repeated
+    The audit passed.
+
+    """
+  expect play(input, "--until 10:00:20") == CommandResult { stdout }
+}
+
+test "a reported gate that caught up unannounced before its reconciler crashed is still named" {
+  input = """
+    garage g on r has a b
+    # Gate b is heard at 08:00:31, but r crashes before its next check.
+    7:00 b cut until 8:00:10
+    8:00:40 a entry X
+    8:00:45 r crash until 10:00:05
+    """
+  stdout = """
+    07:00:00  gate b loses its link until 08:00:10
+    07:10:00  HELD UP at g by gate b: no watermark since 06:59:30, 0 events wait for it
+    08:00:45  reconciler r crashes
+    10:00:05  reconciler r restarts
+
+    Not final yet
+      g  X  in 08:00:40 a
+
+    At 10:00:20
+      garage  final before  stays  no exit  no entry  corrections  parked  waiting  to arrive
+      g           08:00:30      0        0         0            0       0        1          0
+
+    Held up
+      g by gate b: no watermark since 08:00:30, 1 event waits for it
+      g by reconciler r: it restarted at 10:00:05
+
+    Messages: 2403 sent, 121 lost, 0 repeated
     The audit passed.
 
     """
