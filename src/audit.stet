@@ -15,11 +15,11 @@ pub table Violation | message: Str {
   bad_correction    | "a correction doesn't point to a standing finding"
   counted_twice     | "a finding was stated twice"
   wrong_findings    | "the ledger isn't the pairing of the events that arrived, as edited"
-  wrong_event       | "an event that arrived isn't the one in its gate's log"
+  wrong_record      | "an event that arrived isn't the one in its gate's log"
   wrong_edits       | "the edits didn't each take effect once, in turn and with the right result"
 }
 
-// A finding without its gates, which depend on which report of a passage came first.
+// A finding without its gates, which depend on which passage for an event came first.
 pub data Visit { plate: Text, entry: Time?, exit: Time? }
 
 pub fn visit_of(finding: Finding) -> Visit {
@@ -97,8 +97,8 @@ fn check_garage(
   final_horizon = horizon_at(vouched, journal.size)
   var due = List<(Int, Passage)>(), turns = Map<Frozen<Edit>, Int>()
   for at in layout.gates_of(garage).flat_map(gate => positions[gate]) {
-    :event(number, record) = journal[at] else continue
-    if outcome.gate_logs[record.gate()].get(number) != record { fail Violation.wrong_event }
+    :record(number, record) = journal[at] else continue
+    if outcome.gate_logs[record.gate()].get(number) != record { fail Violation.wrong_record }
     match record {
       :passage(passage) => if passage.time < final_horizon { due.push((at + 1, passage)) }
       :edit(change) => if change.time < final_horizon {
@@ -113,19 +113,17 @@ fn check_garage(
 }
 
 // An event, as an edit names it.
-data Sighting { plate: Text, direction: Direction, time: Time }
+data Event { plate: Text, direction: Direction, time: Time }
 
-fn sighting_of(passage: Passage) -> Sighting {
-  Sighting { plate: passage.plate, direction: passage.direction, time: passage.time }
+fn event_of(passage: Passage) -> Event {
+  Event { plate: passage.plate, direction: passage.direction, time: passage.time }
 }
 
-fn named_by(change: Edit) -> Sighting {
-  Sighting { plate: change.plate, direction: change.direction, time: change.event_time }
+fn named_by(change: Edit) -> Event {
+  Event { plate: change.plate, direction: change.direction, time: change.event_time }
 }
 
-fn added_by(change: Edit) -> Sighting? {
-  Sighting { ..named_by(change), plate: try change.new_plate }
-}
+fn added_by(change: Edit) -> Event? { Event { ..named_by(change), plate: try change.new_plate } }
 
 // Works out each edit's result, and the passages that are left. Each passage comes with the
 // journal's size when it arrived, and each edit with the size at which it was due.
@@ -135,13 +133,13 @@ fn apply_edits(
 ) -> (List<Ruling>, List<Passage>) {
   var named = Set.of(turns.map((change, _) => named_by(change)))
   named.extend(turns.filter_map((change, _) => added_by(change)))
-  var left = List<Passage>(), held = Map<Sighting, (Int, Passage)>()
+  var left = List<Passage>(), held = Map<Event, (Int, Passage)>()
   for (since, passage) in take arrivals {
-    sighting = sighting_of(passage)
-    if not named.has(sighting) {
+    event = event_of(passage)
+    if not named.has(event) {
       left.push(passage)
-    } else if since <= (held.get(sighting)?.0 else since) {
-      held[sighting] = (since, passage)
+    } else if since <= (held.get(event)?.0 else since) {
+      held[event] = (since, passage)
     }
   }
 
@@ -161,7 +159,7 @@ fn apply_edits(
     (_, struck) = held.swap_remove(named_by(change)) else panic("it was just found")
     plate = change.new_plate else continue
     amended = Passage { ..struck, plate }
-    held[sighting_of(amended)] = (turns[change], amended)
+    held[event_of(amended)] = (turns[change], amended)
   }
 
   for _, (_, passage) in held { left.push(passage) }
@@ -185,17 +183,17 @@ fn read_ledger(postings: [Posting]) -> Set<Visit> {
   Set.of(stated_at.keys())
 }
 
-// A gate had vouched for everything before `until` once the journal had this many records.
+// A gate had vouched for everything before `until` once the journal had this many reports.
 data Vouched { journal_size: Int, until: Time }
 
 // The result rises in both fields.
 fn vouched_times(journal: [Report], positions: [Int]) -> List<Vouched> {
   var arrived_at = Map<Int, Int>()
   for at in positions {
-    if journal[at] is :event(number, _) { _ = arrived_at.get_or_insert(number, at + 1) }
+    if journal[at] is :record(number, _) { _ = arrived_at.get_or_insert(number, at + 1) }
   }
 
-  // How long the journal was when the first n events were all in it.
+  // How long the journal was when the first n records were all in it.
   var all_in: List<Int> = [0]
   while arrived_at.get(all_in.size - 1) is some(size) {
     all_in.push(max(size, all_in[all_in.size - 1]))

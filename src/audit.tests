@@ -30,14 +30,14 @@ test "an honest run passes" {
   expect audit_after(_ => {}) is none
 }
 
-test "a line that came one record too soon" {
+test "a line that came one report too soon" {
   expect audit_after(
     outcome => edit_first_posting(edit outcome, posting => posting.journal_size -= 1)
   ) == :too_soon
 }
 
-test "a line whose watermark covers an event that never arrived" {
-  expect audit_after(outcome => outcome.journals[0].retain(report => report is not :event(1, _)))
+test "a line whose watermark covers a record that never arrived" {
+  expect audit_after(outcome => outcome.journals[0].retain(report => report is not :record(1, _)))
     == :too_soon
 }
 
@@ -55,10 +55,10 @@ test "a line with no exit that came too soon, at the last garage" {
   ) == :too_soon
 }
 
-test "a watermark vouches only once the last of its events is in, whichever that is" {
-  event = Report.event(1, :passage(seen(:exit, 2)))
-  overtaken = Report.event(0, :passage(seen(:entry, 1)))
-  expect vouched_times([watermark(0, 60, 2), event, overtaken], [0, 1, 2])
+test "a watermark vouches only once the last of its records is in, whichever that is" {
+  early = Report.record(1, :passage(seen(:exit, 2)))
+  overtaken = Report.record(0, :passage(seen(:entry, 1)))
+  expect vouched_times([watermark(0, 60, 2), early, overtaken], [0, 1, 2])
     == [Vouched { journal_size: 0, until: 0 }, Vouched { journal_size: 3, until: 60 }]
 }
 
@@ -72,13 +72,13 @@ test "an event that the ledger left out" {
   lost = seen(:exit, 1, "LOST")
   expect audit_after(outcome => {
     outcome.gate_logs[lost.gate].push(:passage(lost))
-    outcome.journals[0].push(:event(2, :passage(lost)))
+    outcome.journals[0].push(:record(2, :passage(lost)))
   }) == :wrong_findings
 }
 
-test "a number that was given to two events" {
+test "a number that was given to two records" {
   other = seen(:exit, 1, "OTHER")
-  expect audit_after(outcome => outcome.gate_logs[other.gate][0] = :passage(other)) == :wrong_event
+  expect audit_after(outcome => outcome.gate_logs[other.gate][0] = :passage(other)) == :wrong_record
 }
 
 fn posted(lines: [Line]) -> List<Posting> {
@@ -107,7 +107,7 @@ const voided: Str = """
   0:05 south void entry CAR at 0:01
   """
 
-test "an edit that came one record too soon" {
+test "an edit that came one report too soon" {
   expect audit_after(_ => {}, voided) is none
   expect audit_after(
     outcome => edit_first_posting(edit outcome, posting => posting.journal_size -= 1),
@@ -119,7 +119,7 @@ test "an edit that the ledger left out, even one that would find nothing" {
   lost = edit_of(seen(:exit, 300, each("CAR", "OTHER")), 400)
   expect audit_after(outcome => {
     outcome.gate_logs[lost.gate].push(:edit(lost))
-    outcome.journals[0].push(:event(2, :edit(lost)))
+    outcome.journals[0].push(:record(2, :edit(lost)))
   }) == :wrong_edits
 }
 
@@ -127,7 +127,7 @@ test "an edit that the ledger left out, even one that would find nothing" {
 fn replace_first_record(edit outcome: Outcome, record: Record) {
   outcome.gate_logs[record.gate()][0] = record
   for edit report in outcome.journals[0] {
-    if report is :event(0, _) and report.sender() == record.gate() { report = :event(0, record) }
+    if report is :record(0, _) and report.sender() == record.gate() { report = :record(0, record) }
   }
 }
 
@@ -140,7 +140,7 @@ test "an edit that struck an event that wasn't there, or that nobody made" {
 test "an edit that isn't the one in its gate's log" {
   other = edit_of(seen(:entry, 60, lane: 1), 301)
   expect audit_after(outcome => outcome.gate_logs[other.gate][0] = :edit(other), voided)
-    == :wrong_event
+    == :wrong_record
 }
 
 test "an amendment that was applied, though the new plate had that event" {

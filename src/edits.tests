@@ -111,7 +111,7 @@ test "at any moment the audit passes, and each edit is applied, waiting or to ar
     // Passages are to arrive too, until a report or an amendment has brought them.
     var on_their_way = copy recorded
     for report in outcome.journals[0] {
-      if report is :event(_, :passage(passage)) { on_their_way.swap_remove(passage.key()) }
+      if report is :record(_, :passage(passage)) { on_their_way.swap_remove(passage.key()) }
     }
 
     for ruling in rulings {

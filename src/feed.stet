@@ -3,13 +3,13 @@ import ./clock { Time }
 import ./protocol { Watermark }
 
 pub type Feed {
-  // The latest time of a watermark whose events have all arrived.
+  // The latest time of a watermark whose records have all arrived.
   pub readonly complete_until: Time = 0,
 
   pub readonly first_missing: Size = 0,
-  pub readonly ahead: Set<Size> = Set(),  // events that have overtaken a missing one
+  pub readonly ahead: Set<Size> = Set(),  // records that have overtaken a missing one
 
-  // Watermarks that have overtaken their events. If only the newest were kept, a busy gate on a
+  // Watermarks that have overtaken their records. If only the newest were kept, a busy gate on a
   // bad link might never complete one.
   pub readonly pending: List<Watermark> = [],
 
@@ -31,7 +31,7 @@ pub fn Feed.new() -> Feed {
 
 pub fn Feed.has(self, number: Size) -> Bool { number < @first_missing or @ahead.has(number) }
 
-// The gate has sent a watermark past this time, and the events that it covers have arrived.
+// The gate has sent a watermark past this time, and the records that it covers have arrived.
 pub spec fn Feed.vouches_for(self, time: Time) -> Bool {
   any mark in @heard {
     mark.until > time and every number in 0..mark.count { @has(number) }
@@ -56,8 +56,8 @@ pub proof fn every_watermark_counts(feed: Feed, mark: Watermark, time: Time) {
   claim feed.vouches_for(time)
 }
 
-// Notes that an event has arrived. Returns false for a repeat.
-pub fn Feed.add_event(edit self, number: Size) -> Bool {
+// Notes that a record has arrived. Returns false for a repeat.
+pub fn Feed.add_record(edit self, number: Size) -> Bool {
   claim result == not (old self).has(number)
   claim every other: Size { @has(other) == (other == number or (old self).has(other)) }
   claim @heard == old @heard and @complete_until >= old @complete_until
@@ -92,7 +92,7 @@ pub spec fn Feed.count_missing(self, mark: Watermark) -> Int {
   range_list(0, mark.count).count(number => number >= @first_missing and not @ahead.has(number))
 }
 
-// The events that a watermark covers and that haven't arrived.
+// The records that a watermark covers and that haven't arrived.
 pub fn Feed.missing(self, mark: Watermark) -> List<Size> {
   claim every number: Size {
     result.has(number) == (number < mark.count and not @has(number))

@@ -8,7 +8,7 @@ import ./pairing { mentions }
 import ./passage { EventKey, Passage }
 import ./protocol { Report, Watermark }
 import ./settling {
-  are_in_turn, each_once, explains, has_event, is_held, is_held_after, reports_of, settle,
+  are_in_turn, each_once, explains, has_event, is_held, is_held_after, passages_for, settle,
   times_kept, verdict_for,
 }
 
@@ -71,7 +71,7 @@ pub fn Garage.new(gate_count: Size) -> Garage {
 }
 
 // **Never final too soon.** For each entry or exit in a final line, every gate has sent a watermark
-// past it, and the events that the watermark covers have arrived.
+// past it, and the records that the watermark covers have arrived.
 pub proof fn never_too_soon(garage: Garage, passage: Passage) {
   require any line in garage.ledger.lines {
     any finding in line.findings { mentions(finding, passage) }
@@ -117,7 +117,7 @@ proof fn later_means_vouched(garage: Garage, passage: Passage) {
   claim not garage.waiting.items().has(passage)
 }
 
-// Some report of the event is waiting or filed.
+// Some passage for the event is waiting or filed.
 pub spec fn Garage.holds(self, event: EventKey) -> Bool {
   is_held(@waiting.items(), @ledger, event)
 }
@@ -130,7 +130,7 @@ pub spec fn Garage.accounts_for(self, event: EventKey) -> Bool {
 // event again doesn't bring it back.
 pub spec fn Garage.would_hold(self, report: Report, event: EventKey) -> Bool {
   @holds(event)
-    or (report is :event(_, :passage(passage))
+    or (report is :record(_, :passage(passage))
       and passage.key() == event
       and not @has_report(report)
       and not was_struck(@ledger.rulings, event))
@@ -140,13 +140,13 @@ pub spec fn Garage.would_hold(self, report: Report, event: EventKey) -> Bool {
 pub spec fn Garage.was_given(self, report: Report, passage: Passage) -> Bool {
   @waiting.items().has(passage)
     or @ledger.has(passage)
-    or (report is :event(_, :passage(sent)) and sent == passage)
+    or (report is :record(_, :passage(sent)) and sent == passage)
 }
 
 // The report has been taken in already, or would add nothing to those that have.
 pub spec fn Garage.has_report(self, report: Report) -> Bool {
   match report {
-    :event(number, record) => @feeds.get(record.gate().lane) is some(feed) and feed.has(number)
+    :record(number, record) => @feeds.get(record.gate().lane) is some(feed) and feed.has(number)
     :watermark(gate, mark) => @feeds.get(gate.lane) is some(feed) and feed.has_watermark(mark)
   }
 }
@@ -182,7 +182,7 @@ pub fn Garage.receive(edit self, report: Report) -> Bool {
   // whose time every gate had already vouched for, or an edit that has just taken effect.
   claim every at in old @ledger.lines.size..@ledger.lines.size {
     if @ledger.lines[at].corrects is not none {
-      (report is :event(_, :passage(passage))
+      (report is :record(_, :passage(passage))
           and @ledger.lines[at].cites(passage)
           and every feed in old @feeds { feed.vouches_for(passage.time) })
         or any turn in old @ledger.rulings.size..@ledger.rulings.size {
@@ -192,7 +192,7 @@ pub fn Garage.receive(edit self, report: Report) -> Bool {
   }
 
   // **Never lost.** An event is held from the moment that it counts as arrived, until it's struck.
-  claim if report is :event(number, :passage(passage))
+  claim if report is :record(number, :passage(passage))
       and not (old @feeds)[passage.gate.lane].has(number) {
     result and @accounts_for(passage.key())
   }
@@ -223,8 +223,9 @@ pub fn Garage.receive(edit self, report: Report) -> Bool {
 
   // **No amendment changes how many events are held.** Only a new event adds one, and only a void
   // takes one away.
-  spec is_new_event =
-    result and report is :event(_, :passage(passage)) and not (old self).accounts_for(passage.key())
+  spec is_new_event = result
+    and report is :record(_, :passage(passage))
+    and not (old self).accounts_for(passage.key())
   claim @waiting.size + @ledger.size() + voids_in(@ledger.rulings)
     == old @waiting.size
       + (old @ledger).size()
@@ -235,7 +236,7 @@ pub fn Garage.receive(edit self, report: Report) -> Bool {
   claim every change: Frozen<Edit> {
     @arrived_edits.has(change)
       == ((old @arrived_edits).has(change)
-        or (result and report is :event(_, :edit(sent)) and sent == change))
+        or (result and report is :record(_, :edit(sent)) and sent == change))
   }
 
   // No passage is made up. An amendment changes only its plate and its mark.
@@ -253,7 +254,7 @@ pub fn Garage.receive(edit self, report: Report) -> Bool {
     every other: Size {
       feed.has(other)
         == ((old @feeds)[lane].has(other)
-          or (report is :event(number, record) and record.gate().lane == lane and number == other))
+          or (report is :record(number, record) and record.gate().lane == lane and number == other))
     }
   }
 
@@ -268,11 +269,11 @@ pub fn Garage.receive(edit self, report: Report) -> Bool {
   }
 
   match report {
-    :event(number, record) => {
-      if not @feeds[record.gate().lane].add_event(number) { return false }
+    :record(number, record) => {
+      if not @feeds[record.gate().lane].add_record(number) { return false }
       match record {
         :passage(passage) => if @arrived.add(passage.key()) {
-          prove reports_of(@waiting.items(), passage.key()) == 0
+          prove passages_for(@waiting.items(), passage.key()) == 0
           @waiting.push(passage, (a, b) => a.rank() < b.rank())
         }
         :edit(change) => if @arrived_edits.add(change) { @waiting_edits.push(change, goes_before) }
@@ -284,7 +285,7 @@ pub fn Garage.receive(edit self, report: Report) -> Bool {
   // Only the event that has just arrived can be older than something that's filed.
   prove every late in @waiting.items() {
     if @ledger.has_any_later(late) {
-      report is :event(_, :passage(passage))
+      report is :record(_, :passage(passage))
         and passage == late
         and every feed in old @feeds { feed.vouches_for(late.time) }
     }
@@ -327,7 +328,7 @@ pub fn Garage.after(self, report: Report) -> Garage? {
 pub data Holdup {
   held: Int,  // how many passages and edits are waiting for it
   last_watermark: Time,
-  missing: Int,  // how many events that watermark covers that haven't arrived
+  missing: Int,  // how many records that watermark covers that haven't arrived
 }
 
 pub fn Garage.holdup(self, lane: Size) -> Holdup {
@@ -342,7 +343,7 @@ pub fn Garage.holdup(self, lane: Size) -> Holdup {
     == @waiting.items().count(passage => not @feeds[lane].vouches_for(passage.time))
       + @waiting_edits.items().count(change => not @feeds[lane].vouches_for(change.time))
 
-  // **And so is the reason:** the gate's newest watermark, if any, and how many events that lacks.
+  // **And so is the reason:** the gate's newest watermark, if any, and how many records that lacks.
   claim every mark in @feeds[lane].heard { mark.until <= result.last_watermark }
   claim any mark in @feeds[lane].heard + [Watermark { until: 0, count: 0 }] {
     result.last_watermark == mark.until and result.missing == @feeds[lane].count_missing(mark)

@@ -282,7 +282,7 @@ pub spec fn Ledger.has(self, passage: Passage) -> Bool {
 // How many passages are filed.
 pub spec fn Ledger.size(self) -> Int { @histories.values().sum(history => history.passages.size) }
 
-// Some report of this event is filed.
+// Some passage for this event is filed.
 pub spec fn Ledger.knows(self, event: EventKey) -> Bool {
   any known in filed(@histories, event.plate) { known.rank() == event.rank }
 }

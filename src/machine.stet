@@ -4,14 +4,14 @@ import ./clock { Time }
 // When a crash strikes. The last two wait for the node's next write, which is the worst moment.
 pub type Onset = at_once | before_saving | after_saving
 
-pub type Machine<Node, Record> {
+pub type Machine<Node, Item> {
   pub node: Node?,  // none while it's down
-  pub readonly disk: List<Record> = [],
+  pub readonly disk: List<Item> = [],
   coming_crash: Onset? = none,
   outage_end: Time = 0,
 }
 
-pub fn Machine.new<Node, Record>(take node: Node) -> Machine<Node, Record> { Machine { node } }
+pub fn Machine.new<Node, Item>(take node: Node) -> Machine<Node, Item> { Machine { node } }
 
 // Outages may overlap, and the machine is back when the last one ends.
 pub fn Machine.begin_outage(edit self, onset: Onset, end: Time) {
@@ -26,9 +26,9 @@ pub fn Machine.end_outage(edit self, now: Time) -> Bool {
   @node is none
 }
 
-// Appends a record, whole or not at all. Returns false if the node crashed, saved or not.
-pub fn Machine.save(edit self, take record: Record) -> Bool {
-  if @coming_crash != :before_saving { @disk.push(record) }
+// Appends an item, whole or not at all. Returns false if the node crashed, saved or not.
+pub fn Machine.save(edit self, take item: Item) -> Bool {
+  if @coming_crash != :before_saving { @disk.push(item) }
   if @coming_crash.take() is not none { @node = none }
   @node is not none
 }

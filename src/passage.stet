@@ -1,4 +1,5 @@
-// The event that a gate records: one car going in or out.
+// An event is one car going in or out, and a passage is one gate's account of it. A garage can get
+// several passages for the same event, which have the same key.
 import ./clock { Time }
 
 // `lane` is the gate's position among the gates of its garage.
@@ -35,7 +36,7 @@ pub fn rank_of(direction: Direction, time: Time) -> Int {
   2 * time + if direction == :entry { 1 } else { 0 }
 }
 
-// What all the reports of one event at a garage have in common.
+// What all the passages for one event at a garage have in common.
 pub data EventKey { plate: Text, rank: Int }
 
 pub fn Passage.key(self) -> EventKey { EventKey { plate: @plate, rank: @rank() } }

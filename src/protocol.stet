@@ -7,7 +7,8 @@ import ./clock { Time }
 import ./edits { Edit }
 import ./passage { GateId, Passage }
 
-// What a gate logs. Both kinds are numbered, sent and vouched for alike, as events.
+// What a gate logs. Both kinds are numbered, sent and vouched for alike. A holdup's printed line
+// counts both as "events", but in the code an event is only ever an entry or an exit.
 pub type Record = passage(Passage) | edit(Frozen<Edit>)
 
 pub fn Record.gate(self) -> GateId {
@@ -35,18 +36,18 @@ pub fn Record.as_slip(self) -> Record {
   }
 }
 
-// A gate's claim that everything before `until` is among the first `count` events in its log.
+// A gate's claim that everything before `until` is among the first `count` records in its log.
 pub data Watermark { until: Time, count: Size }
 
-// From a gate to its reconciler. An event's number is its position in the gate's log.
-pub type Report = event(number: Size, record: Record) | watermark(gate: GateId, mark: Watermark)
+// From a gate to its reconciler. A record's number is its position in the gate's log.
+pub type Report = record(number: Size, record: Record) | watermark(gate: GateId, mark: Watermark)
 
-// From a reconciler to a gate: send these events again.
+// From a reconciler to a gate: send these records again.
 pub data Request { gate: GateId, numbers: List<Size> }
 
 pub fn Report.sender(self) -> GateId {
   match self {
-    :event(_, record) => record.gate()
+    :record(_, record) => record.gate()
     :watermark(gate, _) => gate
   }
 }

@@ -38,7 +38,7 @@ fn new_garage(gate_count: Size) -> Garage? {
 }
 
 // **A crash loses nothing.** A node that's started from another's journal has the same garages:
-// the same lines, the same events waiting, and the same record of what each gate has sent.
+// the same lines, the same records waiting, and the same account of what each gate has sent.
 pub proof fn restart_gives_back(crashed: Reconciler, restarted: Reconciler, id: Size) {
   require restarted.journal == crashed.journal
   require crashed.garages.has(id), restarted.garages.has(id)
@@ -90,7 +90,7 @@ pub fn Reconciler.receive(edit self, report: Report) -> Response {
   }
 
   // **Never lost.** A new event is held at its garage unless it's struck, and has to be saved.
-  claim if report is :event(_, :passage(passage)) and result.must_save {
+  claim if report is :record(_, :passage(passage)) and result.must_save {
     @garages[passage.gate.garage].accounts_for(passage.key())
   }
 
@@ -108,7 +108,7 @@ pub fn Reconciler.receive(edit self, report: Report) -> Response {
     @garages.has(id) and garage.ledger.lines.is_prefix_of(@garages[id].ledger.lines)
   }
 
-  // Each watermark is answered with a request for just the events that are missing under it.
+  // Each watermark is answered with a request for just the records that are missing under it.
   claim if report is :watermark(gate, mark) {
     every number: Size {
       (result.request is some(request) and request.gate == gate and request.numbers.has(number))

@@ -6,7 +6,8 @@ fn node_from(journal: [Report]) -> Reconciler { Reconciler.start(Map.of_pairs([(
 test "a watermark is answered with a request for what's missing" {
   var node = node_from([])
   request = Request { gate: GateId { garage: 0, lane: 1 }, numbers: [0, 2] }
-  expect node.receive(:event(1, :passage(seen(:entry, 5, lane: 1)))) == Response { must_save: true }
+  expect node.receive(:record(1, :passage(seen(:entry, 5, lane: 1))))
+    == Response { must_save: true }
   expect node.receive(watermark(1, 60, 3)) == Response { must_save: true, request }
   expect node.receive(watermark(1, 60, 3)) == Response { must_save: false, request }
   expect node.receive(watermark(0, 60, 0)) == Response { must_save: true }
@@ -15,7 +16,7 @@ test "a watermark is answered with a request for what's missing" {
 test "a report changes its own garage, and no other" {
   var node = Reconciler.start(Map.of_pairs([(0, 1), (4, 2)]), [])
   exit = Passage { ..seen(:exit, 5), gate: GateId { garage: 4, lane: 1 } }
-  expect node.receive(:event(0, :passage(exit))).must_save
+  expect node.receive(:record(0, :passage(exit))).must_save
   expect node.garages[4].waiting.unordered() == [exit] and node.garages[4].feeds.size == 2
   expect node.garages[0].waiting.is_empty() and not node.garages[0].feeds[0].has(0)
 }
@@ -24,7 +25,7 @@ type Lane = Int where 0 <= it <= 1
 type Small = Int where 0 <= it <= 5
 
 type Step =
-  | event(Lane, Small, Direction, Small, Bool)
+  | passage(Lane, Small, Direction, Small, Bool)
   | edit(Lane, Small, Direction, Small, Bool)
   | watermark(Lane, Small, Small)
   | crash
@@ -33,11 +34,11 @@ test "a node that crashes keeps the same ledger as one that never does" (steps: 
   var steady = node_from([]), crashing = node_from([]), journal = List<Report>()
   for step in steps {
     report: Report = match step {
-      :event(lane, number, direction, time, is_a) =>
-        :event(number, :passage(seen(direction, time, if is_a { "A" } else { "B" }, lane)))
+      :passage(lane, number, direction, time, is_a) =>
+        :record(number, :passage(seen(direction, time, if is_a { "A" } else { "B" }, lane)))
       :edit(lane, number, direction, time, is_void) => {
         change = edit_of(seen(direction, time, "A", lane), time, if is_void { none } else { "B" })
-        :event(number, :edit(change))
+        :record(number, :edit(change))
       }
       :watermark(lane, until, count) => watermark(lane, until, count)
       :crash => {

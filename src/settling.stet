@@ -11,14 +11,14 @@ pub spec fn has_event(passages: [Passage], event: EventKey) -> Bool {
   }
 }
 
-pub spec fn reports_of(passages: [Passage], event: EventKey) -> Int {
+pub spec fn passages_for(passages: [Passage], event: EventKey) -> Int {
   claim result >= 0 and (result > 0) == has_event(passages, event)
 
   passages.count(passage => passage.plate == event.plate and passage.rank() == event.rank)
 }
 
 pub spec fn each_once(passages: [Passage]) -> Bool {
-  every event: EventKey { reports_of(passages, event) <= 1 }
+  every event: EventKey { passages_for(passages, event) <= 1 }
 }
 
 pub spec fn is_held(waiting: [Passage], ledger: Ledger, event: EventKey) -> Bool {
@@ -234,7 +234,7 @@ fn take_due(horizon: Time, edit waiting: Heap<Passage>) -> Batch {
   while waiting.peek() is some(oldest) and oldest.time < horizon {
     invariant waiting.size + due.size() == old waiting.size
     invariant every event: EventKey {
-      reports_of(waiting.items(), event) <= if due.place_of.has(event) { 0 } else { 1 }
+      passages_for(waiting.items(), event) <= if due.place_of.has(event) { 0 } else { 1 }
     }
 
     invariant every passage: Passage {

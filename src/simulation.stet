@@ -49,7 +49,8 @@ pub data Outcome {
   messages: Tally,
 }
 
-type Event =
+// One thing that the simulation does, at its time on the agenda.
+type Step =
   | incident(Incident)
   | send_watermark(GateId)
   | report_arrives(Report)
@@ -68,7 +69,7 @@ data Booth {
 type World {
   layout: Layout,
   network: Network,
-  agenda: Agenda<Event>,
+  agenda: Agenda<Step>,
   now: Time = 0,
   booths: Map<GateId, Booth> = Map(),
   reconcilers: List<Machine<Reconciler, Report>> = [],
@@ -165,9 +166,9 @@ spec fn doubles_shown(notices: [(Time, Notice)]) -> [(Time, Passage)] {
   notices.flat_map(((time, notice)) => if notice is :double_of(kept) { [(time, kept)] } else { [] })
 }
 
-// The kept read that this event would be a double of.
-spec fn World.original_of(self, event: Event) -> Passage? {
-  :incident(:passage(passage)) = event else return none
+// The kept read that this step would be a double of.
+spec fn World.original_of(self, step: Step) -> Passage? {
+  :incident(:passage(passage)) = step else return none
   (try @booths.get(passage.gate)).camera.original_of(passage)
 }
 
@@ -205,12 +206,12 @@ pub fn run(scenario: Scenario, faults: Faults, seed: Int, until: Time? = none) -
   if end > latest_end { fail TooLong { end } }
 
   var world = World(scenario, Network(faults, seed))
-  while world.agenda.next(end) is some((time, event)) {
+  while world.agenda.next(end) is some((time, step)) {
     invariant world.has_kept_reads()
     invariant every _, booth in world.booths { booth.camera.window == scenario.double_reads }
 
     world.now = time
-    world.handle(event)
+    world.handle(step)
   }
 
   world.now = end
@@ -245,15 +246,15 @@ fn World.new(scenario: Scenario, network: Network) -> World {
   world
 }
 
-fn World.handle(edit self, event: Event) {
+fn World.handle(edit self, step: Step) {
   proved require @has_kept_reads()
   claim @has_kept_reads()
 
   // A car that goes by is recorded, whatever state its gate and its link are in. So is an edit.
   // **Only a double is ignored,** and then that gate has the same car on record, moments before.
-  claim if event is :incident(:edit(change)) { @has_record_of(:edit(change)) }
-  claim if event is :incident(:passage(passage)) {
-    kept = (old self).original_of(event) else passage
+  claim if step is :incident(:edit(change)) { @has_record_of(:edit(change)) }
+  claim if step is :incident(:passage(passage)) {
+    kept = (old self).original_of(step) else passage
     @has_record_of(:passage(kept))
       and (kept.plate, kept.direction, kept.gate)
         == (passage.plate, passage.direction, passage.gate)
@@ -264,11 +265,11 @@ fn World.handle(edit self, event: Event) {
   claim @reconcilers.size == old @reconcilers.size
   claim every at, machine in old @reconcilers {
     @reconcilers[at].disk == machine.disk
-      or (event is :report_arrives(report) and @reconcilers[at].disk == machine.disk + [report])
+      or (step is :report_arrives(report) and @reconcilers[at].disk == machine.disk + [report])
   }
 
   // If the reconciler is still running afterward, it has taken the report in.
-  claim if event is :report_arrives(report) {
+  claim if step is :report_arrives(report) {
     garage = report.sender().garage
     if @reconcilers[@layout.sites[garage].reconciler].node is some(node) {
       node.garages[garage].has_report(report)
@@ -291,21 +292,21 @@ fn World.handle(edit self, event: Event) {
   // **Each double is shown once,** and isn't saved or sent.
   claim doubles_shown(@notices)
     == doubles_shown(old @notices)
-      + if (old self).original_of(event) is some(kept) { [(@now, kept)] } else { [] }
-  claim if (old self).original_of(event) is not none {
+      + if (old self).original_of(step) is some(kept) { [(@now, kept)] } else { [] }
+  claim if (old self).original_of(step) is not none {
     identical(self, World { ..old self, notices: @notices })
   }
 
   // No crash, edit or other gate has any bearing on what a camera ignores.
   claim every gate, booth in old @booths {
-    if event is :incident(:passage(passage)) and passage.gate == gate {
+    if step is :incident(:passage(passage)) and passage.gate == gate {
       @booths[gate].camera.has_screened(booth.camera, passage)
     } else {
       identical(@booths[gate].camera, booth.camera)
     }
   }
 
-  match event {
+  match step {
     :incident(:passage(passage)) => @record_unless_double(passage)
     :incident(:edit(change)) => @record(:edit(change))
     :incident(:cut(gate, until)) => {
@@ -332,7 +333,7 @@ fn World.handle(edit self, event: Event) {
         @send(gate, :report_arrives(node.watermark(@now)))
       }
 
-      @agenda.add(@now + watermark_interval, event)
+      @agenda.add(@now + watermark_interval, step)
     }
     :report_arrives(report) => @deliver(report)
     :request_arrives(request) => if @booths[request.gate].machine.node is some(node) {
@@ -346,7 +347,7 @@ fn World.handle(edit self, event: Event) {
         @check(gate)
       }
 
-      @agenda.add(@now + check_interval, event)
+      @agenda.add(@now + check_interval, step)
     }
   }
 }
@@ -370,11 +371,11 @@ fn World.is_up(self, node: Node) -> Bool {
 }
 
 // Sends a message over a gate's link, in either direction.
-fn World.send(edit self, gate: GateId, arrival: Event) {
-  // **Saved before it's sent,** so a crash can't give an event's number to another.
+fn World.send(edit self, gate: GateId, arrival: Step) {
+  // **Saved before it's sent,** so a crash can't give a record's number to another.
   proved require if arrival is :report_arrives(report) {
     @booths.get(gate) is some(booth) and match report {
-      :event(number, passage) => booth.machine.disk.get(number) == passage
+      :record(number, record) => booth.machine.disk.get(number) == record
       :watermark(sender, mark) =>
         sender == gate and mark.until == @now and mark.count == booth.machine.disk.size
     }

@@ -125,7 +125,7 @@ test watermarks_resume {
   "2:10:01" => "02:15:30"
 }
 
-test "a gate that's waiting for its slips still sends events, and sends them again" {
+test "a gate that's waiting for its slips still sends records, and sends them again" {
   // The exit is lost, and the request for it arrives at 2:00:32, just as the gate is back.
   outcome = play(
     """
