@@ -22,8 +22,8 @@ fn audit_after(forge: fn(edit Outcome), played: Str = story) -> Violation? {
   none
 }
 
-fn edit_first_posting(edit outcome: Outcome, change: fn(edit Posting)) {
-  if edit outcome.notices[0].1 is :posted(posting) { change(edit posting) }
+fn edit_first_posting(edit outcome: Outcome, forge: fn(edit Posting)) {
+  if edit outcome.notices[0].1 is :posted(posting) { forge(edit posting) }
 }
 
 test "an honest run passes" {

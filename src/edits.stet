@@ -3,6 +3,7 @@
 import ./clock { Time }
 import ./passage { Direction, EventKey, GateId, Passage, rank_of }
 
+// `edit` is a keyword, so a variable or field that holds one is named `change`. Nothing else is.
 pub data Edit {
   // The event that it names, at whichever gate of the garage.
   plate: Text,

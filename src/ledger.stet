@@ -132,36 +132,36 @@ pub fn Ledger.file(edit self, passage: Passage) {
     @lines[at].corrects is none or (@lines[at].cites(passage) and (old self).has_later(passage))
   }
 
-  change = @histories.get_or_insert(passage.plate, History()).add(passage)
-  prove every finding in change.added { finding.first().plate == passage.plate }
-  prove if change.withdrawn is some(finding) { finding.first().plate == passage.plate }
+  addition = @histories.get_or_insert(passage.plate, History()).add(passage)
+  prove every finding in addition.added { finding.first().plate == passage.plate }
+  prove if addition.withdrawn is some(finding) { finding.first().plate == passage.plate }
   prove every finding: Finding {
     follows(filed(@histories, finding.first().plate), finding)
-      == (((old @standing).has(finding) and change.withdrawn != finding)
-        or change.added.has(finding))
+      == (((old @standing).has(finding) and addition.withdrawn != finding)
+        or addition.added.has(finding))
   } by {
     cases finding.first().plate == passage.plate
   }
 
-  if change.added.is_empty() { return }
+  if addition.added.is_empty() { return }
 
   var corrects: Reference? = none
-  if change.withdrawn is some(finding) {
+  if addition.withdrawn is some(finding) {
     line = @standing.swap_remove(finding) else panic("only a standing finding is withdrawn")
     corrects = Reference { line, finding }
   }
 
-  for at, finding in change.added {
+  for at, finding in addition.added {
     invariant every other: Finding {
       @standing.has(other)
-        == (((old @standing).has(other) and change.withdrawn != other)
-          or change.added[..at].has(other))
+        == (((old @standing).has(other) and addition.withdrawn != other)
+          or addition.added[..at].has(other))
     }
 
     @standing[finding] = @lines.size
   }
 
-  @lines.push(Line { findings: change.added, corrects })
+  @lines.push(Line { findings: addition.added, corrects })
 }
 
 // Gives an edit its line. If it's applied and its event is filed, this strikes that out and returns

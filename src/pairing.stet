@@ -17,7 +17,7 @@ pub fn Finding.first(self) -> read Passage {
 }
 
 // What one more passage does to the findings. It can contradict one of them at most.
-pub data Change { withdrawn: Finding?, added: List<Finding> }
+pub data Addition { withdrawn: Finding?, added: List<Finding> }
 
 // One car's passages at one garage, in order.
 pub type History { pub readonly passages: List<Passage> = [] }
@@ -84,31 +84,34 @@ pub proof fn accounted_for(history: History, at: Size) {
 }
 
 // What a passage changes, given the car's passages just before and just after it.
-fn change_between(before: Passage?, new: Passage, after: Passage?) -> Change {
+fn addition_between(before: Passage?, new: Passage, after: Passage?) -> Addition {
   open = if before is some(last) and last.direction == :entry { before } else { none }
   match (open, new.direction, after) {
-    (some(entry), :exit, none) => Change { withdrawn: none, added: [:stay(entry, new)] }
+    (some(entry), :exit, none) => Addition { withdrawn: none, added: [:stay(entry, new)] }
     (some(entry), :exit, some(next)) => match next.direction {
-      :entry => Change { withdrawn: :no_exit(entry), added: [:stay(entry, new)] }
-      :exit => Change { withdrawn: :stay(entry, next), added: [:stay(entry, new), :no_entry(next)] }
+      :entry => Addition { withdrawn: :no_exit(entry), added: [:stay(entry, new)] }
+      :exit => Addition {
+        withdrawn: :stay(entry, next),
+        added: [:stay(entry, new), :no_entry(next)],
+      }
     }
-    (none, :exit, _) => Change { withdrawn: none, added: [:no_entry(new)] }
-    (some(entry), :entry, none) => Change { withdrawn: none, added: [:no_exit(entry)] }
-    (none, :entry, none) => Change { withdrawn: none, added: [] }
-    (_, :entry, some(next)) if next.direction == :entry => Change {
+    (none, :exit, _) => Addition { withdrawn: none, added: [:no_entry(new)] }
+    (some(entry), :entry, none) => Addition { withdrawn: none, added: [:no_exit(entry)] }
+    (none, :entry, none) => Addition { withdrawn: none, added: [] }
+    (_, :entry, some(next)) if next.direction == :entry => Addition {
       withdrawn: none,
       added: [:no_exit(new)],
     }
-    (some(entry), :entry, some(exit)) => Change {
+    (some(entry), :entry, some(exit)) => Addition {
       withdrawn: :stay(entry, exit),
       added: [:no_exit(entry), :stay(new, exit)],
     }
-    (none, :entry, some(exit)) => Change { withdrawn: :no_entry(exit), added: [:stay(new, exit)] }
+    (none, :entry, some(exit)) => Addition { withdrawn: :no_entry(exit), added: [:stay(new, exit)] }
   }
 }
 
 // Puts a passage in its place, however old it is. One that's known already changes nothing.
-pub fn History.add(edit self, passage: Passage) -> Change {
+pub fn History.add(edit self, passage: Passage) -> Addition {
   // The passage is kept unless it's a repeat, and no other is lost or made up.
   claim every other: Passage {
     @passages.has(other)
@@ -120,7 +123,7 @@ pub fn History.add(edit self, passage: Passage) -> Change {
     == old @passages.size
       + if any known in old @passages { known.rank() == passage.rank() } { 0 } else { 1 }
 
-  // The change is exactly the difference that the passage makes under the pairing rule.
+  // The addition is exactly the difference that the passage makes under the pairing rule.
   claim every finding: Finding {
     (result.withdrawn == finding)
       == (follows(old @passages, finding) and not follows(@passages, finding))
@@ -141,12 +144,12 @@ pub fn History.add(edit self, passage: Passage) -> Change {
 
   at = @passages.partition_point(known => known.rank() < passage.rank())
   if @passages.get(at) is some(next) and next.rank() == passage.rank() {
-    return Change { withdrawn: none, added: [] }
+    return Addition { withdrawn: none, added: [] }
   }
 
-  change = change_between(@passages.get(at - 1), passage, @passages.get(at))
+  addition = addition_between(@passages.get(at - 1), passage, @passages.get(at))
   @passages.insert(at, passage)
-  change
+  addition
 }
 
 // Where the passage of this rank is, if there is one.
@@ -188,8 +191,8 @@ pub fn History.remove(edit self, at: Size) -> Removal {
   passage = @passages.remove(at)
 
   // This undoes whatever adding it back would do.
-  change = change_between(@passages.get(at - 1), passage, @passages.get(at))
-  Removal { withdrawn: change.added, added: change.withdrawn }
+  addition = addition_between(@passages.get(at - 1), passage, @passages.get(at))
+  Removal { withdrawn: addition.added, added: addition.withdrawn }
 }
 
 // The entry of a car that's still inside, as far as this history knows.

@@ -10,7 +10,7 @@ test "an exit pairs with the entry before it" {
   var history = history_of([seen(:entry, 10)])
   expect history.open_entry() == seen(:entry, 10)
   expect history.add(seen(:exit, 20))
-    == Change { withdrawn: none, added: [:stay(seen(:entry, 10), seen(:exit, 20))] }
+    == Addition { withdrawn: none, added: [:stay(seen(:entry, 10), seen(:exit, 20))] }
   expect history.open_entry() is none
 }
 
@@ -23,7 +23,7 @@ test "a second entry and a stray exit are unmatched" {
 
 test "an earlier exit shortens a stay, and leaves the later exit unmatched" {
   var history = history_of([seen(:entry, 10), seen(:exit, 30)])
-  expect history.add(seen(:exit, 20)) == Change {
+  expect history.add(seen(:exit, 20)) == Addition {
     withdrawn: :stay(seen(:entry, 10), seen(:exit, 30)),
     added: [:stay(seen(:entry, 10), seen(:exit, 20)), :no_entry(seen(:exit, 30))],
   }
@@ -31,7 +31,7 @@ test "an earlier exit shortens a stay, and leaves the later exit unmatched" {
 
 test "the same passage from another gate changes nothing" {
   var history = history_of([seen(:entry, 10), seen(:exit, 30)])
-  expect history.add(seen(:exit, 30, lane: 1)) == Change { withdrawn: none, added: [] }
+  expect history.add(seen(:exit, 30, lane: 1)) == Addition { withdrawn: none, added: [] }
   expect history.passages.size == 2
 }
 
