@@ -144,24 +144,7 @@ pub fn Ledger.file(edit self, passage: Passage) {
   }
 
   if addition.added.is_empty() { return }
-
-  var corrects: Reference? = none
-  if addition.withdrawn is some(finding) {
-    line = @standing.swap_remove(finding) else panic("only a standing finding is withdrawn")
-    corrects = Reference { line, finding }
-  }
-
-  for at, finding in addition.added {
-    invariant every other: Finding {
-      @standing.has(other)
-        == (((old @standing).has(other) and addition.withdrawn != other)
-          or addition.added[..at].has(other))
-    }
-
-    @standing[finding] = @lines.size
-  }
-
-  @lines.push(Line { findings: addition.added, corrects })
+  add_line(edit @lines, edit @standing, addition.withdrawn, addition.added)
 }
 
 // Gives an edit its line. If it's applied and its event is filed, this strikes that out and returns
@@ -217,9 +200,11 @@ pub fn Ledger.apply(edit self, change: Frozen<Edit>, verdict: Verdict) -> Passag
     cases finding.first().plate == change.plate
   }
 
-  if removal.withdrawn is [first, _] { correct(edit @lines, edit @standing, first, none) }
-  if removal.withdrawn.last() is some(last) {
-    correct(edit @lines, edit @standing, last, removal.added)
+  // Each withdrawn finding gets a correction, and the last gives the new finding.
+  for done, was in removal.withdrawn {
+    is_last = done == removal.withdrawn.size - 1
+    now: List<Finding> = if is_last and removal.added is some(finding) { [finding] } else { [] }
+    add_line(edit @lines, edit @standing, was, now)
   }
 
   prove every finding: Finding {
@@ -232,24 +217,30 @@ pub fn Ledger.apply(edit self, change: Frozen<Edit>, verdict: Verdict) -> Passag
   struck
 }
 
-fn correct(edit lines: List<Line>, edit standing: Map<Finding, Size>, was: Finding, now: Finding?) {
+// Adds a line that states the findings `now`. If they replace the finding `was`, it's a correction
+// of the line that stated that.
+fn add_line(
+  edit lines: List<Line>,
+  edit standing: Map<Finding, Size>,
+  was: Finding?,
+  take now: List<Finding>,
+) {
   claim lines.size == old lines.size + 1 and (old lines).is_prefix_of(lines)
   claim lines.last() is some(last)
-    and last.corrects is some(earlier)
-    and earlier.finding == was
-    and (old standing).get(was) == earlier.line
-    and every finding: Finding { last.findings.has(finding) == (now == finding) }
+    and last.findings == old now
+    and last.corrects?.finding == was
+    and if last.corrects is some(earlier) { (old standing).get(earlier.finding) == earlier.line }
 
   claim rulings_in(lines) == rulings_in(old lines)
   claim every finding: Finding {
     times_counted(lines, finding)
       == times_counted(old lines, finding)
-        + (if now == finding { 1 } else { 0 })
+        + (old now).count_of(finding)
         - if was == finding { 1 } else { 0 }
   }
 
   claim every finding: Finding {
-    if now == finding {
+    if (old now).has(finding) {
       standing.get(finding) == old lines.size
     } else if was == finding {
       not standing.has(finding)
@@ -258,14 +249,14 @@ fn correct(edit lines: List<Line>, edit standing: Map<Finding, Size>, was: Findi
     }
   }
 
-  line = standing.swap_remove(was) else panic("only a standing finding is withdrawn")
-  var findings = List<Finding>()
-  if now is some(finding) {
-    standing[finding] = lines.size
-    findings.push(finding)
+  var corrects: Reference? = none
+  if was is some(finding) {
+    line = standing.swap_remove(finding) else panic("only a standing finding is withdrawn")
+    corrects = Reference { line, finding }
   }
 
-  lines.push(Line { findings, corrects: Reference { line, finding: was } })
+  for finding in now { standing[finding] = lines.size }
+  lines.push(Line { findings: now, corrects })
 }
 
 // Where a filed event is in its car's history.
