@@ -147,57 +147,60 @@ pub fn Ledger.file(edit self, passage: Passage) {
   add_line(edit @lines, edit @standing, addition.withdrawn, addition.added)
 }
 
-// Gives an edit its line. If it's applied and its event is filed, this strikes that out and returns
-// it.
-pub fn Ledger.apply(edit self, change: Frozen<Edit>, verdict: Verdict) -> Passage? {
+// Gives an edit its line. If it's applied, the caller then has to strike its event.
+pub fn Ledger.add_ruling(edit self, ruling: Ruling) {
   // **Never rewritten.**
-  claim (old @lines).is_prefix_of(@lines)
-
-  spec ruling = Ruling { change, verdict }
+  claim (old @lines).is_prefix_of(@lines) and @lines.size == old @lines.size + 1
+  claim @lines.last() is some(own) and own.ruling == ruling and own.corrects is none
   claim @rulings == old @rulings + [ruling]
+  claim identical(@histories, old @histories)
 
-  // The event that it strikes is gone, and no other.
-  claim every other: Passage {
-    @has(other) == ((old self).has(other) and not ruling.strikes(other.key()))
-  }
-
-  claim every event: EventKey {
-    @knows(event) == ((old self).knows(event) and not ruling.strikes(event))
-  }
-
-  claim (result is not none) == (verdict == :applied and (old self).knows(change.target()))
-  claim if result is some(struck) { (old self).has(struck) and struck.key() == change.target() }
-  claim @size() == (old self).size() - if result is none { 0 } else { 1 }
-
-  // Its own line comes first. Any more are corrections of that car's findings.
-  claim @lines.get(old @lines.size) is some(own)
-    and own.ruling?.change == change
-    and own.corrects is none
-  claim result is not none or @lines.size == old @lines.size + 1
-  claim every at in old @lines.size + 1..@lines.size {
-    @lines[at].corrects is some(earlier) and earlier.finding.first().plate == change.plate
-  }
-
-  @lines.push(Line { findings: [], ruling: Ruling { change, verdict } })
+  @lines.push(Line { findings: [], ruling })
   @rulings = proof_only(@rulings + [ruling])
 
   prove every finding: Finding {
     times_counted(@lines, finding) == times_counted(old @lines, finding)
   }
+}
 
-  if verdict != :applied { return none }
-  at = try @find(change.target())
-  edit history = @histories[change.plate]
+// Strikes out a filed event, and returns its passage.
+pub fn Ledger.strike(edit self, event: EventKey) -> Passage {
+  // Only an edit that has its line can do that.
+  proved require @knows(event) and was_struck(@rulings, event)
+
+  // **Never rewritten.**
+  claim (old @lines).is_prefix_of(@lines)
+  claim @rulings == old @rulings
+
+  // The event is gone, and no other.
+  claim every other: Passage {
+    @has(other) == ((old self).has(other) and other.key() != event)
+  }
+
+  claim every other: EventKey {
+    @knows(other) == ((old self).knows(other) and other != event)
+  }
+
+  claim (old self).has(result) and result.key() == event
+  claim @size() == (old self).size() - 1
+
+  // Any new lines are corrections of that car's findings.
+  claim every at in old @lines.size..@lines.size {
+    @lines[at].corrects is some(earlier) and earlier.finding.first().plate == event.plate
+  }
+
+  at = @find(event) else panic("only a filed event is struck")
+  edit history = @histories[event.plate]
   struck = history.passages[at]
   removal = history.remove(at)
-  prove every finding in removal.withdrawn { finding.first().plate == change.plate }
-  prove if removal.added is some(finding) { finding.first().plate == change.plate }
+  prove every finding in removal.withdrawn { finding.first().plate == event.plate }
+  prove if removal.added is some(finding) { finding.first().plate == event.plate }
   prove every finding: Finding {
     follows(filed(@histories, finding.first().plate), finding)
       == (((old @standing).has(finding) and not removal.withdrawn.has(finding))
         or removal.added == finding)
   } by {
-    cases finding.first().plate == change.plate
+    cases finding.first().plate == event.plate
   }
 
   // Each withdrawn finding gets a correction, and the last gives the new finding.

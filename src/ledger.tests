@@ -48,10 +48,16 @@ test "evidence in order needs no correction, and any order ends with the same fi
   expect Set.of(ledger_of(passages_of(events)).standing.keys()) == Set.of(in_order.standing.keys())
 }
 
+// Voids a filed passage, and returns the one that was struck.
+fn Ledger.void(edit self, passage: Passage, time: Size) -> Passage {
+  @add_ruling(Ruling { change: edit_of(passage, time), verdict: :applied })
+  @strike(passage.key())
+}
+
 test "voiding a double read corrects two lines, and the last gives the new finding" {
   (first, second, exit) = (seen(:entry, 10), seen(:entry, 12), seen(:exit, 30))
   var ledger = ledger_of([first, second, exit])
-  expect ledger.apply(edit_of(second, 40), :applied) == second
+  expect ledger.void(second, 40) == second
   expect ledger.lines[2..] == [
     Line { findings: [], ruling: Ruling { change: edit_of(second, 40), verdict: :applied } },
     Line { findings: [], corrects: Reference { line: 0, finding: :no_exit(first) } },
@@ -65,7 +71,7 @@ test "voiding a double read corrects two lines, and the last gives the new findi
 test "an edit of an event that isn't filed gets its own line, and no more" (verdict: Verdict) {
   change = edit_of(seen(:entry, 10), 40)
   var ledger = ledger_of([seen(:exit, 10)])
-  expect ledger.apply(change, verdict) is none
+  ledger.add_ruling(Ruling { change, verdict })
   expect ledger.lines[1..] == [Line { findings: [], ruling: Ruling { change, verdict } }]
 }
 
@@ -75,7 +81,7 @@ test "a void leaves the findings that there would be without its event" (
   passages = passages_of(events)
   for wrong in passages {
     var ledger = ledger_of(passages)
-    expect ledger.apply(edit_of(wrong, 9), :applied) == wrong
+    expect ledger.void(wrong, 9) == wrong
     without = ledger_of(passages.filter(passage => passage != wrong))
     expect Set.of(ledger.standing.keys()) == Set.of(without.standing.keys())
     expect Set.of(ledger.parked()) == Set.of(without.parked())

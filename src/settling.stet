@@ -429,22 +429,27 @@ fn apply(change: Frozen<Edit>, edit due: Batch, edit ledger: Ledger, edit arrive
     if ledger.lines[at].corrects is not none { explains(ruling, ledger.lines[at]) }
   }
 
-  added = change.replacement()
-  verdict: Verdict = if not can_find(due, ledger, change.target()) {
+  (target, replacement) = (change.target(), change.replacement())
+  verdict: Verdict = if not can_find(due, ledger, target) {
     :no_such_event
-  } else if added is some(event) and can_find(due, ledger, event) {
+  } else if replacement is some(event) and can_find(due, ledger, event) {
     :already_there
   } else {
     :applied
   }
 
-  match ledger.apply(change, verdict) {
-    some(struck) => if added is some(event) { ledger.file(struck.amended_to(event.plate)) }
-    none if verdict == :applied => due.strike(change.target(), change.new_plate)
-    none => return
+  ledger.add_ruling(Ruling { change, verdict })
+  if verdict != :applied { return }
+
+  // An amended event takes the struck one's place: among those that are due, or in the ledger.
+  if due.knows(target) {
+    due.strike(target, change.new_plate)
+  } else {
+    struck = ledger.strike(target)
+    if change.new_plate is some(plate) { ledger.file(struck.amended_to(plate)) }
   }
 
-  if added is some(event) { arrived.add(event) }
+  if replacement is some(event) { arrived.add(event) }
 }
 
 fn can_find(due: Batch, ledger: Ledger, event: EventKey) -> Bool {
