@@ -5,11 +5,11 @@ import ./edits { Edit, goes_before }
 import ./feed { Feed, complete_until_is_exact }
 import ./ledger { Ledger, voids_in, was_struck }
 import ./pairing { mentions }
-import ./passage { EventKey, Passage }
+import ./passage { EventKey, Passage, is_older }
 import ./protocol { Report, Watermark }
 import ./settling {
-  are_in_turn, each_once, explains, has_event, is_held, is_held_after, passages_for, settle,
-  times_kept, verdict_for,
+  are_in_turn, each_once, explains, has_event, have_right_verdicts, is_held, is_held_after,
+  passages_for, settle, times_kept,
 }
 
 pub type Garage {
@@ -21,7 +21,7 @@ pub type Garage {
   pub readonly arrived_edits: Set<Frozen<Edit>> = Set(),  // each that's waiting or has its line
 }
   claim @feeds.size > 0
-  claim is_heap(@waiting.items(), (a, b) => a.rank() < b.rank())
+  claim is_heap(@waiting.items(), is_older)
 
   // Nothing is filed until every gate is complete past its time.
   claim every passage: Passage {
@@ -208,17 +208,11 @@ pub fn Garage.receive(edit self, report: Report) -> Bool {
     )
   }
 
-  spec first = old @ledger.rulings.size
-  claim every turn in first..@ledger.rulings.size {
-    (change, earlier) = (@ledger.rulings[turn].change, @ledger.rulings[..turn])
-    event = change.target()
-    @ledger.rulings[turn].verdict == verdict_for(
-      is_held_after((old self).would_hold(report, event), earlier, first, event),
-      change.replacement() is some(added)
-        and is_held_after((old self).would_hold(report, added), earlier, first, added),
-    )
-  }
-
+  claim have_right_verdicts(
+    @ledger.rulings,
+    old @ledger.rulings.size,
+    event => (old self).would_hold(report, event),
+  )
   claim are_in_turn(@ledger.rulings, old @ledger.rulings.size)
 
   // **No amendment changes how many events are held.** Only a new event adds one, and only a void
@@ -274,7 +268,7 @@ pub fn Garage.receive(edit self, report: Report) -> Bool {
       match record {
         :passage(passage) => if @arrived.add(passage.key()) {
           prove passages_for(@waiting.items(), passage.key()) == 0
-          @waiting.push(passage, (a, b) => a.rank() < b.rank())
+          @waiting.push(passage, is_older)
         }
         :edit(change) => if @arrived_edits.add(change) { @waiting_edits.push(change, goes_before) }
       }
@@ -297,8 +291,7 @@ pub fn Garage.receive(edit self, report: Report) -> Bool {
   prove each_once(@waiting.items())
   prove every passage in @waiting.items() { (old self).was_given(report, passage) }
   prove every event: EventKey {
-    (old self).would_hold(report, event)
-      == (@ledger.knows(event) or has_event(@waiting.items(), event))
+    (old self).would_hold(report, event) == is_held(@waiting.items(), @ledger, event)
   }
 
   prove every event: EventKey {
@@ -307,9 +300,7 @@ pub fn Garage.receive(edit self, report: Report) -> Bool {
 
   prove every event: EventKey {
     @arrived.has(event)
-      == (@ledger.knows(event)
-        or has_event(@waiting.items(), event)
-        or was_struck(@ledger.rulings, event))
+      == (is_held(@waiting.items(), @ledger, event) or was_struck(@ledger.rulings, event))
   }
 
   settle(horizon_of(@feeds), edit @waiting, edit @waiting_edits, edit @ledger, edit @arrived)

@@ -32,6 +32,9 @@ pub fn Passage.rank(self) -> Int {
   rank_of(@direction, @time)
 }
 
+// The order in which a garage's passages are filed.
+pub fn is_older(a: Passage, b: Passage) -> Bool { a.rank() < b.rank() }
+
 pub fn rank_of(direction: Direction, time: Time) -> Int {
   2 * time + if direction == :entry { 1 } else { 0 }
 }

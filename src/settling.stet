@@ -3,7 +3,7 @@ import ./batch { Batch }
 import ./clock { Time }
 import ./edits { Edit, goes_before }
 import ./ledger { Ledger, Line, Ruling, Verdict, voids_in, was_struck }
-import ./passage { EventKey, Passage }
+import ./passage { EventKey, Passage, is_older }
 
 pub spec fn has_event(passages: [Passage], event: EventKey) -> Bool {
   any passage in passages {
@@ -26,8 +26,12 @@ pub spec fn is_held(waiting: [Passage], ledger: Ledger, event: EventKey) -> Bool
 }
 
 // How many times an edit is waiting or has a line.
-pub spec fn times_kept(waiting: [Frozen<Edit>], rulings: [Ruling], change: Frozen<Edit>) -> Int {
-  waiting.count_of(change) + rulings.count(ruling => ruling.change == change)
+pub spec fn times_kept(
+  waiting_edits: [Frozen<Edit>],
+  rulings: [Ruling],
+  change: Frozen<Edit>,
+) -> Int {
+  waiting_edits.count_of(change) + rulings.count(ruling => ruling.change == change)
 }
 
 // Whether an event is held after the rulings from `first` on. The last to touch it decides.
@@ -40,13 +44,30 @@ pub spec fn is_held_after(was_held: Bool, rulings: [Ruling], first: Int, event: 
 }
 
 // What has to come of an edit, given whether its own event and the one that it would add are held.
-pub spec fn verdict_for(holds_target: Bool, holds_replacement: Bool) -> Verdict {
+spec fn verdict_for(holds_target: Bool, holds_replacement: Bool) -> Verdict {
   if not holds_target {
     :no_such_event
   } else if holds_replacement {
     :already_there
   } else {
     :applied
+  }
+}
+
+// Each ruling from `first` on goes by what was held at its turn. `was_held` says what was held
+// before any of them.
+pub spec fn have_right_verdicts(
+  rulings: [Ruling],
+  first: Size,
+  was_held: fn(EventKey) -> Bool,
+) -> Bool {
+  every turn in first..rulings.size {
+    (change, earlier) = (rulings[turn].change, rulings[..turn])
+    target = change.target()
+    rulings[turn].verdict == verdict_for(
+      is_held_after(was_held(target), earlier, first, target),
+      change.replacement() is some(added) and is_held_after(was_held(added), earlier, first, added),
+    )
   }
 }
 
@@ -73,7 +94,7 @@ pub fn settle(
   edit ledger: Ledger,
   edit arrived: Set<EventKey>,
 ) {
-  proved require is_heap(waiting.items(), (a, b) => a.rank() < b.rank())
+  proved require is_heap(waiting.items(), is_older)
   proved require is_heap(waiting_edits.items(), goes_before)
   proved require each_once(waiting.items())
   proved require every event: EventKey {
@@ -85,7 +106,7 @@ pub fn settle(
       == (is_held(waiting.items(), ledger, event) or was_struck(ledger.rulings, event))
   }
 
-  claim is_heap(waiting.items(), (a, b) => a.rank() < b.rank())
+  claim is_heap(waiting.items(), is_older)
   claim is_heap(waiting_edits.items(), goes_before)
   claim each_once(waiting.items())
   claim every event: EventKey {
@@ -133,15 +154,11 @@ pub fn settle(
     )
   }
 
-  claim every turn in first..ledger.rulings.size {
-    (change, earlier) = (ledger.rulings[turn].change, ledger.rulings[..turn])
-    event = change.target()
-    ledger.rulings[turn].verdict == verdict_for(
-      is_held_after(is_held((old waiting).items(), old ledger, event), earlier, first, event),
-      change.replacement() is some(added)
-        and is_held_after(is_held((old waiting).items(), old ledger, added), earlier, first, added),
-    )
-  }
+  claim have_right_verdicts(
+    ledger.rulings,
+    first,
+    event => is_held((old waiting).items(), old ledger, event),
+  )
 
   claim every at in old ledger.lines.size..ledger.lines.size {
     if ledger.lines[at].corrects is not none {
@@ -216,9 +233,9 @@ proof fn unstruck_stays_held(rulings: [Ruling], first: Int, event: EventKey) {
 }
 
 fn take_due(horizon: Time, edit waiting: Heap<Passage>) -> Batch {
-  proved require is_heap(waiting.items(), (a, b) => a.rank() < b.rank())
+  proved require is_heap(waiting.items(), is_older)
   proved require each_once(waiting.items())
-  claim is_heap(waiting.items(), (a, b) => a.rank() < b.rank())
+  claim is_heap(waiting.items(), is_older)
   claim each_once(waiting.items())
   claim every passage: Passage {
     waiting.items().has(passage) == ((old waiting).items().has(passage) and passage.time >= horizon)
@@ -251,7 +268,7 @@ fn take_due(horizon: Time, edit waiting: Heap<Passage>) -> Batch {
     // Without this step, the proof needs a long search.
     prove every next in waiting.items() { oldest.rank() <= next.rank() }
     due.push(oldest)
-    waiting.pop((a, b) => a.rank() < b.rank())
+    waiting.pop(is_older)
   }
 
   due
@@ -276,12 +293,12 @@ spec fn are_apart(due: Batch, ledger: Ledger) -> Bool {
 
 fn apply_edits(
   horizon: Time,
-  edit waiting: Heap<Frozen<Edit>>,
+  edit waiting_edits: Heap<Frozen<Edit>>,
   edit due: Batch,
   edit ledger: Ledger,
   edit arrived: Set<EventKey>,
 ) {
-  proved require is_heap(waiting.items(), goes_before)
+  proved require is_heap(waiting_edits.items(), goes_before)
   proved require are_apart(due, ledger)
   proved require every event: EventKey {
     if is_accounted_for(due, ledger, event) { arrived.has(event) }
@@ -289,13 +306,13 @@ fn apply_edits(
 
   claim are_apart(due, ledger)
   claim at_hand_or_voided(due, ledger) == at_hand_or_voided(old due, old ledger)
-  claim every change in waiting.items() { change.time >= horizon }
+  claim every change in waiting_edits.items() { change.time >= horizon }
   claim (old ledger.lines).is_prefix_of(ledger.lines)
   claim (old ledger.rulings).is_prefix_of(ledger.rulings)
-  claim is_heap(waiting.items(), goes_before)
+  claim is_heap(waiting_edits.items(), goes_before)
   claim every change: Frozen<Edit> {
-    times_kept(waiting.items(), ledger.rulings, change)
-      == times_kept((old waiting).items(), old ledger.rulings, change)
+    times_kept(waiting_edits.items(), ledger.rulings, change)
+      == times_kept((old waiting_edits).items(), old ledger.rulings, change)
   }
 
   claim every turn in old ledger.rulings.size..ledger.rulings.size {
@@ -312,16 +329,11 @@ fn apply_edits(
     )
   }
 
-  spec first = old ledger.rulings.size
-  claim every turn in first..ledger.rulings.size {
-    (change, earlier) = (ledger.rulings[turn].change, ledger.rulings[..turn])
-    event = change.target()
-    ledger.rulings[turn].verdict == verdict_for(
-      is_held_after(is_at_hand(old due, old ledger, event), earlier, first, event),
-      change.replacement() is some(added)
-        and is_held_after(is_at_hand(old due, old ledger, added), earlier, first, added),
-    )
-  }
+  claim have_right_verdicts(
+    ledger.rulings,
+    old ledger.rulings.size,
+    event => is_at_hand(old due, old ledger, event),
+  )
 
   claim every event: EventKey {
     if is_accounted_for(old due, old ledger, event) { is_accounted_for(due, ledger, event) }
@@ -359,16 +371,16 @@ fn apply_edits(
     }
   }
 
-  while waiting.peek() is some(next) and next.time < horizon {
+  while waiting_edits.peek() is some(next) and next.time < horizon {
     invariant if ledger.rulings.size > old ledger.rulings.size {
-      every later in waiting.items() {
+      every later in waiting_edits.items() {
         not goes_before(later, ledger.rulings[ledger.rulings.size - 1].change)
       }
     }
 
-    prove every later in waiting.items() { not goes_before(later, next) }
+    prove every later in waiting_edits.items() { not goes_before(later, next) }
     apply(next, edit due, edit ledger, edit arrived)
-    waiting.pop(goes_before)
+    waiting_edits.pop(goes_before)
   }
 }
 
