@@ -225,13 +225,13 @@ pub fn Ledger.strike(edit self, event: EventKey) -> Passage {
 fn add_line(
   edit lines: List<Line>,
   edit standing: Map<Finding, Size>,
-  was: Finding?,
+  take was: Finding?,
   take now: List<Finding>,
 ) {
   claim lines.size == old lines.size + 1 and (old lines).is_prefix_of(lines)
   claim lines.last() is some(last)
     and last.findings == old now
-    and last.corrects?.finding == was
+    and last.corrects?.finding == old was
     and if last.corrects is some(earlier) { (old standing).get(earlier.finding) == earlier.line }
 
   claim rulings_in(lines) == rulings_in(old lines)
@@ -239,13 +239,13 @@ fn add_line(
     times_counted(lines, finding)
       == times_counted(old lines, finding)
         + (old now).count_of(finding)
-        - if was == finding { 1 } else { 0 }
+        - if old was == finding { 1 } else { 0 }
   }
 
   claim every finding: Finding {
     if (old now).has(finding) {
       standing.get(finding) == old lines.size
-    } else if was == finding {
+    } else if old was == finding {
       not standing.has(finding)
     } else {
       standing.get(finding) == (old standing).get(finding)
@@ -253,7 +253,7 @@ fn add_line(
   }
 
   var corrects: Reference? = none
-  if was is some(finding) {
+  if take was is some(finding) {
     line = standing.swap_remove(finding) else panic("only a standing finding is withdrawn")
     corrects = Reference { line, finding }
   }
