@@ -1,6 +1,7 @@
 // Words an outcome for the operator.
 import unicode
-import ./clock { Time, show }
+import ./blame { Blame, blames }
+import ./clock { show }
 import ./edits { Edit, goes_before }
 import ./garage { Garage, Holdup }
 import ./ledger { Ruling }
@@ -169,7 +170,7 @@ pub fn summary(layout: Layout, outcome: Outcome) -> Text {
       .lines()
       .map(line => copy line),
   )
-    + section("Held up", holdups(layout, outcome))
+    + section("Held up", blames(layout, outcome).map(blame => describe_blame(layout, blame)))
     + section("Down", outcome.down.map(node => node_name(layout, node)))
     + "\nMessages: {messages.sent} sent, {messages.lost} lost, {messages.repeated} repeated\n"
 }
@@ -188,41 +189,18 @@ fn totals(garage: Garage, undelivered: Int) -> List<Text> {
   counts.map(count => "{count}")
 }
 
-// Whoever is furthest behind comes first. The sort is stable, so ties go by garage, and then as
-// `holdups_at` gives them.
-fn holdups(layout: Layout, outcome: Outcome) -> List<Text> {
-  var lines = List<(Time, Text)>()
-  for at in 0..outcome.garages.size { lines.append(holdups_at(layout, outcome, at)) }
-  lines.sorted_by(((since, _)) => since).map(((_, line)) => line)
+fn describe_blame(layout: Layout, blame: Blame) -> Text {
+  match blame.cause {
+    :gate_behind(gate, holdup) => describe_holdup(layout, gate, holdup)
+    :reconciler_down => "{by_reconciler(layout, blame.garage)}: it's down"
+    :reconciler_restarted(time) =>
+      "{by_reconciler(layout, blame.garage)}: it restarted at {show(time)}"
+  }
 }
 
-// A line for each gate that's holding a garage up, and then any for its reconciler, each with the
-// time that it's stuck at. No gate is blamed for its reconciler's outage.
-fn holdups_at(layout: Layout, outcome: Outcome, at: Size) -> List<(Time, Text)> {
-  (site, garage) = (layout.sites[at], outcome.garages[at])
-  reconciler = Node.reconciler(site.reconciler)
-  by_reconciler = "{site.name} by {node_name(layout, reconciler)}"
-  if outcome.down.has(reconciler) { return [(garage.horizon(), "{by_reconciler}: it's down")] }
-
-  start = outcome.uptimes[site.reconciler].recent_start(outcome.end)
-  var lines = List<(Time, Text)>(), restart_to_blame: Time? = none
-  for gate in layout.gates_of(at) {
-    (holdup, is_overdue) = (garage.holdup(gate.lane), outcome.overdue.has(gate))
-    if holdup.held == 0 and not is_overdue { continue }
-
-    vouched = garage.feeds[gate.lane].complete_until
-    if not is_overdue and start is some(time) and vouched < time {
-      restart_to_blame = time
-    } else {
-      lines.push((vouched, describe_holdup(layout, gate, holdup)))
-    }
-  }
-
-  if restart_to_blame is some(time) {
-    lines.push((garage.horizon(), "{by_reconciler}: it restarted at {show(time)}"))
-  }
-
-  lines
+fn by_reconciler(layout: Layout, garage: Size) -> Text {
+  site = layout.sites[garage]
+  "{site.name} by {node_name(layout, :reconciler(site.reconciler))}"
 }
 
 fn section(title: Str, lines: [Text]) -> Text {

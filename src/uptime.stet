@@ -41,10 +41,12 @@ pub fn Uptime.seconds_since(self, since: Time, now: Time) -> Int {
     + Spell { start: @changed_at, end: now }.seconds_since(since)
 }
 
-// When a reconciler that's running now was started, if that's too recent for a sound gate to be
-// sure of being heard.
-pub fn Uptime.recent_start(self, now: Time) -> Time? {
-  if now - @changed_at < shortest_spell { @changed_at } else { none }
+// When a reconciler that's running now was restarted, if that's too recent for a sound gate to be
+// sure of being heard. Its first start doesn't count, since no gate went unheard before that. It's
+// the only one at time 0, as an outage lasts at least a second.
+pub fn Uptime.recent_restart(self, now: Time) -> Time? {
+  is_restart = @changed_at > 0
+  if is_restart and now - @changed_at < shortest_spell { @changed_at } else { none }
 }
 
 fn Spell.seconds_since(self, since: Time) -> Int { max(@end, since) - max(@start, since) }

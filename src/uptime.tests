@@ -16,3 +16,12 @@ test seconds_with {
   60, 255 => 15
   60, 304 => 6
 }
+
+test "a restart is recent for under a minute, and the first start isn't one" {
+  var uptime = Uptime()
+  expect uptime.recent_restart(0) is none and uptime.recent_restart(59) is none
+
+  uptime.crash(0)
+  uptime.restart(1)
+  expect uptime.recent_restart(60) == 1 and uptime.recent_restart(61) is none
+}
