@@ -1,11 +1,12 @@
 import random
 import ./clock { Time, show }
 import ./network { Faults }
+import ./operator { Notice }
 import ./passage { Direction }
 import ./runs { audited_run, crash_line, pick, scenario_of, standing_visits }
 import ./samples { seen }
 import ./scenario { Scenario }
-import ./simulation { Notice }
+import ./simulation
 
 // The time of each double, and of the read that it repeats.
 fn doubles(window: Window, passages: [Passage]) -> List<(Time, Time)> {

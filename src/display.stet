@@ -5,10 +5,11 @@ import ./clock { show }
 import ./edits { Edit, goes_before }
 import ./garage { Garage, Holdup }
 import ./ledger { Ruling }
+import ./operator { Notice, Posting }
 import ./pairing { Finding }
 import ./passage { Direction, GateId, Passage }
 import ./scenario { Layout, Node }
-import ./simulation { Notice, Outcome, Posting }
+import ./simulation { Outcome }
 
 // Everything that the operator saw, as it happened.
 pub fn timeline(layout: Layout, outcome: Outcome) -> Text {

@@ -3,11 +3,12 @@ import ./agenda { Agenda }
 import ./camera { Camera }
 import ./clock { Time }
 import ./edits { Edit }
-import ./garage { Garage, Holdup }
+import ./garage { Garage }
 import ./gate { Gate }
 import ./ledger { Line }
 import ./machine { Machine }
 import ./network { Faults, Network, Tally }
+import ./operator { Notice, Operator, doubles_shown, shown }
 import ./passage { EventKey, GateId, Passage }
 import ./protocol { Record, Report, Request }
 import ./reconciler { Reconciler, replay }
@@ -23,18 +24,6 @@ const end_of_time: Time = 1 << 56
 pub const latest_end: Time = 10_000 * 3600
 
 pub data TooLong { end: Time }
-
-// A ledger's line as the operator was shown it, and how long the journal was at that moment.
-pub data Posting { garage: Size, position: Size, line: Line, journal_size: Size }
-
-pub type Notice =
-  | posted(Posting)
-  | cut(GateId, until: Time?)
-  | crashed(Node)
-  | restarted(Node)
-  | overdue(GateId, Holdup)
-  | caught_up(GateId)
-  | double_of(kept: Passage)
 
 pub data Outcome {
   end: Time,
@@ -73,12 +62,7 @@ type World {
   now: Time = 0,
   booths: Map<GateId, Booth> = Map(),
   reconcilers: List<Machine<Reconciler, Report>> = [],
-
-  // The operator's side, which no crash touches.
-  notices: List<(Time, Notice)> = [],
-  lines_shown: List<Size>,  // by garage
-  uptimes: List<Uptime>,    // by reconciler
-  overdue: Set<GateId> = Set(),
+  operator: Operator,
 }
   // **A crash takes nothing back.** All that a running node knows is on its disk.
   claim every gate, booth in @booths {
@@ -97,23 +81,15 @@ type World {
   }
 
   // **Saved before it's shown.** The operator has seen only lines that a restart would give back.
-  claim @lines_shown.size == @layout.sites.size
+  claim @operator.lines_shown.size == @layout.sites.size
   claim every garage, site in @layout.sites {
-    shown(@notices, garage).size == @lines_shown[garage]
-      and shown(@notices, garage).is_prefix_of(
-        saved_lines(garage, site.gates.size, @reconcilers.get(site.reconciler)?.disk else [])
-      )
-  }
-
-  // Each is shown under its own number, which is how a correction points to it.
-  claim every (_, notice) in @notices {
-    if notice is :posted(posting) {
-      shown(@notices, posting.garage).get(posting.position) == posting.line
-    }
+    shown(@operator.notices, garage).is_prefix_of(
+      saved_lines(garage, site.gates.size, @reconcilers.get(site.reconciler)?.disk else [])
+    )
   }
 
   // Logs, journals and what the operator has seen are only ever added to.
-  claim every method { (old @notices).is_prefix_of(@notices) }
+  claim every method { (old @operator.notices).is_prefix_of(@operator.notices) }
   claim every method {
     every at, machine in old @reconcilers {
       at < @reconcilers.size and machine.disk.is_prefix_of(@reconcilers[at].disk)
@@ -150,20 +126,6 @@ spec fn World.has_record_of(self, record: Record) -> Bool {
   slip = record.as_slip()
   @booths.get(record.gate()) is some(booth)
     and (booth.machine.disk.has(record) or booth.machine.disk.has(slip) or booth.slips.has(slip))
-}
-
-// The lines that the operator has been shown for a garage, in order.
-pub spec fn shown(notices: [(Time, Notice)], garage: Size) -> [Line] {
-  notices.flat_map(((_, notice)) => if notice is :posted(posting) and posting.garage == garage {
-    [posting.line]
-  } else {
-    []
-  })
-}
-
-// Each double that the operator has been shown: when that was, and the read that it repeats.
-spec fn doubles_shown(notices: [(Time, Notice)]) -> [(Time, Passage)] {
-  notices.flat_map(((time, notice)) => if notice is :double_of(kept) { [(time, kept)] } else { [] })
 }
 
 // The kept read that this step would be a double of.
@@ -220,13 +182,7 @@ pub fn run(scenario: Scenario, faults: Faults, seed: Int, until: Time? = none) -
 
 fn World.new(scenario: Scenario, network: Network) -> World {
   layout = scenario.layout
-  var world = World {
-    layout,
-    network,
-    agenda: Agenda.new(),
-    lines_shown: List.filled(layout.sites.size, 0),
-    uptimes: List.filled(layout.reconcilers.size, Uptime()),
-  }
+  var world = World { layout, network, agenda: Agenda.new(), operator: Operator(layout) }
 
   for (time, incident) in scenario.incidents { world.agenda.add(time, :incident(incident)) }
   for at in 0..layout.reconcilers.size {
@@ -278,11 +234,11 @@ fn World.handle(edit self, step: Step) {
 
   // **No gate is blamed for its reconciler's outage, or let off by it.** A restart begins a spell
   // of running, and a crash ends it. It's kept if it lasted a minute.
-  claim every at, before in old @uptimes {
+  claim every at, before in old @operator.uptimes {
     (was_up, is_up) =
       ((old @reconcilers).get(at)?.node is not none, @reconcilers.get(at)?.node is not none)
     is_kept = was_up and not is_up and @now - before.changed_at >= 60
-    @uptimes.get(at) is some(uptime)
+    @operator.uptimes.get(at) is some(uptime)
       and uptime.changed_at == (if was_up == is_up { before.changed_at } else { @now })
       and uptime.spells
         == before.spells
@@ -290,11 +246,12 @@ fn World.handle(edit self, step: Step) {
   }
 
   // **Each double is shown once,** and isn't saved or sent.
-  claim doubles_shown(@notices)
-    == doubles_shown(old @notices)
+  claim doubles_shown(@operator.notices)
+    == doubles_shown(old @operator.notices)
       + if (old self).original_of(step) is some(kept) { [(@now, kept)] } else { [] }
   claim if (old self).original_of(step) is not none {
-    identical(self, World { ..old self, notices: @notices })
+    identical(self, World { ..old self, operator: @operator })
+      and @operator.differs_only_in_notices(old @operator)
   }
 
   // No crash, edit or other gate has any bearing on what a camera ignores.
@@ -313,7 +270,7 @@ fn World.handle(edit self, step: Step) {
       end = until else end_of_time
       if end <= @booths[gate].cut_until { return }  // An earlier cut outlasts this one.
       @booths[gate].cut_until = end
-      @note(:cut(gate, until))
+      @operator.note_cut(@now, gate, until)
     }
     :incident(:crash(node, onset, until)) => {
       was_up = @is_up(node)
@@ -322,7 +279,7 @@ fn World.handle(edit self, step: Step) {
         :reconciler(at) => @reconcilers[at].begin_outage(onset, until else end_of_time)
       }
 
-      if was_up and not @is_up(node) { @note_crash(node) }
+      if was_up and not @is_up(node) { @operator.note_crash(@now, node) }
       if until is some(time) { @agenda.add(time, :outage_ends(node)) }
     }
     :outage_ends(:gate(gate)) => @restart_gate(gate)
@@ -341,26 +298,11 @@ fn World.handle(edit self, step: Step) {
     }
     :key_in_slips(gate) => @key_in_slips(gate)
     :check_gates => {
-      for gate in @layout.gates() {
-        invariant doubles_shown(@notices) == doubles_shown(old @notices)
-
-        @check(gate)
-      }
+      for gate in @layout.gates() { @check(gate) }
 
       @agenda.add(@now + check_interval, step)
     }
   }
-}
-
-fn World.note(edit self, take notice: Notice) {
-  proved require notice is not :posted(_)
-
-  @notices.push((@now, notice))
-}
-
-fn World.note_crash(edit self, node: Node) {
-  if node is :reconciler(at) { @uptimes[at].crash(@now) }
-  @note(:crashed(node))
 }
 
 fn World.is_up(self, node: Node) -> Bool {
@@ -391,10 +333,11 @@ fn World.send(edit self, gate: GateId, arrival: Step) {
 }
 
 fn World.record_unless_double(edit self, passage: Passage) {
-  claim identical(@reconcilers, old @reconcilers) and identical(@uptimes, old @uptimes)
+  claim identical(@reconcilers, old @reconcilers)
+    and identical(@operator.uptimes, old @operator.uptimes)
 
   match @booths[passage.gate].camera.screen(passage) {
-    some(kept) => @note(:double_of(kept))
+    some(kept) => @operator.note_double(@now, kept)
     none => @record(:passage(passage))
   }
 }
@@ -405,8 +348,8 @@ fn World.record(edit self, record: Record) {
   // **Never lost.** The record ends up in the gate's log or on a slip.
   claim @booths[record.gate()].machine.disk == (old @booths)[record.gate()].machine.disk + [record]
     or @booths[record.gate()].slips == (old @booths)[record.gate()].slips + [record.as_slip()]
-  claim identical(@reconcilers, old @reconcilers) and identical(@uptimes, old @uptimes)
-  claim doubles_shown(@notices) == doubles_shown(old @notices)
+  claim identical(@reconcilers, old @reconcilers)
+    and identical(@operator.uptimes, old @operator.uptimes)
 
   edit booth = @booths[record.gate()]
   slip = record.as_slip()
@@ -414,18 +357,18 @@ fn World.record(edit self, record: Record) {
   report = node.record(record)
   if booth.machine.save(record) { return @send(record.gate(), :report_arrives(report)) }
   booth.slips.push(slip)
-  @note_crash(:gate(record.gate()))
+  @operator.note_crash(@now, :gate(record.gate()))
 }
 
 // If the gate is down again, or crashes at one of them, the rest go back on slips.
 fn World.key_in_slips(edit self, gate: GateId) {
-  claim identical(@reconcilers, old @reconcilers) and identical(@uptimes, old @uptimes)
-  claim doubles_shown(@notices) == doubles_shown(old @notices)
+  claim identical(@reconcilers, old @reconcilers)
+    and identical(@operator.uptimes, old @operator.uptimes)
 
   slips = replace(edit @booths[gate].slips, [])
   for at, slip in slips {
-    invariant identical(@reconcilers, old @reconcilers) and identical(@uptimes, old @uptimes)
-    invariant doubles_shown(@notices) == doubles_shown(old @notices)
+    invariant identical(@reconcilers, old @reconcilers)
+      and identical(@operator.uptimes, old @operator.uptimes)
     invariant every record: Record {
       if (old self).has_record_of(record) {
         @has_record_of(record) or slips[at..].has(record.as_slip())
@@ -442,14 +385,12 @@ fn World.deliver(edit self, report: Report) {
     @reconcilers[at].disk == machine.disk or @reconcilers[at].disk == machine.disk + [report]
   }
 
-  claim doubles_shown(@notices) == doubles_shown(old @notices)
-
   gate = report.sender()
   at = @layout.sites[gate.garage].reconciler
   edit node = @reconcilers[at].node else return
   response = node.receive(report)
   if response.must_save and not @reconcilers[at].save(report) {
-    return @note_crash(:reconciler(at))
+    return @operator.note_crash(@now, :reconciler(at))
   }
 
   if response.request is some(request) { @send(gate, :request_arrives(request)) }
@@ -460,25 +401,21 @@ fn World.restart_gate(edit self, gate: GateId) {
   edit machine = @booths[gate].machine
   if not machine.end_outage(@now) { return }
   machine.node = Gate.start(gate, machine.disk)
-  @note(:restarted(:gate(gate)))
+  @operator.note_restart(@now, :gate(gate))
 
   // This is on the agenda before any watermark that's due in the same second, and so comes first.
   @agenda.add(@now + slip_delay, :key_in_slips(gate))
 }
 
 fn World.restart_reconciler(edit self, at: Size) {
-  claim doubles_shown(@notices) == doubles_shown(old @notices)
-
   if not @reconcilers[at].end_outage(@now) { return }
-  @uptimes[at].restart(@now)
-  @note(:restarted(:reconciler(at)))
+  @operator.note_restart(@now, :reconciler(at))
   @reload(at)
 }
 
 // Rebuilds a reconciler from its disk, and shows any lines that a crash kept it from showing.
 fn World.reload(edit self, at: Size) {
   claim identical(@layout, old @layout) and @reconcilers.size == old @reconcilers.size
-  claim doubles_shown(@notices) == doubles_shown(old @notices)
   claim every garage, site in @layout.sites {
     if site.reconciler == at or (old self).has_shown_all(garage) { @has_shown_all(garage) }
   }
@@ -486,8 +423,6 @@ fn World.reload(edit self, at: Size) {
   @reconcilers[at].node = @recover(at, @reconcilers[at].disk)
   garages = @layout.gate_counts(at).keys()
   for done, garage in garages {
-    invariant doubles_shown(@notices) == doubles_shown(old @notices)
-
     // The garages at other reconcilers stay as they were, and this one's catch up in turn.
     invariant every other, site in @layout.sites {
       if (site.reconciler != at and (old self).has_shown_all(other)) or garages[..done].has(other) {
@@ -506,57 +441,30 @@ fn World.recover(self, at: Size, journal: [Report]) -> Reconciler {
 spec fn World.has_shown_all(self, garage: Size) -> Bool {
   @layout.sites.get(garage) is some(site)
     and @reconcilers.get(site.reconciler)?.node is some(node)
-    and node.garages.get(garage)?.ledger.lines == shown(@notices, garage)
+    and node.garages.get(garage)?.ledger.lines == shown(@operator.notices, garage)
 }
 
-// The operator reads each ledger from where they left off, so a restart shows no line twice.
 fn World.show_new_lines(edit self, garage: Size) {
-  claim identical(self, World { ..old self, notices: @notices, lines_shown: @lines_shown })
-  claim doubles_shown(@notices) == doubles_shown(old @notices)
   claim every other: Size {
     if other == garage or (old self).has_shown_all(other) { @has_shown_all(other) }
   }
 
   machine = @reconcilers[@layout.sites[garage].reconciler]
   node = machine.node else panic("only a running reconciler shows lines")
-  lines = node.garages[garage].ledger.lines
-  for position in @lines_shown[garage]..lines.size {
-    invariant doubles_shown(@notices) == doubles_shown(old @notices)
-    invariant @lines_shown == (old @lines_shown).with_item_at(garage, position)
-    invariant shown(@notices, garage) == lines[..position]
-    invariant every other: Size {
-      other == garage or shown(@notices, other) == shown(old @notices, other)
-    }
-
-    posting = Posting { garage, position, line: lines[position], journal_size: machine.disk.size }
-    @notices.push((@now, :posted(posting)))
-    @lines_shown[garage] += 1
-  }
+  @operator.show_new_lines(@now, garage, node.garages[garage].ledger.lines, machine.disk.size)
 }
 
-// Tells the operator once when a gate is overdue, and once when it has caught up. That doesn't
-// depend on anything waiting here, since the stays may all be stuck behind the gate itself.
+// Nobody checks a gate while its reconciler is down.
 fn World.check(edit self, gate: GateId) {
-  claim doubles_shown(@notices) == doubles_shown(old @notices)
-
   at = @layout.sites[gate.garage].reconciler
-  node = @reconcilers[at].node else return
-  if @overdue.has(gate) {
-    if not node.is_up_to_date(gate, @now) { return }
-    @overdue.swap_remove(gate)
-    @note(:caught_up(gate))
-  } else if node.is_overdue(gate, @uptimes[at], @now) {
-    holdup = node.garages[gate.garage].holdup(gate.lane)
-    @overdue.add(gate)
-    @note(:overdue(gate, holdup))
-  }
+  if @reconcilers[at].node is some(node) { @operator.check(@now, gate, at, node) }
 }
 
 // The outcome comes from the disks alone, so every run also tries out recovery.
 fn World.finish(take self) -> Outcome {
   claim result.matches_what_was_shown(old @layout)
-  claim (old @notices).is_prefix_of(result.notices)
-  claim doubles_shown(result.notices) == doubles_shown(old @notices)
+  claim (old @operator.notices).is_prefix_of(result.notices)
+  claim doubles_shown(result.notices) == doubles_shown(old @operator.notices)
 
   down = @layout.nodes().filter(node => not @is_up(node))
   for at in 0..@reconcilers.size {
@@ -567,10 +475,11 @@ fn World.finish(take self) -> Outcome {
     @reload(at)
   }
 
-  var garages = List<Garage>()
+  var garages = List<Garage>(), overdue = copy @operator.overdue
   for garage, site in @layout.sites {
     invariant every id, done in garages {
-      done.feeds.size == @layout.sites[id].gates.size and done.ledger.lines == shown(@notices, id)
+      done.feeds.size == @layout.sites[id].gates.size
+        and done.ledger.lines == shown(@operator.notices, id)
     }
 
     node = @reconcilers[site.reconciler].node else panic("it was just reloaded")
@@ -578,20 +487,20 @@ fn World.finish(take self) -> Outcome {
 
     // A gate may have caught up since it was last checked.
     for gate in @layout.gates_of(garage) {
-      if node.is_up_to_date(gate, @now) { @overdue.swap_remove(gate) }
+      if node.is_up_to_date(gate, @now) { overdue.swap_remove(gate) }
     }
   }
 
   Outcome {
     end: @now,
-    notices: @notices,
+    notices: @operator.notices,
     garages,
     gate_logs: Map.of_pairs(@booths.map((gate, booth) => (gate, booth.machine.disk))),
     journals: @reconcilers.map(machine => machine.disk),
     slips: @booths.values().flat_map(booth => booth.slips),
     down,
-    uptimes: @uptimes,
-    overdue: @overdue,
+    uptimes: @operator.uptimes,
+    overdue,
     messages: @network.tally,
   }
 }

@@ -1,4 +1,5 @@
 import random
+import ./garage { Holdup }
 import ./runs { crash_line, scenario_of }
 
 const visit: Str = """
