@@ -4,11 +4,11 @@ import ./clock { Time }
 import ./edits { Edit }
 import ./ledger { Ruling, Verdict }
 import ./operator { Posting }
+import ./outcome { Outcome }
 import ./pairing { Finding }
 import ./passage { Direction, GateId, Passage }
 import ./protocol { Report }
 import ./scenario { Layout }
-import ./simulation { Outcome }
 
 pub table Violation | message: Str {
   too_soon          | "a line was final before every gate had vouched for it"

@@ -1,9 +1,9 @@
 // Decides who is holding each garage up when a run ends.
 import ./clock { Time }
 import ./garage { Holdup }
+import ./outcome { Outcome }
 import ./passage { GateId }
 import ./scenario { Layout }
-import ./simulation { Outcome }
 
 pub type Cause = gate_behind(GateId, Holdup) | reconciler_down | reconciler_restarted(at: Time)
 

@@ -5,6 +5,7 @@ import ./display { played, summary }
 import ./network { Faults, Percent }
 import ./runs { crash_line, scenario_of }
 import ./scenario { Node, Scenario }
+import ./simulation
 
 // Three garages on two reconcilers, for half an hour. Cars keep coming, some gates are cut off for
 // good, and the reconcilers crash. The run stops around the end of the last outage.

@@ -6,10 +6,10 @@ import ./edits { Edit, goes_before }
 import ./garage { Garage, Holdup }
 import ./ledger { Ruling }
 import ./operator { Notice, Posting }
+import ./outcome { Outcome }
 import ./pairing { Finding }
 import ./passage { Direction, GateId, Passage }
 import ./scenario { Layout, Node }
-import ./simulation { Outcome }
 
 // Everything that the operator saw, as it happened.
 pub fn timeline(layout: Layout, outcome: Outcome) -> Text {

@@ -6,9 +6,10 @@ import ./camera { Window }
 import ./clock { Time }
 import ./display
 import ./network { Faults, Percent }
+import ./outcome { Outcome }
 import ./scenario { Layout, Scenario }
 import ./script
-import ./simulation { Outcome }
+import ./simulation
 import ./traffic
 
 // Pairs garage entries with exits, on simulated nodes and a faulty simulated network.

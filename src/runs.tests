@@ -4,9 +4,10 @@ import ./audit { Visit, visit_of }
 import ./clock { Time, show }
 import ./garage { Garage }
 import ./network { Faults }
+import ./outcome { Outcome }
 import ./scenario { Scenario }
 import ./script
-import ./simulation { Outcome }
+import ./simulation
 
 pub const bad_network = Faults { loss: 40, repeat: 40, max_delay: 300 }
 

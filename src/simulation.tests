@@ -1,6 +1,8 @@
 import random
 import ./garage { Holdup }
+import ./passage { GateId }
 import ./runs { crash_line, scenario_of }
+import ./scenario { Node }
 
 const visit: Str = """
   garage harbor on r1 has north south ramp
