@@ -1,10 +1,12 @@
 // Hosts a scenario's nodes: it saves and sends for them, and crashes them on cue.
+part step_rules
+
 import ./agenda { Agenda }
 import ./camera { Camera }
 import ./clock { Time }
 import ./gate { Gate }
 import ./ledger { Line }
-import ./machine { Machine }
+import ./machine { Machine, Onset }
 import ./network { Network }
 import ./operator { Operator, doubles_shown, shown }
 import ./passage { GateId, Passage }
@@ -109,12 +111,6 @@ spec fn World.has_record_of(self, record: Record) -> Bool {
     and (booth.machine.disk.has(record) or booth.machine.disk.has(slip) or booth.slips.has(slip))
 }
 
-// The kept read that this step would be a double of.
-spec fn World.original_of(self, step: Step) -> Passage? {
-  :incident(:passage(passage)) = step else return none
-  (try @booths.get(passage.gate)).camera.original_of(passage)
-}
-
 spec fn saved_lines(garage: Size, gate_count: Size, journal: [Report]) -> [Line] {
   if replay(garage, gate_count, journal) is some(replayed) { replayed.ledger.lines } else { [] }
 }
@@ -151,104 +147,44 @@ pub fn World.advance(edit self, end: Time) -> Step? {
 pub fn World.handle(edit self, step: Step) {
   proved require @has_kept_reads()
   claim @has_kept_reads()
-
-  // A car that goes by is recorded, whatever state its gate and its link are in. So is an edit.
-  // **Only a double is ignored,** and then that gate has the same car on record, moments before.
-  claim if step is :incident(:edit(change)) { @has_record_of(:edit(change)) }
-  claim if step is :incident(:passage(passage)) {
-    kept = (old self).original_of(step) else passage
-    @has_record_of(:passage(kept))
-      and (kept.plate, kept.direction, kept.gate)
-        == (passage.plate, passage.direction, passage.gate)
-      and 0 <= passage.time - kept.time <= @booths[passage.gate].camera.window
-  }
-
-  // A reconciler saves a report just as it arrived, and nothing else.
-  claim @reconcilers.size == old @reconcilers.size
-  claim every at, machine in old @reconcilers {
-    @reconcilers[at].disk == machine.disk
-      or (step is :report_arrives(report) and @reconcilers[at].disk == machine.disk + [report])
-  }
-
-  // If the reconciler is still running afterward, it has taken the report in.
-  claim if step is :report_arrives(report) {
-    garage = report.sender().garage
-    if @reconcilers[@layout.sites[garage].reconciler].node is some(node) {
-      node.garages[garage].has_report(report)
-    }
-  }
-
-  // **No gate is blamed for its reconciler's outage, or let off by it.** A restart begins a spell
-  // of running, and a crash ends it. It's kept if it lasted a minute.
-  claim every at, before in old @operator.uptimes {
-    (was_up, is_up) =
-      ((old @reconcilers).get(at)?.node is not none, @reconcilers.get(at)?.node is not none)
-    is_kept = was_up and not is_up and @now - before.changed_at >= 60
-    @operator.uptimes.get(at) is some(uptime)
-      and uptime.changed_at == (if was_up == is_up { before.changed_at } else { @now })
-      and uptime.spells
-        == before.spells
-          + if is_kept { [Spell { start: before.changed_at, end: @now }] } else { [] }
-  }
-
-  // **Each double is shown once,** and isn't saved or sent.
-  claim doubles_shown(@operator.notices)
-    == doubles_shown(old @operator.notices)
-      + if (old self).original_of(step) is some(kept) { [(@now, kept)] } else { [] }
-  claim if (old self).original_of(step) is not none {
-    identical(self, World { ..old self, operator: @operator })
-      and @operator.differs_only_in_notices(old @operator)
-  }
-
-  // No crash, edit or other gate has any bearing on what a camera ignores.
-  claim every gate, booth in old @booths {
-    if step is :incident(:passage(passage)) and passage.gate == gate {
-      @booths[gate].camera.has_screened(booth.camera, passage)
-    } else {
-      identical(@booths[gate].camera, booth.camera)
-    }
-  }
+  claim @has_recorded(old self, step)
+  claim @has_saved_only_the_report(old self, step)
+  claim if step is :report_arrives(report) { @has_taken_in(report) }
+  claim @has_timed_spells(old self)
+  claim @has_shown_any_double(old self, step)
+  claim @has_screened(old self, step)
 
   match step {
     :incident(:passage(passage)) => @record_unless_double(passage)
     :incident(:edit(change)) => @record(:edit(change))
-    :incident(:cut(gate, until)) => {
-      end = until else end_of_time
-      if end <= @booths[gate].cut_until { return }  // An earlier cut outlasts this one.
-      @booths[gate].cut_until = end
-      @operator.note_cut(@now, gate, until)
-    }
-    :incident(:crash(node, onset, until)) => {
-      was_up = @is_up(node)
-      match node {
-        :gate(gate) => @booths[gate].machine.begin_outage(onset, until else end_of_time)
-        :reconciler(at) => @reconcilers[at].begin_outage(onset, until else end_of_time)
-      }
-
-      if was_up and not @is_up(node) { @operator.note_crash(@now, node) }
-      if until is some(time) { @agenda.add(time, :outage_ends(node)) }
-    }
+    :incident(:cut(gate, until)) => @cut_link(gate, until)
+    :incident(:crash(node, onset, until)) => @begin_outage(node, onset, until)
     :outage_ends(:gate(gate)) => @restart_gate(gate)
     :outage_ends(:reconciler(at)) => @restart_reconciler(at)
-    :send_watermark(gate) => {
-      // A gate can't vouch for its outage until the slips are keyed in.
-      if @booths[gate].machine.node is some(node) and @booths[gate].slips.is_empty() {
-        @send(gate, :report_arrives(node.watermark(@now)))
-      }
-
-      @agenda.add(@now + watermark_interval, step)
-    }
+    :send_watermark(gate) => @send_watermark(gate)
     :report_arrives(report) => @deliver(report)
-    :request_arrives(request) => if @booths[request.gate].machine.node is some(node) {
-      for report in node.resend(request.numbers) { @send(request.gate, :report_arrives(report)) }
-    }
+    :request_arrives(request) => @resend(request)
     :key_in_slips(gate) => @key_in_slips(gate)
-    :check_gates => {
-      for gate in @layout.gates() { @check(gate) }
-
-      @agenda.add(@now + check_interval, step)
-    }
+    :check_gates => @check_gates()
   }
+}
+
+fn World.cut_link(edit self, gate: GateId, until: Time?) {
+  end = until else end_of_time
+  if end <= @booths[gate].cut_until { return }  // An earlier cut outlasts this one.
+  @booths[gate].cut_until = end
+  @operator.note_cut(@now, gate, until)
+}
+
+fn World.begin_outage(edit self, node: Node, onset: Onset, until: Time?) {
+  was_up = @is_up(node)
+  match node {
+    :gate(gate) => @booths[gate].machine.begin_outage(onset, until else end_of_time)
+    :reconciler(at) => @reconcilers[at].begin_outage(onset, until else end_of_time)
+  }
+
+  if was_up and not @is_up(node) { @operator.note_crash(@now, node) }
+  if until is some(time) { @agenda.add(time, :outage_ends(node)) }
 }
 
 pub fn World.is_up(self, node: Node) -> Bool {
@@ -276,6 +212,20 @@ fn World.send(edit self, gate: GateId, arrival: Step) {
   }
 
   for time in @network.arrivals(@now, @now < @booths[gate].cut_until) { @agenda.add(time, arrival) }
+}
+
+fn World.send_watermark(edit self, gate: GateId) {
+  // A gate can't vouch for its outage until the slips are keyed in.
+  if @booths[gate].machine.node is some(node) and @booths[gate].slips.is_empty() {
+    @send(gate, :report_arrives(node.watermark(@now)))
+  }
+
+  @agenda.add(@now + watermark_interval, :send_watermark(gate))
+}
+
+fn World.resend(edit self, request: Request) {
+  node = @booths[request.gate].machine.node else return
+  for report in node.resend(request.numbers) { @send(request.gate, :report_arrives(report)) }
 }
 
 fn World.record_unless_double(edit self, passage: Passage) {
@@ -401,9 +351,13 @@ fn World.show_new_lines(edit self, garage: Size) {
 }
 
 // Nobody checks a gate while its reconciler is down.
-fn World.check(edit self, gate: GateId) {
-  at = @layout.sites[gate.garage].reconciler
-  if @reconcilers[at].node is some(node) { @operator.check(@now, gate, at, node) }
+fn World.check_gates(edit self) {
+  for gate in @layout.gates() {
+    at = @layout.sites[gate.garage].reconciler
+    if @reconcilers[at].node is some(node) { @operator.check(@now, gate, at, node) }
+  }
+
+  @agenda.add(@now + check_interval, :check_gates)
 }
 
 // Stops the clock at the run's end, and rebuilds every reconciler from its disk, even one that's
