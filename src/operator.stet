@@ -96,6 +96,7 @@ pub fn Operator.show_new_lines(
   journal_size: Size,
 ) {
   proved require shown(@notices, garage).is_prefix_of(lines)
+  claim identical(self, Operator { ..old self, notices: @notices, lines_shown: @lines_shown })
   claim shown(@notices, garage) == lines
   claim every other: Size {
     other == garage or shown(@notices, other) == shown(old @notices, other)

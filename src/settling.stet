@@ -58,10 +58,10 @@ spec fn verdict_for(holds_target: Bool, holds_replacement: Bool) -> Verdict {
 // before any of them.
 pub spec fn have_right_verdicts(
   rulings: [Ruling],
-  first: Size,
+  first: Int,
   was_held: fn(EventKey) -> Bool,
 ) -> Bool {
-  every turn in first..rulings.size {
+  every turn in max(first, 0)..rulings.size {
     (change, earlier) = (rulings[turn].change, rulings[..turn])
     target = change.target()
     rulings[turn].verdict == verdict_for(

@@ -341,6 +341,7 @@ pub spec fn World.has_shown_all(self, garage: Size) -> Bool {
 }
 
 fn World.show_new_lines(edit self, garage: Size) {
+  claim identical(self, World { ..old self, operator: @operator })
   claim every other: Size {
     if other == garage or (old self).has_shown_all(other) { @has_shown_all(other) }
   }
@@ -364,7 +365,9 @@ fn World.check_gates(edit self) {
 // down.
 pub fn World.stop(edit self, end: Time) {
   claim identical(@layout, old @layout) and @operator.doubles == old @operator.doubles
-  claim every garage, _ in @layout.sites { @has_shown_all(garage) }
+  claim every garage, site in @layout.sites {
+    if site.reconciler < @reconcilers.size { @has_shown_all(garage) }
+  }
 
   @now = end
   for at in 0..@reconcilers.size {
