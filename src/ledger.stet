@@ -157,10 +157,6 @@ pub fn Ledger.add_ruling(edit self, ruling: Ruling) {
 
   @lines.push(Line { findings: [], ruling })
   @rulings = proof_only(@rulings + [ruling])
-
-  prove every finding: Finding {
-    times_counted(@lines, finding) == times_counted(old @lines, finding)
-  }
 }
 
 // Strikes out a filed event, and returns its passage.

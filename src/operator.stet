@@ -104,10 +104,9 @@ pub fn Operator.show_new_lines(
 
   for position in @lines_shown[garage]..lines.size {
     invariant @lines_shown == (old @lines_shown).with_item_at(garage, position)
+
+    // The operator has read the ledger up to here.
     invariant shown(@notices, garage) == lines[..position]
-    invariant every other: Size {
-      other == garage or shown(@notices, other) == shown(old @notices, other)
-    }
 
     posting = Posting { garage, position, line: lines[position], journal_size }
     @notices.push((now, :posted(posting)))

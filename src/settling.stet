@@ -214,6 +214,7 @@ pub fn settle(
     }
   }
 
+  // An edit explains each correction up to there, and late evidence each one after it.
   prove every at in edited..ledger.lines.size {
     if ledger.lines[at].corrects is not none {
       any late: Passage {

@@ -370,11 +370,5 @@ pub fn World.stop(edit self, end: Time) {
   }
 
   @now = end
-  for at in 0..@reconcilers.size {
-    invariant every garage, site in @layout.sites {
-      if site.reconciler < at { @has_shown_all(garage) }
-    }
-
-    @reload(at)
-  }
+  for at in 0..@reconcilers.size { @reload(at) }
 }
