@@ -32,15 +32,13 @@ These are the ones that neither SPEC.md nor README.md gives.
 - A watermark of 10:00:00 settles an exit at 09:59:59, and not one at 10:00:00.
 - Any complete watermark past the exit will do. A newer one whose records are still on their way
   doesn't hold the stay back.
-- An exit pairs with the entry just before it, for the same plate at the same garage.
 - Within one second, a car's exit comes before its entry. So a stay lasts at least a second, and a
   car that goes in and straight out shows as `no entry` and `parked`.
 - An entry is shown as `no exit` only once the car's next entry is final. Until then it's `parked`,
-  however long that is. An exit with no entry just before it is shown as `no entry`. Both are final
-  lines, which wait for the gates and can be corrected just as a stay can.
-- Records with the same garage, plate, direction and second are one event, even from different
+  however long that is.
+- Passages with the same garage, plate, direction and second are one event, even from different
   gates. The line names the gate of the one that reached the reconciler first. A second apart,
-  they're two events. Only a watermark's "missing events" count each record, since nobody has seen
+  they're two events. Only a watermark's "missing events" count each passage, since nobody has seen
   them yet.
 - Late evidence makes a correction only if it contradicts a final line. If its stay is still
   waiting, it's simply used. If it contradicts nothing, as with the exit of a car that was thought
@@ -49,7 +47,7 @@ These are the ones that neither SPEC.md nor README.md gives.
 
 ### Crashes and slips
 - All nodes share one clock, and a crash never damages what a disk has already saved.
-- Each garage has one reconciler. While that's down, its garages wait, and no other takes over.
+- While a reconciler is down, its garages wait, and no other takes over.
 - A node's outages that overlap end with the last of them, even if that's a crash at a write that
   never came.
 - A gate also has a slip to key in if it crashed while saving a record, even an earlier slip, or if

@@ -1,43 +1,94 @@
 # lategate
 
-Simulated garage gates report cars going in and out, and simulated reconcilers pair those events
-into stays. The network loses, delays and repeats messages, and nodes crash and restart. A stay is
-final only once every gate at its garage vouches for that time, and later evidence or an edit
-becomes a correction that points back to it.
+lategate works out how long each car stayed in a parking garage, from gate reports that may be late,
+lost or repeated. It's a simulation: you give it a script of cars and faults, or it makes them up,
+and it prints what the garages' operator would have seen. Use it to see when a stay can be trusted,
+what late evidence does to it, and which gate is holding things up.
+
+## The words that it uses
+- An **event** is a car's entry or exit. A **gate** records events, and sends them over the network
+  to its garage's **reconciler**. Gates and reconcilers are the **nodes**, and any of them may
+  crash.
+- The reconciler pairs each exit with the entry just before it, for the same plate at the same
+  garage. What it concludes is a **finding**. That's a **stay**, a `no exit` if the car entered
+  again without leaving, or a `no entry` if it left without having entered.
+- Every 30 seconds a gate sends a **watermark**, which is its word that it has reported everything
+  before a certain time. The gate **vouches** for the time before that, once the watermark and all
+  that it covers have reached the reconciler.
+- A finding is **final** once every gate at its garage vouches for its time, so one silent gate
+  keeps the whole garage waiting. It then gets a numbered line in the garage's **ledger**.
+- A **slip** is an attendant's handwritten note of an event, which is keyed in later. An **edit** is
+  an attendant's word that a recorded event was wrong.
+- A final line is never rewritten. If a slip or an edit contradicts it, the ledger gets a
+  **correction**, which is a new line that points back to it.
+
+## A first run
+The script examples/morning.txt follows one car:
+
+    garage harbor on r1 has north south   # one garage, its reconciler and its two gates
+    08:00 north entry AB123
+    08:30 south cut until 09:00           # the south gate can't be heard for half an hour
+    08:45 north exit AB123
+    10:00 south exit AB123 written 08:20  # a slip for 08:20 is keyed in at 10:00
+
+Build the program, and play that script:
+
+    stet build
+    tmp/main play examples/morning.txt
+
+This is all that it prints:
+
+    08:30:00  gate south loses its link until 09:00:00
+    08:40:00  HELD UP at harbor by gate south: no watermark since 08:29:30, 0 events wait for it
+    09:00:44  harbor #1  stay      AB123  in 08:00:00 north, out 08:45:00 north
+    09:01:00  gate south has caught up
+    10:00:39  harbor #2  CORRECTS #1
+                was  stay      AB123  in 08:00:00 north, out 08:45:00 north
+                now  stay      AB123  in 08:00:00 north, out 08:20:00 south (handwritten)
+                now  no entry  AB123  out 08:45:00 north
+
+    Still unmatched
+      harbor #2  no entry  AB123  out 08:45:00 north
+
+    At 11:04:00
+      garage  final before  stays  no exit  no entry  corrections  parked  waiting  to arrive
+      harbor      11:03:00      1        0         1            1       0        0          0
+
+    Messages: 2665 sent, 337 lost, 233 repeated
+    The audit passed.
+
+The north gate saw the car leave at 08:45, but its stay wasn't final until the south gate was heard
+again. The slip then showed an exit at 08:20, so line #2 corrects line #1, and the later exit is
+left unmatched.
+
+By default the network loses a tenth of the messages, repeats a tenth of the rest, and takes up to a
+minute. The same `--seed` always gives the same run.
 
 ## Running it
-`stet build` writes the program to tmp/main.
+`play` runs a script, and `run` makes up the traffic and the faults. Here are some more to try:
 
-    tmp/main play examples/harbor.txt                 # one day, written by hand
+    tmp/main play examples/harbor.txt                 # a whole day, with each kind of trouble
     tmp/main play examples/harbor.txt --until 10:00   # stop while a gate is silent
-    tmp/main play day.txt --double-reads 5            # ignore a camera's repeats within 5 seconds
     tmp/main run                                      # made-up traffic and faults
     tmp/main run --quiet --silence G2.1               # one gate goes silent for good
     tmp/main run --misread 10                         # some plates are misread, and amended later
     tmp/main run --quiet --seed 7 --visits 5000 --loss 40 --crashes 100
     tmp/main run --help
 
-It prints what the operator saw, as in these lines from the first command:
+The output begins with a timeline. Then it lists what's unmatched, which cars are still parked and
+what isn't final yet. It ends with a summary, which is all that `--quiet` prints. That has each
+garage's totals, and who is holding things up. A car whose exit was missed stays under "Still
+parked" until it comes back. In the totals, `waiting` events are at the reconciler, and those
+`to arrive` are still at a gate.
 
-    08:46:22  harbor #1  stay      AB123  in 08:00:00 north, out 08:45:00 south
-    09:10:00  HELD UP at harbor by gate ramp: no watermark since 08:59:30, 0 events wait for it
-    15:31:35  harbor #5  no entry  GH012  out 15:30:00 ramp
-    17:00:21  harbor #7  CORRECTS #1
-                was  stay      AB123  in 08:00:00 north, out 08:45:00 south
-                now  stay      AB123  in 08:00:00 north, out 08:20:00 ramp (handwritten)
-                now  no entry  AB123  out 08:45:00 south
-
-Then it lists what's unmatched, which cars are still parked, what isn't final yet, each garage's
-totals, and who is holding things up. A car whose exit was missed stays under "Still parked" until
-it comes back. In the totals, `waiting` events are at the reconciler, and those `to arrive` are
-still at a gate.
-
-It exits with 0, or with 1 if its audit of the run fails, 2 for bad input and 3 if output was lost.
+The program audits each run, which means that it checks the ledgers against what the nodes saved. It
+exits with 0, or with 1 if that audit fails, 2 for bad input and 3 if output was lost.
 
 A run may end no later than 10000:00:00. Without `--until`, it ends an hour, plus four times
 `--max-delay`, after the last thing that happens. One that would end past the limit is refused as
 bad input before it starts. A script may have later times, if `--until` stops short of them.
 
+### Scripts
 A script has these lines. Declare a garage before you use its names. Times may have seconds, and
 hours go on past 24. An outage with no `until` never ends.
 
@@ -57,8 +108,11 @@ A plate is bad input, in an edit too, if it has a character that Unicode calls d
 such as a zero-width space. Those are invisible, so the message gives the first as, say, U+200B.
 
 ### Who is holding things up
-"Held up" names each gate that something is waiting for, or that was reported and is still behind.
-Whoever is furthest behind comes first, at whichever garage.
+A gate is reported in the timeline, with `HELD UP`, once its reconciler has run for ten minutes in
+all since the time that the gate vouched for.
+
+In the summary, "Held up" names each gate that something is waiting for, or that was reported and is
+still behind. Whoever is furthest behind comes first, at whichever garage.
 
 While a reconciler is down, it's named in place of its gates. For a minute after it restarts, it's
 named in place of those that haven't vouched up to the restart, unless they were reported and are
@@ -72,15 +126,16 @@ if its reconciler keeps restarting.
 **A reported gate can be named though it has caught up.** If it did so just before its reconciler
 crashed, and the operator hadn't yet been told, it may be named until it's heard again.
 
-**A gate that keeps restarting can hold up its garage,** even if it's running most of the time. It
-sends no watermark until its slips are keyed in, five minutes after a restart. They miss that turn
-if it's down again, or restarts in that very second.
+**A gate that keeps restarting can hold up its garage,** even if it's running most of the time. Cars
+that pass while it's down go on slips, and it sends no watermark until those are keyed in, five
+minutes after a restart. They miss that turn if it's down again, or restarts in that very second.
 
 ### Edits
 `void` and `amend` are edits. Each names an event by direction, plate and second, whichever gate of
 the garage saw it. A void strikes the event out, and an amendment also adds it under the new plate.
 An edit travels and is counted as an event is, and takes effect once every gate has vouched past the
-edit's own time. It then gets a line, and so does each finding that it corrects:
+edit's own time. It then gets a line, and so does each finding that it corrects. For example, an
+amendment that puts a misread exit right adds these lines to the timeline:
 
     12:00:31  harbor #3  amend     AB1O8  out 09:00:00 to AB108, made 12:00:00 north
     12:00:31  harbor #4  CORRECTS #1
@@ -95,9 +150,10 @@ two. So again nothing changes, and the line ends ": AB108 has that event already
 really are one car, use a void** for the wrong one.
 
 Reporting a struck event again doesn't bring it back. So **a mistaken void is made good by a slip
-for a neighbouring second,** such as `12:30 north exit AB123 written 08:20:01`. A mistaken amendment can
-be amended back. But a slip of that very event under the new plate, if it comes after the amendment,
-is taken for a repeat. If that was a second car, amending back leaves it without the event.
+for a neighbouring second,** such as `12:30 north exit AB123 written 08:20:01`. A mistaken amendment
+can be amended back. But a slip of that very event under the new plate, if it comes after the
+amendment, is taken for a repeat. If that was a second car, amending back leaves it without the
+event.
 
 `run --misread N` records N percent of events under a wrong plate, such as BAD001, and amends each
 between ten minutes and six hours later. The traffic is otherwise the same.
@@ -118,32 +174,52 @@ A `written` slip is never ignored, and doesn't count as a kept read. Edits have 
 ignored, and nor do crashes: a car that's read twice at a crashed gate goes on one slip.
 
 ## How it works
+The code has one name for each of these. A *passage* is one gate's account of an event. A *record*
+is what a gate logs, which is a passage or an edit. A *report* is a gate's message, which is a
+record or a watermark. A *step* is one thing that the simulation does.
+
 - **A camera** (src/camera.stet) picks out the doubles before its gate records anything. What it
   remembers outlasts the gate's crashes.
-- **A gate** (src/gate.stet) numbers each event, saves it and sends it. Every 30 seconds it sends a
-  watermark: "everything before this time is among my first N events".
-- **A reconciler** (src/reconciler.stet) answers a watermark by asking for the events that it lacks.
-  Events wait (src/garage.stet) until every gate's feed (src/feed.stet) is complete past their time,
-  and are then paired (src/pairing.stet) into a ledger that only grows (src/ledger.stet).
-- **An edit** (src/edits.stet) is logged, sent and kept waiting like any event. When the gates vouch
-  for more time (src/settling.stet), the events that are due are gathered (src/batch.stet), the
+- **A gate** (src/gate.stet) numbers each record, saves it in its log and sends it. Its watermark
+  says "everything before this time is among my first N records".
+- **A reconciler** (src/reconciler.stet) saves each new report in its journal, and answers a
+  watermark by asking for the records that it lacks. Passages wait (src/garage.stet) until every
+  gate's feed (src/feed.stet) is complete past their time, and are then paired (src/pairing.stet)
+  into a ledger that only grows (src/ledger.stet).
+- **An edit** (src/edits.stet) is logged, sent and kept waiting like a passage. When the gates vouch
+  for more time (src/settling.stet), the passages that are due are gathered (src/batch.stet), the
   edits that are due act on those and on the ledger, and then what's left is paired.
 - **After a crash,** a gate reads its log back. Cars that passed meanwhile are on handwritten slips,
   and it sends no watermark until those are keyed in. A reconciler replays its journal of reports,
   which gives the same lines again, since it shows no line before the report behind it is saved.
-- **A silent gate** is reported once its reconciler has run for ten minutes in all since the time
-  that the gate vouched for. That count (src/uptime.stet) is kept on the operator's side, so it
-  outlasts the reconciler's crashes.
-- src/simulation.stet hosts the nodes, and src/audit.stet checks each run.
+- **The operator's side** (src/operator.stet) has the timeline, the alerts and each reconciler's
+  running time (src/uptime.stet), so those outlast every crash.
+- **A run** (src/simulation.stet) takes one step at a time, in a world that hosts the nodes
+  (src/world.stet). From its outcome (src/outcome.stet), src/blame.stet decides who is holding
+  things up, src/display.stet words it all, and src/audit.stet checks it.
+
+Each module's tests are beside it. The tests of whole commands are in src/main.tests and, by topic,
+in src/commands/. `stet prove` checks the proofs, and `stet test --scripts` runs every test.
 
 Logs and journals are never trimmed, and a restart replays the whole journal. A million visits over
 a week take about 30 seconds and 3.3 GB, and `run --until 10000:00` about 5 seconds and 1 GB.
 
-## What's proved
-An *event* is an entry or an exit, and a *finding* is a stay, a `no exit` or a `no entry`. A *report*
-is a gate's message: an event, an edit or a watermark. A gate *vouches* for a time once its
-reconciler has a watermark past that time, and all the events which that watermark covers.
+## What you can rely on
+These are proved, for any script, network and crashes:
+- **No stay is final too soon.** It waits until every gate at its garage vouches for its exit.
+- **A final line is never changed,** even by a crash. What contradicts it gets a correction.
+- **The ledger counts no event twice,** however often it's reported.
+- **An event that its reconciler has saved is never lost.** Only an edit can strike it out.
 
+These are only tested:
+- Every event does get through to its reconciler in the end.
+- Crashes and network faults alone cause no correction.
+- The right gates are named as holding things up.
+- A script is read correctly, and the results are printed correctly.
+
+The rest of this page gives the details.
+
+## What's proved
 For each garage, whatever reports reach its reconciler and in whatever order:
 - No event is in a final line until every gate at its garage vouches for its time. None is kept
   waiting after that, and waiting events are paired oldest first.
@@ -156,7 +232,7 @@ For each garage, whatever reports reach its reconciler and in whatever order:
   twice. It stays until an edit strikes it, and then only an amendment brings it back.
 - No event is made up, and an amended one keeps its time, direction and gate.
 - An edit that has arrived gets one line, exactly when every gate vouches for the edit's own time.
-  Edits that become final together go by time, and then by gate.
+  Edits that become final together go by time, and then by gate as declared.
 - An edit finds its event exactly if that's waiting or final at its turn. It then strikes just that
   event, and adds just the amended one. If it finds nothing, or the new plate has that event too,
   waiting or final, it changes no event.
@@ -165,9 +241,10 @@ For each garage, whatever reports reach its reconciler and in whatever order:
 - Read with their corrections, the lines give each finding that follows from the final events once,
   and no other. Each final event is in just one finding, except the entry of a car that's still
   parked.
-- A watermark is answered with a request for exactly the events that it covers and that are missing.
+- A watermark is answered with a request for exactly the records that it covers and that are
+  missing.
 - A holdup's numbers are right: how many events and edits wait for the gate, its newest watermark,
-  and how many of that watermark's events are missing.
+  and how many of that watermark's records are missing.
 - A gate counts as overdue exactly when its reconciler's running time comes to ten minutes, since
   the time up to which the gate has vouched.
 
@@ -178,14 +255,14 @@ For a reconciler:
   and what each gate has sent.
 
 For a gate: it restarts with its whole log, and recording only adds to that. A watermark names its
-own gate and counts the whole log, and an event keeps its number when it's sent again.
+own gate and counts the whole log, and a record keeps its number when it's sent again.
 
 For a script that's accepted: each plate, in an edit too, is a whole word of the script, put in
 capitals and with its accents composed, and has no default ignorable character.
 
 For the simulation, on any scenario, network and crashes:
 - Between steps, each running node's log or journal is exactly what's on its disk, and disks are
-  only added to. A gate sends no event that it hasn't saved.
+  only added to. A gate sends no record that it hasn't saved.
 - A gate sends no watermark while it has a slip that isn't in its log.
 - A report that reaches a running reconciler is taken in, unless the reconciler crashes on it. A
   journal gets nothing but reports, just as they arrived.
@@ -224,7 +301,7 @@ For the simulation, on any scenario, network and crashes:
 ## What's checked on every run
 The audit has its own pairing and its own reading of the watermarks. From the disks and from what
 the operator was shown, it checks that no line came too soon, that a restart gives back the same
-lines, that each event in a journal is the one in its gate's log, that each edit that was due took
+lines, that each record in a journal is the one in its gate's log, that each edit that was due took
 effect once, in turn and with the right result, and that the ledgers are exactly the pairing of the
 events that had become final, as edited. It doesn't look at the script or the traffic, so it can
 pass though an event never arrived.

@@ -5,6 +5,8 @@ import ./runs { scenario_of }
 
 const harbor: Str = embed "../examples/harbor.txt"
 const harbor_output: Str = embed "../test/golden/harbor.out"
+const morning: Str = embed "../examples/morning.txt"
+const readme: Str = embed "../README.md"
 
 with scenarios
 
@@ -27,6 +29,18 @@ pub fn play(story: Str, options: Str = "") -> CommandResult {
 
 test "the example script" {
   expect lategate("play harbor") == CommandResult { stdout: harbor_output }
+}
+
+// The text as README.md sets it off: indented, between a colon and a blank line.
+fn as_block(text: Str) -> Text {
+  lines = text.lines().map(line => if line.is_empty() { "\n" } else { "    {line}\n" })
+  ":\n\n{lines.join("")}\n"
+}
+
+test "README.md shows its first example's whole script and output" {
+  result = lategate("play -", input: morning)
+  expect result.exit_code == 0
+  expect readme.contains(as_block(morning)) and readme.contains(as_block(result.stdout))
 }
 
 test "a seed repeats its run, and a silenced gate holds up only its own garage" {
