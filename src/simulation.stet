@@ -13,7 +13,9 @@ pub data TooLong { end: Time }
 
 // The same arguments always give the same outcome. By default the run ends once the last incident
 // has had ample time to settle.
-pub fn run(scenario: Scenario, faults: Faults, seed: Int, until: Time? = none) -> Outcome {
+//
+// It's `simd` for the wider moves, which speed up the agenda in the loop below.
+pub simd fn run(scenario: Scenario, faults: Faults, seed: Int, until: Time? = none) -> Outcome {
   // **Never rewritten, and shown once,** whatever crashed: the ledgers that the disks give back at
   // the end are exactly the lines that the operator was shown along the way.
   claim if succeeds { result.matches_what_was_shown(scenario.layout) }
